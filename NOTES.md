@@ -1,0 +1,16 @@
+# Notes
+
+## Open questions
+- The spec doesn't say what a position is. An index can't survive a removal, so each entry has a
+  64-bit key that it keeps for life, and a source lists its entries by rising key. A list that has
+  only names needs a serial number for each. Should a token be able to hold a name instead?
+- "The size needed next" is taken as the smallest buffer that holds the next entry, and not one
+  that holds all the rest, which would make every call read the whole list.
+
+## Rules that must always hold
+1. I never get part of an entry: each one that's counted reads back just as the source gave it.
+2. If I retry with the size that I was told, and the list hasn't changed, I get at least one entry.
+3. An entry that's there throughout my listing comes exactly once, whatever else comes or goes.
+4. My buffer isn't wasted: a reply holds each string once, and ends only at an entry that can't fit.
+5. Filling or reading a buffer allocates no memory.
+6. A damaged reply can't crash the program that reads it.

@@ -1,0 +1,3 @@
+# listing
+
+A Stet package that answers listing calls in a buffer that the caller supplies.

@@ -1,0 +1,3 @@
+// Answers listing calls in a buffer that the caller supplies.
+
+pub module
