@@ -1,0 +1,62 @@
+// Describes an entry's fixed record: which fields it has, and where each one is.
+
+// A string's field is two 32-bit numbers: its offset from the start of the buffer, and its size.
+pub table Kind | size: Size | alignment: Size {
+  uint8        | 1          | 1
+  uint16       | 2          | 2
+  uint32       | 4          | 4
+  uint64       | 8          | 8
+  string       | 8          | 4
+}
+
+// The offset is from the start of the record.
+pub data Field { kind: Kind, offset: Size }
+
+pub type Layout { pub readonly fields: List<Field>, pub readonly record_size: Size }
+  claim @record_size > 0
+  claim every field in @fields { field.offset + field.kind.size <= @record_size }
+  claim are_apart(@fields)
+
+// Places the fields in the order given, with the padding that a 64-bit C compiler would add.
+// This allocates, unless it's the value of a `const`, which is worked out at build time.
+pub fn Layout.new(kinds: [Kind]) -> Layout {
+  require not kinds.is_empty()
+
+  claim result.fields.size == kinds.size
+  claim every i, field in result.fields { field.kind == kinds[i] }
+  claim every field in result.fields {
+    field.kind.is_aligned(field.offset) and field.kind.is_aligned(result.record_size)
+  }
+
+  var fields = List<Field>(), end = 0, alignment = 1
+  for kind in kinds {
+    invariant alignment is 1 | 2 | 4 | 8
+    invariant every field in fields {
+      field.kind.is_aligned(field.offset) and field.kind.alignment <= alignment
+    }
+
+    offset = end.round_up(kind.alignment)
+    fields.push(Field { kind, offset })
+    end = offset + kind.size
+    alignment = max(alignment, kind.alignment)
+  }
+
+  Layout { fields, record_size: end.round_up(alignment) }
+}
+
+spec fn are_apart(fields: [Field]) -> Bool {
+  every later in 0..fields.size {
+    every earlier in 0..later {
+      fields[earlier].offset + fields[earlier].kind.size <= fields[later].offset
+    }
+  }
+}
+
+spec fn Kind.is_aligned(self, offset: Int) -> Bool {
+  match self {
+    :uint8 => true
+    :uint16 => offset % 2 == 0
+    :uint32 | :string => offset % 4 == 0
+    :uint64 => offset % 8 == 0
+  }
+}
