@@ -9,6 +9,10 @@ pub table Kind | size: Size | alignment: Size {
   string       | 8          | 4
 }
 
+// What a field holds. A string is any bytes, and a string's field may be absent, as C's may be
+// null.
+pub type Value = uint8(u8) | uint16(u16) | uint32(u32) | uint64(u64) | string([u8]) | absent
+
 // The offset is from the start of the record.
 pub data Field { kind: Kind, offset: Size }
 

@@ -1,0 +1,80 @@
+// Reads the entries of a filled buffer in place. The buffer may have come from another process, so
+// nothing in it is trusted.
+
+must not panic
+
+import ./layout { Layout, Value }
+
+pub type ReadError = too_short | damaged_string | no_such_entry | no_such_field | wrong_kind
+
+ReadError is Shown {
+  fn text(self) -> LogLine {
+    match self {
+      :too_short => "the buffer is too short for that many records"
+      :damaged_string => "a string is out of bounds, or has no zero after it"
+      :no_such_entry => "the reply has no such entry"
+      :no_such_field => "the layout has no such field"
+      :wrong_kind => "the field is of another kind"
+    }
+  }
+}
+
+pub type Reader { layout: read Layout, buffer: [u8], pub readonly count: Size }
+  claim @count * @layout.record_size <= @buffer.size
+
+// `count` is the number of entries that the reply reported.
+pub fn Reader.new(layout: Layout, buffer: [u8], count: Size) -> Reader fails ReadError {
+  claim fails == (count * layout.record_size > buffer.size)
+  claim never allocates
+
+  if count > buffer.size / layout.record_size { fail :too_short }
+  Reader { layout, buffer, count }
+}
+
+// Entries and fields are numbered from 0. A string borrows the buffer.
+pub fn Reader.value(self, entry: Int, field: Int) -> Value fails ReadError {
+  claim if succeeds { 0 <= entry < @count }
+  claim never allocates
+
+  if not (0 <= entry < @count) { fail :no_such_entry }
+  place = @layout.fields.get(field) else fail :no_such_field
+  at = entry * @layout.record_size + place.offset
+  match place.kind {
+    :uint8 => :uint8(@buffer[at])
+    :uint16 => :uint16(@buffer.load_le16(at))
+    :uint32 => :uint32(@buffer.load_le32(at))
+    :uint64 => :uint64(@buffer.load_le64(at))
+    :string => @follow(@buffer.load_le32(at), @buffer.load_le32(at + 4))
+  }
+}
+
+// Reads a number of any width.
+pub fn Reader.number(self, entry: Int, field: Int) -> u64 fails ReadError {
+  claim never allocates
+
+  match @value(entry, field) {
+    :uint8(number) => number
+    :uint16(number) => number
+    :uint32(number) => number
+    :uint64(number) => number
+    :string(_) | :absent => fail :wrong_kind
+  }
+}
+
+// Reads a string, without the zero that follows it. Returns none if it's absent.
+pub fn Reader.string(self, entry: Int, field: Int) -> [u8]? fails ReadError {
+  claim never allocates
+
+  match @value(entry, field) {
+    :string(bytes) => bytes
+    :absent => none
+    else => fail :wrong_kind
+  }
+}
+
+fn Reader.follow(self, offset: u32, size: u32) -> Value fails ReadError {
+  if offset == 0 and size == 0 { return :absent }
+  end = Int(offset) + size
+  if offset < @count * @layout.record_size or @buffer.get(end) != 0 { fail :damaged_string }
+  :string(@buffer[offset..end])
+}
