@@ -48,6 +48,26 @@ pub fn Layout.new(kinds: [Kind]) -> Layout {
   Layout { fields, record_size: end.round_up(alignment) }
 }
 
+// Whether there's one value for each field, and each is of its field's kind.
+pub fn Layout.accepts(self, values: [Value]) -> Bool {
+  if values.size != @fields.size { return false }
+  for i, field in @fields {
+    if values[i].kind() != field.kind { return false }
+  }
+
+  true
+}
+
+pub fn Value.kind(self) -> Kind {
+  match self {
+    :uint8(_) => :uint8
+    :uint16(_) => :uint16
+    :uint32(_) => :uint32
+    :uint64(_) => :uint64
+    :string(_) | :absent => :string
+  }
+}
+
 spec fn are_apart(fields: [Field]) -> Bool {
   every later in 0..fields.size {
     every earlier in 0..later {

@@ -1,8 +1,12 @@
-// Answers listing calls in a buffer that the caller supplies.
+// Answers listing calls in a buffer that the caller supplies, without allocating.
+//
+// Describe an entry with a `Layout`, make your list a `Source`, and call `fill` for each reply. A
+// `Reader` takes a reply apart.
 
 pub module
 
 import ./layout
+import ./packer { Packer }
 import ./reader
 
 pub type Kind = layout.Kind
@@ -11,3 +15,97 @@ pub type Layout = layout.Layout
 pub type Value = layout.Value
 pub type Reader = reader.Reader
 pub type ReadError = reader.ReadError
+
+// Offsets have 32 bits, so a reply uses no more of a buffer than this.
+pub const max_reply_size: u32 = 0xffff_ffff
+
+// A list to answer from. Each entry has a key of its own, which must stay the same for as long as
+// the entry is in the list. An id or a serial number will do, but a position that shifts won't.
+pub trait Source {
+  type Failure
+
+  // Calls `offer` with each entry's key and values, by rising key, until it returns false. Keys
+  // below `first_key` are ignored, so a source that can't seek may start from its beginning.
+  entries_from(self, first_key: u64, offer: fn(u64, [Value]) -> Bool) fails Self.Failure
+}
+
+// Where a listing continues. It's the lowest key that's still to come, so it stays good whatever
+// is added or removed, and the source needn't remember its callers.
+pub type Token = distinct u64
+
+// The token for a listing's first call.
+pub const start: Token = Token(0)
+
+// `next` is none once the listing is complete.
+pub data Reply { count: Size, next: Next? }
+
+// `size_needed` is the size of the smallest buffer that holds the next entry.
+pub data Next { token: Token, size_needed: Size }
+
+// These are the source's faults. Each holds the key of the entry that was refused.
+pub type FillError = out_of_order(u64) | wrong_fields(u64) | too_large(u64)
+
+FillError is Shown {
+  fn text(self) -> LogLine {
+    match self {
+      :out_of_order(key) => "key {key} isn't above the key before it"
+      :wrong_fields(key) => "the entry with key {key} doesn't match the layout"
+      :too_large(key) => "the entry with key {key} is too large for 32-bit offsets"
+    }
+  }
+}
+
+// Packs the entries from `token` on, and stops before the first that can't fit. A buffer that's too
+// small for any, even an empty one, gets a count of 0 and the size to retry with.
+//
+// After a failure the buffer holds no reply, and the same token can be used again.
+pub fn fill<S: Source>(entry_layout: Layout, source: S, token: Token, edit buffer: [u8]) -> Reply
+    fails FillError | S.Failure {
+  claim never allocates
+
+  var call = Call { first_key: u64(token), packer: Packer.new(usable_size(buffer.size)) }
+  source.entries_from(
+    u64(token),
+    (key, values) => call.offer(entry_layout, edit buffer, key, values),
+  )
+
+  match call.state {
+    :open => Reply { count: call.packer.count, next: none }
+    :full(next) => Reply { count: call.packer.count, next }
+    :failed(error) => fail error
+  }
+}
+
+fn usable_size(buffer_size: Size) -> u32 { u32(min(buffer_size, max_reply_size)) }
+
+type State = open | full(Next) | failed(FillError)
+type Call { first_key: u64, packer: Packer, last_key: u64? = none, state: State = :open }
+
+// Returns whether the call wants another entry.
+fn Call.offer(
+  edit self,
+  entry_layout: Layout,
+  edit buffer: [u8],
+  key: u64,
+  values: [Value],
+) -> Bool {
+  // A source may carry on after it's told to stop. If a later, smaller entry were packed now, it
+  // would come again in the next reply.
+  if @state is not :open { return false }
+
+  if @last_key is some(last_key) and key <= last_key { return @stop(:failed(:out_of_order(key))) }
+  @last_key = key
+  if key < @first_key { return true }
+
+  if not entry_layout.accepts(values) { return @stop(:failed(:wrong_fields(key))) }
+  if @packer.add(entry_layout, edit buffer, values) { return true }
+
+  size_needed = packer.size_alone(entry_layout, values)
+  if size_needed > max_reply_size { return @stop(:failed(:too_large(key))) }
+  @stop(:full(Next { token: Token(key), size_needed }))
+}
+
+fn Call.stop(edit self, state: State) -> Bool {
+  @state = state
+  false
+}

@@ -1,0 +1,97 @@
+const printer_layout = Layout.new([:uint16, :string, :string])
+
+data Printer { id: u16, name: Text, room: Text? = none }
+
+// This source neither seeks nor stops, so it leaves all of the work to `fill`.
+data Printers { all: List<Printer> }
+
+Printers is Source {
+  fn entries_from(self, _first_key: u64, offer: fn(u64, [Value]) -> Bool) {
+    for printer in @all {
+      room: Value = if printer.room is some(text) { :string(text) } else { :absent }
+      _ = offer(printer.id, [:uint16(printer.id), :string(printer.name), room])
+    }
+  }
+}
+
+// Each of these takes 20 bytes for its record and 3 for its name.
+fn numbered(ids: [u16]) -> Printers {
+  Printers { all: ids.map(id => Printer { id, name: "p{id}" }) }
+}
+
+fn next(key: u64, size_needed: Size) -> Next? { Next { token: Token(key), size_needed } }
+
+data Page { ids: List<u64>, next: Next? = none }
+
+fn page(printers: Printers, token: Token, size: Size) -> Page {
+  var buffer = List.filled(size, u8(0xee))
+  reply = fill(printer_layout, printers, token, edit buffer)
+  entries = Reader.new(printer_layout, buffer, reply.count)
+  Page { ids: List.filled_by(reply.count, entry => entries.number(entry, 0)), next: reply.next }
+}
+
+test "records go up from the front, and strings go down from the back" {
+  printers = Printers {
+    all: [Printer { id: 1, name: "ab", room: "" }, Printer { id: 258, name: "c" }],
+  }
+
+  var buffer = [u8(0xee); 48]
+  expect fill(printer_layout, printers, start, edit buffer) == Reply { count: 2, next: none }
+  expect buffer[..20] == [1, 0, 0, 0, 45, 0, 0, 0, 2, 0, 0, 0, 44, 0, 0, 0, 0, 0, 0, 0]
+  expect buffer[20..40] == [2, 1, 0, 0, 42, 0, 0, 0, 1, 0, 0, 0, 0, 0, 0, 0, 0, 0, 0, 0]
+  expect buffer[40..] == [0xee, 0xee, 'c', 0, 0, 'a', 'b', 0]
+}
+
+test "an empty list is complete at once, even with no buffer" {
+  expect page(numbered([]), start, 0) == Page { ids: [] }
+}
+
+test "a buffer that's too small is untouched, and the reported size is just enough" {
+  var buffer = List.filled(each(0..23), u8(0xee))
+  expect fill(printer_layout, numbered([4]), start, edit buffer)
+    == Reply { count: 0, next: next(4, 23) }
+  expect buffer.all(byte => byte == 0xee)
+  expect page(numbered([4]), Token(4), 23) == Page { ids: [4] }
+}
+
+test "a small entry doesn't overtake one that can't fit" {
+  var printers = numbered([1, 2, 3])
+  printers.all[1].name = "x".repeat(99)
+  expect page(printers, start, 100) == Page { ids: [1], next: next(2, 120) }
+}
+
+test "a listing continues after the entries around its token have gone" {
+  expect page(numbered([0, 2, 4, 6]), start, 46) == Page { ids: [0, 2], next: next(4, 23) }
+  expect page(numbered([0, 1, 6]), Token(4), 46) == Page { ids: [6] }
+}
+
+test "keys that repeat or fall are refused, even below the token" {
+  expect page(numbered([1, 1]), start, 100) fails FillError.out_of_order(1)
+  expect page(numbered([1, 5, 3]), each(start, Token(5)), 100) fails FillError.out_of_order(3)
+}
+
+test "values that don't match the layout are refused" {
+  var buffer = [u8(0); 100]
+  other = each(
+    Layout.new([:uint16, :string]),
+    Layout.new([:uint32, :string, :string]),
+    Layout.new([:uint16, :string, :uint64]),
+    Layout.new([:uint16, :string, :string, :uint8]),
+  )
+
+  expect fill(other, numbered([7]), start, edit buffer) fails :wrong_fields(7)
+}
+
+data Offline {}
+
+Offline is Source {
+  fn entries_from(self, _first_key: u64, offer: fn(u64, [Value]) -> Bool) fails Offline {
+    _ = offer(1, [:uint16(1), :absent, :absent])
+    fail Offline {}
+  }
+}
+
+test "a source's failure isn't mistaken for the end of its list" {
+  var buffer = [u8(0); 100]
+  expect fill(printer_layout, Offline {}, start, edit buffer) fails Offline {}
+}
