@@ -1,0 +1,110 @@
+// Compares `fill`, byte for byte, with a plain version that allocates freely.
+import listing { Kind, Layout, Next, Reader, Reply, Token }
+import random
+import ./rows { Cell, Row, Rows }
+
+fn width(kind: Kind) -> Int {
+  match kind {
+    :uint8 => 1
+    :uint16 => 2
+    :uint32 | :string => 4
+    :uint64 => 8
+  }
+}
+
+fn pad(edit bytes: List<u8>, alignment: Int) {
+  while bytes.size % alignment != 0 { bytes.push(0) }
+}
+
+data Expected { reply: Reply, front: List<u8>, back: List<u8> }
+
+fn plain_fill(rows: Rows, token: Token, size: Size) -> Expected {
+  var front = List<u8>(), strings = List<List<u8>>(), strings_size = 0
+  var reply = Reply { count: 0, next: none }
+  for row in rows.all {
+    if row.key < u64(token) { continue }
+    var record = List<u8>(), added = List<List<u8>>()
+    for i, kind in rows.kinds {
+      pad(edit record, width(kind))
+      if kind != :string {
+        record.extend(row.cells[i].number.le_bytes()[..width(kind)])
+      } else if row.cells[i].string is some(string) {
+        added.push(string + [0])
+        strings_size += string.size + 1
+
+        // The offset is negative only if the row can't fit, and then its record is dropped.
+        record.put_le32(u32.wrap(size - strings_size))
+        record.put_le32(u32(string.size))
+      } else {
+        record.put_le64(0)
+      }
+    }
+
+    for kind in rows.kinds { pad(edit record, width(kind)) }
+    if front.size + record.size + strings_size > size {
+      size_needed = record.size + added.sum(string => string.size)
+      reply.next = Next { token: Token(row.key), size_needed }
+      break
+    }
+
+    front.append(record)
+    strings.append(added)
+    reply.count += 1
+  }
+
+  Expected { reply, front, back: strings.reversed().flatten() }
+}
+
+// Makes one call, checks all that it wrote, and returns its reply.
+fn checked_fill(rows: Rows, token: Token, size: Size) -> Reply {
+  layout = Layout.new(rows.kinds)
+  var buffer = List.filled(size, u8(0xee))
+  reply = listing.fill(layout, rows, token, edit buffer)
+
+  expected = plain_fill(rows, token, size)
+  expect reply == expected.reply
+  expect buffer.starts_with(expected.front) and buffer.ends_with(expected.back)
+
+  // Nothing of the entry that didn't fit is left in the middle.
+  expect buffer[expected.front.size..size - expected.back.size].all(byte => byte == 0xee)
+
+  reader = Reader.new(layout, buffer, reply.count)
+  skipped = rows.all.count(row => row.key < u64(token))
+  for entry in 0..reply.count {
+    for field, value in rows.all[skipped + entry].values(rows.kinds) {
+      expect reader.value(entry, field) == value
+    }
+  }
+
+  reply
+}
+
+// Most strings are short and made of 'a' and zero, so many repeat, and many look like the start of
+// another one or like two that are stored side by side.
+fn random_cell(edit rng: random.Rng) -> Cell {
+  number = u64(rng.below(1 << 32)) << 32 | u64(rng.below(1 << 32))
+  if rng.below(6) == 0 { return Cell { number } }
+  size = rng.below(if rng.below(4) == 0 { 70 } else { 4 })
+  var string = List.filled(size, u8('a'))
+  for _ in 0..min(size, rng.below(3)) { string[rng.below(size)] = 0 }
+  Cell { number, string }
+}
+
+type Kinds = List<Kind> where not it.is_empty()
+
+test "each reply of a listing is the plain version's" (kinds: Kinds, seed: u64) {
+  var rng = random.new(seed), rows = Rows { kinds }
+  for _ in 0..rng.below(3) { rows.kinds.insert(rng.below(rows.kinds.size + 1), :string) }
+  for _ in 0..rng.below(30) {
+    cells = rows.kinds.map(_ => random_cell(edit rng))
+    rows.put(Row { key: u64(rng.below(50)), cells })
+  }
+
+  var token = listing.start
+  while checked_fill(rows, token, rng.below(600)).next is some(next) {
+    expect checked_fill(rows, next.token, next.size_needed - 1).count == 0
+    retry = checked_fill(rows, next.token, next.size_needed)
+    expect retry.count == 1
+    token = retry.next?.token else break
+  }
+}

@@ -1,0 +1,39 @@
+// A source whose entries can have any layout.
+import listing { Kind, Source, Value }
+
+// A number's field takes the low bits of `number`, and a string's field takes `string`.
+pub data Cell { number: u64 = 0, string: List<u8>? = none }
+pub data Row { key: u64, cells: List<Cell> }
+pub data Rows { kinds: List<Kind>, all: List<Row> = [] }
+
+pub Rows is Source {
+  fn entries_from(self, first_key: u64, offer: fn(u64, [Value]) -> Bool) {
+    for row in @all[@all.partition_point(row => row.key < first_key)..] {
+      if not offer(row.key, row.values(@kinds)) { return }
+    }
+  }
+}
+
+pub fn Row.values(self, kinds: [Kind]) -> List<Value> {
+  var values = List<Value>()
+  for i, kind in kinds {
+    number = @cells[i].number
+    values.push(match kind {
+      :uint8 => :uint8(u8.wrap(number))
+      :uint16 => :uint16(u16.wrap(number))
+      :uint32 => :uint32(u32.wrap(number))
+      :uint64 => :uint64(number)
+      :string => if @cells[i].string is some(string) { :string(string) } else { :absent }
+    })
+  }
+
+  values
+}
+
+// Adds a row, or replaces the one that has its key.
+pub fn Rows.put(edit self, row: Row) {
+  @remove(row.key)
+  @all.insert(@all.partition_point(other => other.key < row.key), row)
+}
+
+pub fn Rows.remove(edit self, key: u64) { @all.retain(row => row.key != key) }
