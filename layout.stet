@@ -16,7 +16,11 @@ pub type Value = uint8(u8) | uint16(u16) | uint32(u32) | uint64(u64) | string([u
 // The offset is from the start of the record.
 pub data Field { kind: Kind, offset: Size }
 
-pub type Layout { pub readonly fields: List<Field>, pub readonly record_size: Size }
+pub type Layout {
+  pub readonly fields: List<Field>,
+  pub readonly record_size: Size,
+  pub readonly string_offsets: List<Size>,
+}
   claim @record_size > 0
   claim every field in @fields { field.offset + field.kind.size <= @record_size }
   claim are_apart(@fields)
@@ -45,7 +49,8 @@ pub fn Layout.new(kinds: [Kind]) -> Layout {
     alignment = max(alignment, kind.alignment)
   }
 
-  Layout { fields, record_size: end.round_up(alignment) }
+  string_offsets = fields.filter(field => field.kind == :string).map(field => field.offset)
+  Layout { fields, record_size: end.round_up(alignment), string_offsets }
 }
 
 // Whether there's one value for each field, and each is of its field's kind.

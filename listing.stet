@@ -59,19 +59,28 @@ FillError is Shown {
 // small for any, even an empty one, gets a count of 0 and the size to retry with.
 //
 // After a failure the buffer holds no reply, and the same token can be used again.
-pub fn fill<S: Source>(entry_layout: Layout, source: S, token: Token, edit buffer: [u8]) -> Reply
-    fails FillError | S.Failure {
+//
+// If strangers choose the strings, pass a random `hash_seed`, or they could slow a call down with
+// strings whose hashes collide. The seed makes no difference to the reply.
+pub fn fill<S: Source>(
+  entry_layout: Layout,
+  source: S,
+  token: Token,
+  edit buffer: [u8],
+  hash_seed: u64 = 0,
+) -> Reply fails FillError | S.Failure {
   claim never allocates
 
-  var call = Call { first_key: u64(token), packer: Packer.new(usable_size(buffer.size)) }
+  var call = Call { first_key: u64(token), packer: Packer.new(usable_size(buffer.size), hash_seed) }
   source.entries_from(
     u64(token),
     (key, values) => call.offer(entry_layout, edit buffer, key, values),
   )
 
+  count = call.packer.finish(entry_layout, edit buffer)
   match call.state {
-    :open => Reply { count: call.packer.count, next: none }
-    :full(next) => Reply { count: call.packer.count, next }
+    :open => Reply { count, next: none }
+    :full(next) => Reply { count, next }
     :failed(error) => fail error
   }
 }

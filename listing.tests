@@ -42,6 +42,22 @@ test "records go up from the front, and strings go down from the back" {
   expect buffer[40..] == [0xee, 0xee, 'c', 0, 0, 'a', 'b', 0]
 }
 
+test "a repeated string is stored once, within an entry and between entries" {
+  printers = Printers {
+    all: [Printer { id: 1, name: "ab", room: "ab" }, Printer { id: 2, name: "a", room: "ab" }],
+  }
+
+  // Both entries fit only because they share.
+  var buffer = [u8(0xee); 45]
+  expect fill(printer_layout, printers, start, edit buffer) == Reply { count: 2, next: none }
+  expect [4, 12, 24, 32].map(at => buffer.load_le32(at)) == [42, 42, 40, 42]
+  expect buffer[40..] == ['a', 0, 'a', 'b', 0]
+
+  // The next reply starts afresh, so its first entry can share only with itself.
+  expect page(printers, start, 22) == Page { ids: [], next: next(1, 23) }
+  expect page(printers, start, 44) == Page { ids: [1], next: next(2, 25) }
+}
+
 test "an empty list is complete at once, even with no buffer" {
   expect page(numbered([]), start, 0) == Page { ids: [] }
 }

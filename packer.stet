@@ -2,15 +2,23 @@
 // end.
 
 import ./layout { Layout, Value }
+import ./string_pool { StringPool }
 
-// The bytes from front to back are free. Each method must be given the same layout and buffer.
-pub type Packer { pub readonly count: Size = 0, front: Size = 0, back: Size }
+// The records end at `front`. Each method must be given the same layout and buffer.
+pub type Packer { pub readonly count: Size = 0, front: Size = 0, strings: StringPool }
 
-pub fn Packer.new(buffer_size: u32) -> Packer { Packer { back: buffer_size } }
+pub fn Packer.new(buffer_size: u32, hash_seed: u64) -> Packer {
+  Packer { strings: StringPool.new(buffer_size, hash_seed) }
+}
 
 // Adds an entry that the layout accepts. If it doesn't fit, this writes nothing and returns false.
 pub fn Packer.add(edit self, layout: Layout, edit buffer: [u8], values: [Value]) -> Bool {
-  if size_alone(layout, values) > @back - @front { return false }
+  // Most entries would fit without sharing, which saves looking their strings up twice.
+  room = @strings.back - @front
+  if unshared_size(layout, values) > room {
+    size = shared_size(layout, values, string => @strings.has(layout, buffer, string))
+    if size > room { return false }
+  }
 
   // Padding is zeroed, so that a record holds nothing from the buffer's last use.
   buffer[@front..@front + layout.record_size].fill(0)
@@ -21,8 +29,8 @@ pub fn Packer.add(edit self, layout: Layout, edit buffer: [u8], values: [Value])
       :uint16(number) => buffer.store_le16(at, number)
       :uint32(number) => buffer.store_le32(at, number)
       :uint64(number) => buffer.store_le64(at, number)
-      :string(string) => @put_string(edit buffer, at, string)
-      :absent => {}
+      :string(string) => @strings.put(layout, edit buffer, at, string)
+      :absent => @strings.put_absent(edit buffer, at)
     }
   }
 
@@ -31,19 +39,33 @@ pub fn Packer.add(edit self, layout: Layout, edit buffer: [u8], values: [Value])
   true
 }
 
-fn Packer.put_string(edit self, edit buffer: [u8], at: Size, string: [u8]) {
-  @back -= string.size + 1
-  buffer[@back..@back + string.size].copy_from(string)
-  buffer[@back + string.size] = 0
-  buffer.store_le32(at, u32(@back))
-  buffer.store_le32(at + 4, u32(string.size))
+// Makes the records readable, and returns their count. Nothing can be added afterward.
+pub fn Packer.finish(self, layout: Layout, edit buffer: [u8]) -> Size {
+  @strings.finish(layout, edit buffer, @front)
+  @count
 }
 
 // The size of the smallest buffer that holds this entry.
 pub fn size_alone(layout: Layout, values: [Value]) -> Int {
+  shared_size(layout, values, _ => false)
+}
+
+fn unshared_size(layout: Layout, values: [Value]) -> Int {
   var size = Int(layout.record_size)
   for value in values {
     if value is :string(string) { size += string.size + 1 }
+  }
+
+  size
+}
+
+// Leaves out the strings that are already stored, and those that the entry itself repeats.
+fn shared_size(layout: Layout, values: [Value], is_stored: fn([u8]) -> Bool) -> Int {
+  var size = Int(layout.record_size)
+  for i, value in values {
+    if value is :string(string) and not is_stored(string) and not values[..i].has(value) {
+      size += string.size + 1
+    }
   }
 
   size

@@ -20,20 +20,24 @@ data Expected { reply: Reply, front: List<u8>, back: List<u8> }
 
 fn plain_fill(rows: Rows, token: Token, size: Size) -> Expected {
   var front = List<u8>(), strings = List<List<u8>>(), strings_size = 0
+  var offsets = Map<List<u8>, Int>()
   var reply = Reply { count: 0, next: none }
   for row in rows.all {
     if row.key < u64(token) { continue }
-    var record = List<u8>(), added = List<List<u8>>()
+    var record = List<u8>(), added = List<List<u8>>(), used = Set<List<u8>>()
     for i, kind in rows.kinds {
       pad(edit record, width(kind))
       if kind != :string {
         record.extend(row.cells[i].number.le_bytes()[..width(kind)])
       } else if row.cells[i].string is some(string) {
-        added.push(string + [0])
-        strings_size += string.size + 1
+        _ = used.add(string)
+        if not offsets.has(string) {
+          added.push(string + [0])
+          strings_size += string.size + 1
+        }
 
         // The offset is negative only if the row can't fit, and then its record is dropped.
-        record.put_le32(u32.wrap(size - strings_size))
+        record.put_le32(u32.wrap(offsets.get_or_insert(string, size - strings_size)))
         record.put_le32(u32(string.size))
       } else {
         record.put_le64(0)
@@ -42,7 +46,7 @@ fn plain_fill(rows: Rows, token: Token, size: Size) -> Expected {
 
     for kind in rows.kinds { pad(edit record, width(kind)) }
     if front.size + record.size + strings_size > size {
-      size_needed = record.size + added.sum(string => string.size)
+      size_needed = record.size + used.keys().sum(string => string.size + 1)
       reply.next = Next { token: Token(row.key), size_needed }
       break
     }
@@ -56,10 +60,10 @@ fn plain_fill(rows: Rows, token: Token, size: Size) -> Expected {
 }
 
 // Makes one call, checks all that it wrote, and returns its reply.
-fn checked_fill(rows: Rows, token: Token, size: Size) -> Reply {
+fn checked_fill(rows: Rows, token: Token, size: Size, hash_seed: u64 = 0) -> Reply {
   layout = Layout.new(rows.kinds)
   var buffer = List.filled(size, u8(0xee))
-  reply = listing.fill(layout, rows, token, edit buffer)
+  reply = listing.fill(layout, rows, token, edit buffer, hash_seed)
 
   expected = plain_fill(rows, token, size)
   expect reply == expected.reply
@@ -101,7 +105,7 @@ test "each reply of a listing is the plain version's" (kinds: Kinds, seed: u64) 
   }
 
   var token = listing.start
-  while checked_fill(rows, token, rng.below(600)).next is some(next) {
+  while checked_fill(rows, token, rng.below(600), seed).next is some(next) {
     expect checked_fill(rows, next.token, next.size_needed - 1).count == 0
     retry = checked_fill(rows, next.token, next.size_needed)
     expect retry.count == 1
