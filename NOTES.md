@@ -14,3 +14,7 @@
 4. My buffer isn't wasted: a reply holds each string once, and ends only at an entry that can't fit.
 5. Filling or reading a buffer allocates no memory.
 6. A damaged reply can't crash the program that reads it.
+
+## Other rules
+- The unused middle of a buffer is left as it was if the buffer is 128 KiB or less. In a larger one,
+  some of it may be zeroed.

@@ -1,6 +1,7 @@
 // Packs whole entries into a buffer: records upward from its start, and strings downward from its
 // end.
 
+import ./buckets { Gap }
 import ./layout { Layout, Value }
 import ./string_pool { StringPool }
 
@@ -14,10 +15,12 @@ pub fn Packer.new(buffer_size: u32, hash_seed: u64) -> Packer {
 // Adds an entry that the layout accepts. If it doesn't fit, this writes nothing and returns false.
 pub fn Packer.add(edit self, layout: Layout, edit buffer: [u8], values: [Value]) -> Bool {
   // Most entries would fit without sharing, which saves looking their strings up twice.
-  room = @strings.back - @front
-  if unshared_size(layout, values) > room {
+  least_gap = @gap_after(layout, unshared_size(layout, values))
+  if least_gap.start > least_gap.end or not @strings.is_prepared(least_gap) {
     size = shared_size(layout, values, string => @strings.has(layout, buffer, string))
-    if size > room { return false }
+    gap = @gap_after(layout, size)
+    if gap.start > gap.end { return false }
+    @strings.prepare(layout, edit buffer, @front, gap)
   }
 
   // Padding is zeroed, so that a record holds nothing from the buffer's last use.
@@ -37,6 +40,11 @@ pub fn Packer.add(edit self, layout: Layout, edit buffer: [u8], values: [Value])
   @front += layout.record_size
   @count += 1
   true
+}
+
+// What an entry of this size would leave free. If it doesn't fit, the gap ends before it starts.
+fn Packer.gap_after(self, layout: Layout, size: Int) -> Gap {
+  Gap { start: @front + layout.record_size, end: @strings.back - (size - layout.record_size) }
 }
 
 // Makes the records readable, and returns their count. Nothing can be added afterward.

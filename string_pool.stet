@@ -12,9 +12,8 @@
 // user if its back is below the previous string field's, and its string lies between the two.
 
 import xxh
+import ./buckets { Buckets, Gap }
 import ./layout { Layout }
-
-const bucket_count = 1024
 
 // A link is the position of a field's second word, so it's never 0. The bits that a position
 // doesn't need hold part of the string's hash, which rules out most nodes without a comparison.
@@ -26,7 +25,8 @@ pub type StringPool {
   pub readonly back: u32,
   hash_seed: u64,
   position_mask: u32,
-  buckets: [Link; bucket_count] = [0; bucket_count],
+  count: Size = 0,
+  buckets: Buckets = Buckets.new(),
 }
 
 pub fn StringPool.new(end: u32, hash_seed: u64) -> StringPool {
@@ -36,6 +36,26 @@ pub fn StringPool.new(end: u32, hash_seed: u64) -> StringPool {
 
 pub fn StringPool.has(self, layout: Layout, buffer: [u8], string: [u8]) -> Bool {
   @find(layout, buffer, string, @hash(string)) is not none
+}
+
+// Whether an entry that leaves this gap can be written without a call to `prepare`.
+pub fn StringPool.is_prepared(self, gap: Gap) -> Bool { @buckets.suit(gap, @count) }
+
+// Gets the hash table ready for an entry that leaves this gap. The records so far end at `front`.
+pub fn StringPool.prepare(edit self, layout: Layout, edit buffer: [u8], front: Size, gap: Gap) {
+  if @is_prepared(gap) { return }
+  were_emptied = @buckets.refit(edit buffer, gap, @count)
+  if not were_emptied { return }
+
+  var previous_back = @end
+  each_string_field(layout, front, at => {
+    back = buffer.load_le32(at)
+    if back < previous_back {
+      @insert(edit buffer, at, @hash(buffer[back..previous_back - 1]))
+    }
+
+    previous_back = back
+  })
 }
 
 // Writes the field at `at`, and stores its string if that's new. The caller has checked that
@@ -49,6 +69,7 @@ pub fn StringPool.put(edit self, layout: Layout, edit buffer: [u8], at: Size, st
     buffer[@back..@back + string.size].copy_from(string)
     buffer[@back + string.size] = 0
     @insert(edit buffer, at, hash)
+    @count += 1
   }
 
   buffer.store_le32(at, @back)
@@ -58,6 +79,7 @@ pub fn StringPool.put_absent(self, edit buffer: [u8], at: Size) { buffer.store_l
 
 // Gives each string field below `front` its final offset and size. The pool can't be used again.
 pub fn StringPool.finish(self, layout: Layout, edit buffer: [u8], front: Size) {
+  @buckets.release(edit buffer)
   var previous_back = @end
   each_string_field(layout, front, at => {
     back = buffer.load_le32(at)
@@ -74,7 +96,7 @@ pub fn StringPool.finish(self, layout: Layout, edit buffer: [u8], front: Size) {
 
 // Returns a link to the string's first user.
 fn StringPool.find(self, layout: Layout, buffer: [u8], string: [u8], hash: u64) -> Link? {
-  var link = @buckets[bucket_of(hash)]
+  var link = @buckets.get(buffer, bucket_bits(hash))
   while link != 0 {
     at = @field_of(link)
     if (link & ~@position_mask) == @tag(hash) and @stored(layout, buffer, at) == string {
@@ -94,14 +116,14 @@ fn StringPool.stored(self, layout: Layout, buffer: [u8], at: Size) -> [u8] {
 }
 
 fn StringPool.insert(edit self, edit buffer: [u8], at: Size, hash: u64) {
-  link = u32(at + 4) | @tag(hash)
-  buffer.store_le32(at + 4, replace(edit @buckets[bucket_of(hash)], link))
+  buffer.store_le32(at + 4, @buckets.get(buffer, bucket_bits(hash)))
+  @buckets.set(edit buffer, bucket_bits(hash), u32(at + 4) | @tag(hash))
 }
 
 fn StringPool.hash(self, string: [u8]) -> u64 { xxh.xxh64(string, @hash_seed) }
 fn StringPool.tag(self, hash: u64) -> u32 { u32.wrap(hash) & ~@position_mask }
 fn StringPool.field_of(self, link: Link) -> Size { Int(link & @position_mask) - 4 }
-fn bucket_of(hash: u64) -> Size { Int(hash >> 32) % bucket_count }
+fn bucket_bits(hash: u64) -> u32 { u32(hash >> 32) }
 
 // Visits the position of each string field in the records that end at `front`, in order.
 fn each_string_field(layout: Layout, front: Size, visit: fn(Size)) {

@@ -69,8 +69,9 @@ fn checked_fill(rows: Rows, token: Token, size: Size, hash_seed: u64 = 0) -> Rep
   expect reply == expected.reply
   expect buffer.starts_with(expected.front) and buffer.ends_with(expected.back)
 
-  // Nothing of the entry that didn't fit is left in the middle.
-  expect buffer[expected.front.size..size - expected.back.size].all(byte => byte == 0xee)
+  // Nothing of the entry that didn't fit is left in the middle. A large reply may zero some of it.
+  middle = buffer[expected.front.size..size - expected.back.size]
+  expect middle.all(byte => byte == 0xee or (byte == 0 and size > 128 * 1024))
 
   reader = Reader.new(layout, buffer, reply.count)
   skipped = rows.all.count(row => row.key < u64(token))
@@ -111,4 +112,38 @@ test "each reply of a listing is the plain version's" (kinds: Kinds, seed: u64) 
     expect retry.count == 1
     token = retry.next?.token else break
   }
+}
+
+// A short name makes the records reach the hash table first, and a long one makes the strings.
+fn many_rows(count: Size, name_size: Size) -> Rows {
+  var rng = random.new(1), rows = Rows { kinds: [:string, :uint8, :string, :string] }
+  for i in 0..count {
+    name = Cell { string: i.zero_pad(name_size).into_bytes() }
+    earlier_name = Cell { string: rng.below(i + 1).zero_pad(name_size).into_bytes() }
+    cells: List<Cell> = [name, Cell { number: u64(i) }, Cell {}, earlier_name]
+    rows.all.push(Row { key: u64(i), cells })
+  }
+
+  rows
+}
+
+test "a reply is the same when its hash table grows into the buffer, moves and shrinks" {
+  set_time_limit(120s)
+  (count, name_size) = each((30_000, 1), (12_000, 80))
+  expect checked_fill(many_rows(count, name_size), listing.start, 1_000_003).next is not none
+}
+
+test "a list may end while the hash table is in the buffer" {
+  expect checked_fill(many_rows(3000, 1), listing.start, 400_000).next is none
+}
+
+test "one entry may need all of the room that the hash table has" {
+  var rows = many_rows(2000, 7)
+  room = 400_000 - 2000 * (28 + 8) - 28 - 1
+  spare = each(-1, 0, 28, 50_000)
+  huge = Cell { string: List.filled(room - spare, u8('x')) }
+  rows.put(Row { key: 2000, cells: [huge, Cell {}, huge, rows.all[5].cells[0]] })
+  rows.put(Row { key: 2001, cells: [rows.all[9].cells[0], Cell {}, huge, huge] })
+  count = if spare < 0 { 2000 } else if spare == 0 { 2001 } else { 2002 }
+  expect checked_fill(rows, listing.start, 400_000).count == count
 }
