@@ -11,8 +11,8 @@
 // Here back is where the strings began just after the field was written. So a field is a first
 // user if its back is below the previous string field's, and its string lies between the two.
 
-import xxh
 import ./buckets { Buckets, Gap }
+import ./hasher { Hasher }
 import ./layout { Layout }
 
 // A link is the position of a field's second word, so it's never 0. The bits that a position
@@ -23,7 +23,7 @@ type Link = u32
 pub type StringPool {
   end: u32,
   pub readonly back: u32,
-  hash_seed: u64,
+  hasher: Hasher,
   position_mask: u32,
   count: Size = 0,
   buckets: Buckets = Buckets.new(),
@@ -31,11 +31,11 @@ pub type StringPool {
 
 pub fn StringPool.new(end: u32, hash_seed: u64) -> StringPool {
   position_mask = u32((1 << end.bit_width()) - 1) & ~3
-  StringPool { end, back: end, hash_seed, position_mask }
+  StringPool { end, back: end, hasher: Hasher.new(hash_seed), position_mask }
 }
 
 pub fn StringPool.has(self, layout: Layout, buffer: [u8], string: [u8]) -> Bool {
-  @find(layout, buffer, string, @hash(string)) is not none
+  @find(layout, buffer, string, @hasher.hash(string)) is not none
 }
 
 // Whether an entry that leaves this gap can be written without a call to `prepare`.
@@ -51,7 +51,7 @@ pub fn StringPool.prepare(edit self, layout: Layout, edit buffer: [u8], front: S
   each_string_field(layout, front, at => {
     back = buffer.load_le32(at)
     if back < previous_back {
-      @insert(edit buffer, at, @hash(buffer[back..previous_back - 1]))
+      @insert(edit buffer, at, @hasher.hash(buffer[back..previous_back - 1]))
     }
 
     previous_back = back
@@ -60,8 +60,8 @@ pub fn StringPool.prepare(edit self, layout: Layout, edit buffer: [u8], front: S
 
 // Writes the field at `at`, and stores its string if that's new. The caller has checked that
 // there's room, and must write every string field, in order, by this or by `put_absent`.
-pub fn StringPool.put(edit self, layout: Layout, edit buffer: [u8], at: Size, string: [u8]) {
-  hash = @hash(string)
+pub inline fn StringPool.put(edit self, layout: Layout, edit buffer: [u8], at: Size, string: [u8]) {
+  hash = @hasher.hash(string)
   if @find(layout, buffer, string, hash) is some(first_user) {
     buffer.store_le32(at + 4, first_user)
   } else {
@@ -95,7 +95,7 @@ pub fn StringPool.finish(self, layout: Layout, edit buffer: [u8], front: Size) {
 }
 
 // Returns a link to the string's first user.
-fn StringPool.find(self, layout: Layout, buffer: [u8], string: [u8], hash: u64) -> Link? {
+inline fn StringPool.find(self, layout: Layout, buffer: [u8], string: [u8], hash: u64) -> Link? {
   var link = @buckets.get(buffer, bucket_bits(hash))
   while link != 0 {
     at = @field_of(link)
@@ -120,7 +120,6 @@ fn StringPool.insert(edit self, edit buffer: [u8], at: Size, hash: u64) {
   @buckets.set(edit buffer, bucket_bits(hash), u32(at + 4) | @tag(hash))
 }
 
-fn StringPool.hash(self, string: [u8]) -> u64 { xxh.xxh64(string, @hash_seed) }
 fn StringPool.tag(self, hash: u64) -> u32 { u32.wrap(hash) & ~@position_mask }
 fn StringPool.field_of(self, link: Link) -> Size { Int(link & @position_mask) - 4 }
 fn bucket_bits(hash: u64) -> u32 { u32(hash >> 32) }
