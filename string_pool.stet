@@ -35,6 +35,8 @@ pub fn StringPool.new(end: u32, hash_seed: u64) -> StringPool {
 }
 
 pub fn StringPool.has(self, layout: Layout, buffer: [u8], string: [u8]) -> Bool {
+  // This saves hashing a huge string that's about to be turned away.
+  if string.size >= @end - @back { return false }
   @find(layout, buffer, string, @hasher.hash(string)) is not none
 }
 
