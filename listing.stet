@@ -98,6 +98,36 @@ fn Call.offer(
   key: u64,
   values: [Value],
 ) -> Bool {
+  spec count = old @packer.count
+  spec was_due = old @state is :open and key >= old @first_key
+
+  claim result == (@state is :open) and @first_key == old @first_key
+  claim if old @state is not :open { identical(self, old self) }
+  claim if @packer.count == count { identical(@packer, old @packer) and buffer == old buffer }
+
+  // No entry is skipped: it's packed, or the next call starts with it, or this call fails.
+  claim if was_due {
+    match @state {
+      :open => @packer.count == count + 1
+      :full(next) => @packer.count == count and u64(next.token) == key
+      :failed(_) => @packer.count == count
+    }
+  }
+
+  // No entry is repeated: keys rise from this call's token, through its entries, to the next token.
+  claim if @packer.count != count { was_due }
+  claim if old @state is :open and @state is not :failed(_) {
+    @last_key == key and (if old @last_key is some(last_key) { last_key < key })
+  }
+
+  // A retry makes progress: the size that's reported is one at which a first entry is packed.
+  claim if old @state is :open and @state is :full(next) {
+    was_due
+      and next.size_needed == packer.size_alone(entry_layout, values)
+      and next.size_needed <= max_reply_size
+      and (if count == 0 { next.size_needed > @packer.capacity() })
+  }
+
   // A source may carry on after it's told to stop. If a later, smaller entry were packed now, it
   // would come again in the next reply.
   if @state is not :open { return false }

@@ -7,13 +7,27 @@ import ./string_pool { StringPool }
 
 // The records end at `front`. Each method must be given the same layout and buffer.
 pub type Packer { pub readonly count: Size = 0, front: Size = 0, strings: StringPool }
+  claim if @count == 0 { @front == 0 and @strings.back == @strings.end }
 
 pub fn Packer.new(buffer_size: u32, hash_seed: u64) -> Packer {
+  claim result.count == 0 and result.capacity() == buffer_size
+
   Packer { strings: StringPool.new(buffer_size, hash_seed) }
 }
 
 // Adds an entry that the layout accepts. If it doesn't fit, this writes nothing and returns false.
 pub fn Packer.add(edit self, layout: Layout, edit buffer: [u8], values: [Value]) -> Bool {
+  claim if result {
+    @count == old @count + 1
+  } else {
+    identical(self, old self) and buffer == old buffer
+  }
+
+  // An entry's size alone is exactly what it needs as the first of a reply.
+  claim if old @count == 0 {
+    result == (size_alone(layout, values) <= (old self).capacity())
+  }
+
   // Most entries would fit without sharing, which saves looking their strings up twice.
   least_gap = @gap_after(layout, unshared_size(layout, values))
   if least_gap.start > least_gap.end or not @strings.is_prepared(least_gap) {
@@ -55,12 +69,18 @@ pub fn Packer.finish(self, layout: Layout, edit buffer: [u8]) -> Size {
 
 // The size of the smallest buffer that holds this entry.
 pub fn size_alone(layout: Layout, values: [Value]) -> Int {
+  claim result == layout.record_size + distinct_strings_size(values)
+
   shared_size(layout, values, _ => false)
 }
 
 fn unshared_size(layout: Layout, values: [Value]) -> Int {
+  claim result >= layout.record_size + distinct_strings_size(values)
+
   var size = Int(layout.record_size)
-  for value in values {
+  for i, value in values {
+    invariant size >= layout.record_size + distinct_strings_size(values[..i])
+
     if value is :string(string) { size += string.size + 1 }
   }
 
@@ -69,12 +89,32 @@ fn unshared_size(layout: Layout, values: [Value]) -> Int {
 
 // Leaves out the strings that are already stored, and those that the entry itself repeats.
 fn shared_size(layout: Layout, values: [Value], is_stored: fn([u8]) -> Bool) -> Int {
+  spec none_is_stored = every value in values {
+    if value is :string(string) { not is_stored(string) }
+  }
+
+  claim if none_is_stored { result == layout.record_size + distinct_strings_size(values) }
+
   var size = Int(layout.record_size)
   for i, value in values {
+    invariant if none_is_stored {
+      size == layout.record_size + distinct_strings_size(values[..i])
+    }
+
     if value is :string(string) and not is_stored(string) and not values[..i].has(value) {
       size += string.size + 1
     }
   }
 
   size
+}
+
+pub spec fn Packer.capacity(self) -> Int { @strings.end }
+
+// The bytes that an entry's different strings take, with a zero after each.
+spec fn distinct_strings_size(values: [Value]) -> Int {
+  last = values.last() else return 0
+  earlier = values[..values.size - 1]
+  added = if last is :string(string) and not earlier.has(last) { string.size + 1 } else { 0 }
+  distinct_strings_size(earlier) + added
 }

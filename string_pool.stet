@@ -21,7 +21,7 @@ type Link = u32
 
 // Each method must be given the same layout and buffer.
 pub type StringPool {
-  end: u32,
+  pub readonly end: u32,
   pub readonly back: u32,
   hasher: Hasher,
   position_mask: u32,
@@ -35,6 +35,8 @@ pub fn StringPool.new(end: u32, hash_seed: u64) -> StringPool {
 }
 
 pub fn StringPool.has(self, layout: Layout, buffer: [u8], string: [u8]) -> Bool {
+  claim if @back == @end { not result }
+
   // This saves hashing a huge string that's about to be turned away.
   if string.size >= @end - @back { return false }
   @find(layout, buffer, string, @hasher.hash(string)) is not none
