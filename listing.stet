@@ -77,18 +77,15 @@ pub fn fill<S: Source>(
     (key, values) => call.offer(entry_layout, edit buffer, key, values),
   )
 
-  count = call.packer.finish(entry_layout, edit buffer)
-  match call.state {
-    :open => Reply { count, next: none }
-    :full(next) => Reply { count, next }
-    :failed(error) => fail error
-  }
+  call.finish(entry_layout, edit buffer)
 }
 
 fn usable_size(buffer_size: Size) -> u32 { u32(min(buffer_size, max_reply_size)) }
 
 type State = open | full(Next) | failed(FillError)
+
 type Call { first_key: u64, packer: Packer, last_key: u64? = none, state: State = :open }
+  claim @is_on_track()
 
 // Returns whether the call wants another entry.
 fn Call.offer(
@@ -132,19 +129,56 @@ fn Call.offer(
   // would come again in the next reply.
   if @state is not :open { return false }
 
-  if @last_key is some(last_key) and key <= last_key { return @stop(:failed(:out_of_order(key))) }
+  if @last_key is some(last_key) and key <= last_key {
+    return @state.stop(:failed(:out_of_order(key)))
+  }
+
   @last_key = key
   if key < @first_key { return true }
 
-  if not entry_layout.accepts(values) { return @stop(:failed(:wrong_fields(key))) }
+  if not entry_layout.accepts(values) { return @state.stop(:failed(:wrong_fields(key))) }
   if @packer.add(entry_layout, edit buffer, values) { return true }
 
   size_needed = packer.size_alone(entry_layout, values)
-  if size_needed > max_reply_size { return @stop(:failed(:too_large(key))) }
-  @stop(:full(Next { token: Token(key), size_needed }))
+  if size_needed > max_reply_size { return @state.stop(:failed(:too_large(key))) }
+  @state.stop(:full(Next { token: Token(key), size_needed }))
 }
 
-fn Call.stop(edit self, state: State) -> Bool {
-  @state = state
+// Returns false, for the source to see.
+fn State.stop(edit self, reason: State) -> Bool {
+  self = reason
   false
+}
+
+fn Call.finish(self, entry_layout: Layout, edit buffer: [u8]) -> Reply fails FillError {
+  claim fails == (@state is :failed(_))
+  claim if succeeds {
+    result.count == @packer.count and (result.next is none) == (@state is :open)
+  }
+
+  claim if succeeds and result.next is some(next) { @moves_on_to(next) }
+
+  count = @packer.finish(entry_layout, edit buffer)
+  match @state {
+    :open => Reply { count, next: none }
+    :full(next) => Reply { count, next }
+    :failed(error) => fail error
+  }
+}
+
+// A caller is never told to repeat a call or to go back. It gets entries and a later token, or else
+// a size that's larger than its buffer and that a reply can use.
+spec fn Call.moves_on_to(self, next: Next) -> Bool {
+  u64(next.token) >= @first_key + @packer.count
+    and next.size_needed <= max_reply_size
+    and (@packer.count > 0 or next.size_needed > @packer.capacity())
+}
+
+spec fn Call.is_on_track(self) -> Bool {
+  match @state {
+    :open =>
+      @packer.count == 0 or (@last_key is some(key) and key + 1 >= @first_key + @packer.count)
+    :full(next) => @moves_on_to(next)
+    :failed(_) => true
+  }
 }
