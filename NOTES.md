@@ -16,5 +16,7 @@
 6. A damaged reply can't crash the program that reads it.
 
 ## Other rules
+- A token is the key of the entry that didn't fit, so an entry that's added just before that one
+  isn't listed, and can't spoil a retry. Any token is accepted, and keys aren't hidden from callers.
 - The unused middle of a buffer is left as it was if the buffer is 128 KiB or less. In a larger one,
   some of it may be zeroed.
