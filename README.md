@@ -85,11 +85,11 @@ Proved:
   size that's reported for it.
 - A reply that isn't the last has entries and a later token, or asks for a larger buffer.
 
-The last four are about the steps of one call, and about calls that return. These are only tested:
+The last four are proved of the steps that `fill` takes, when those return. These are only tested:
 - That the bytes are right, that every repeat is shared, and that a reply stops no sooner than it
   must. Replies are compared byte for byte with a plain version's, and read back.
-- That those steps add up, over a whole listing, to progress on every retry and to each entry
-  exactly once, with three callers and a changing list.
+- That `fill` joins those steps rightly, so that every retry makes progress and a whole listing has
+  each entry exactly once. That's tried with three callers and a changing list.
 - That a full 4 GiB reply reads back, by slow/largest.stet.
 
 The indexes and sums in the packing code are checked at run time.

@@ -156,7 +156,7 @@ fn Call.finish(self, entry_layout: Layout, edit buffer: [u8]) -> Reply fails Fil
     result.count == @packer.count and (result.next is none) == (@state is :open)
   }
 
-  claim if succeeds and result.next is some(next) { @moves_on_to(next) }
+  claim if succeeds and result.next is some(next) { @state == :full(next) and @moves_on_to(next) }
 
   count = @packer.finish(entry_layout, edit buffer)
   match @state {
