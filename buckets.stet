@@ -10,22 +10,22 @@ const bucket_size = 4
 const resize_factor = 4
 
 // The part of the buffer that will still be free once the next entry is written.
-pub data Gap { start: Int, end: Int }
+internal data Gap { start: Int, end: Int }
 
 // The count is a power of two. If it's above stack_count, the buckets are in the buffer at `start`.
-pub type Buckets {
+internal type Buckets {
   count: Size = stack_count,
   start: Size = 0,
   on_stack: [u32; stack_count] = [0; stack_count],
 }
 
-pub fn Buckets.new() -> Buckets { Buckets {} }
+internal fn Buckets.new() -> Buckets { Buckets {} }
 
-pub fn Buckets.get(self, buffer: [u8], hash: u32) -> u32 {
+internal fn Buckets.get(self, buffer: [u8], hash: u32) -> u32 {
   if @is_in_buffer() { buffer.load_le32(@position(hash)) } else { @on_stack[hash % stack_count] }
 }
 
-pub fn Buckets.set(edit self, edit buffer: [u8], hash: u32, value: u32) {
+internal fn Buckets.set(edit self, edit buffer: [u8], hash: u32, value: u32) {
   if @is_in_buffer() {
     buffer.store_le32(@position(hash), value)
   } else {
@@ -34,14 +34,14 @@ pub fn Buckets.set(edit self, edit buffer: [u8], hash: u32, value: u32) {
 }
 
 // Whether the buckets are out of the next entry's way, and as many as they should be.
-pub fn Buckets.suit(self, gap: Gap, string_count: Size) -> Bool {
+internal fn Buckets.suit(self, gap: Gap, string_count: Size) -> Bool {
   is_in_the_way = @is_in_buffer() and (@start < gap.start or @end() > gap.end)
   not is_in_the_way and not should_grow(@count, gap, string_count)
 }
 
 // Moves the buckets to the middle of the gap, or to the stack. Returns true if their count changed,
 // which empties them. The bytes that they leave are zeroed, so the caller learns nothing of hashes.
-pub fn Buckets.refit(edit self, edit buffer: [u8], gap: Gap, string_count: Size) -> Bool {
+internal fn Buckets.refit(edit self, edit buffer: [u8], gap: Gap, string_count: Size) -> Bool {
   var count = @count
   while should_grow(count, gap, string_count) { count *= resize_factor }
   while count > stack_count and not fits(count, gap) { count /= resize_factor }
@@ -60,7 +60,7 @@ pub fn Buckets.refit(edit self, edit buffer: [u8], gap: Gap, string_count: Size)
 }
 
 // Zeroes whatever part of the buffer was borrowed.
-pub fn Buckets.release(self, edit buffer: [u8]) {
+internal fn Buckets.release(self, edit buffer: [u8]) {
   if @is_in_buffer() { buffer[@start..@end()].fill(0) }
 }
 

@@ -4,13 +4,13 @@ const golden_ratio: u64 = 0x9e37_79b9_7f4a_7c15
 const root_of_three: u64 = 0xbb67_ae85_84ca_a73b
 
 // Both factors of each product are keyed, so that a string can't zero one without knowing the seed.
-pub type Hasher { left_key: u64, right_key: u64 }
+internal type Hasher { left_key: u64, right_key: u64 }
 
-pub fn Hasher.new(seed: u64) -> Hasher {
+internal fn Hasher.new(seed: u64) -> Hasher {
   Hasher { left_key: seed ^ golden_ratio, right_key: fold(seed ^ root_of_three, golden_ratio) }
 }
 
-pub inline fn Hasher.hash(self, bytes: [u8]) -> u64 {
+internal inline fn Hasher.hash(self, bytes: [u8]) -> u64 {
   size = bytes.size
   var state = @right_key, left = u64(0), right = u64(0)
   if size >= 8 {

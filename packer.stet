@@ -6,17 +6,17 @@ import ./layout { Layout, Value }
 import ./string_pool { StringPool }
 
 // The records end at `front`. Each method must be given the same layout and buffer.
-pub type Packer { pub readonly count: Size = 0, front: Size = 0, strings: StringPool }
+internal type Packer { pub readonly count: Size = 0, front: Size = 0, strings: StringPool }
   claim if @count == 0 { @front == 0 and @strings.back == @strings.end }
 
-pub fn Packer.new(buffer_size: u32, hash_seed: u64) -> Packer {
+internal fn Packer.new(buffer_size: u32, hash_seed: u64) -> Packer {
   claim result.count == 0 and result.capacity() == buffer_size
 
   Packer { strings: StringPool.new(buffer_size, hash_seed) }
 }
 
 // Adds an entry that the layout accepts. If it doesn't fit, this writes nothing and returns false.
-pub fn Packer.add(edit self, layout: Layout, edit buffer: [u8], values: [Value]) -> Bool {
+internal fn Packer.add(edit self, layout: Layout, edit buffer: [u8], values: [Value]) -> Bool {
   claim if result {
     @count == old @count + 1
   } else {
@@ -62,13 +62,13 @@ fn Packer.gap_after(self, layout: Layout, size: Int) -> Gap {
 }
 
 // Makes the records readable, and returns their count. Nothing can be added afterward.
-pub fn Packer.finish(self, layout: Layout, edit buffer: [u8]) -> Size {
+internal fn Packer.finish(self, layout: Layout, edit buffer: [u8]) -> Size {
   @strings.finish(layout, edit buffer, @front)
   @count
 }
 
 // The size of the smallest buffer that holds this entry.
-pub fn size_alone(layout: Layout, values: [Value]) -> Int {
+internal fn size_alone(layout: Layout, values: [Value]) -> Int {
   claim result == layout.record_size + distinct_strings_size(values)
 
   shared_size(layout, values, _ => false)
@@ -109,7 +109,7 @@ fn shared_size(layout: Layout, values: [Value], is_stored: fn([u8]) -> Bool) -> 
   size
 }
 
-pub spec fn Packer.capacity(self) -> Int { @strings.end }
+internal spec fn Packer.capacity(self) -> Int { @strings.end }
 
 // The bytes that an entry's different strings take, with a zero after each.
 spec fn distinct_strings_size(values: [Value]) -> Int {

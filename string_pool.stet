@@ -20,7 +20,7 @@ import ./layout { Layout }
 type Link = u32
 
 // Each method must be given the same layout and buffer.
-pub type StringPool {
+internal type StringPool {
   pub readonly end: u32,
   pub readonly back: u32,
   hasher: Hasher,
@@ -29,12 +29,12 @@ pub type StringPool {
   buckets: Buckets = Buckets.new(),
 }
 
-pub fn StringPool.new(end: u32, hash_seed: u64) -> StringPool {
+internal fn StringPool.new(end: u32, hash_seed: u64) -> StringPool {
   position_mask = u32((1 << end.bit_width()) - 1) & ~3
   StringPool { end, back: end, hasher: Hasher.new(hash_seed), position_mask }
 }
 
-pub fn StringPool.has(self, layout: Layout, buffer: [u8], string: [u8]) -> Bool {
+internal fn StringPool.has(self, layout: Layout, buffer: [u8], string: [u8]) -> Bool {
   claim if @back == @end { not result }
 
   // This saves hashing a huge string that's about to be turned away.
@@ -43,10 +43,16 @@ pub fn StringPool.has(self, layout: Layout, buffer: [u8], string: [u8]) -> Bool 
 }
 
 // Whether an entry that leaves this gap can be written without a call to `prepare`.
-pub fn StringPool.is_prepared(self, gap: Gap) -> Bool { @buckets.suit(gap, @count) }
+internal fn StringPool.is_prepared(self, gap: Gap) -> Bool { @buckets.suit(gap, @count) }
 
 // Gets the hash table ready for an entry that leaves this gap. The records so far end at `front`.
-pub fn StringPool.prepare(edit self, layout: Layout, edit buffer: [u8], front: Size, gap: Gap) {
+internal fn StringPool.prepare(
+  edit self,
+  layout: Layout,
+  edit buffer: [u8],
+  front: Size,
+  gap: Gap,
+) {
   if @is_prepared(gap) { return }
   were_emptied = @buckets.refit(edit buffer, gap, @count)
   if not were_emptied { return }
@@ -64,7 +70,13 @@ pub fn StringPool.prepare(edit self, layout: Layout, edit buffer: [u8], front: S
 
 // Writes the field at `at`, and stores its string if that's new. The caller has checked that
 // there's room, and must write every string field, in order, by this or by `put_absent`.
-pub inline fn StringPool.put(edit self, layout: Layout, edit buffer: [u8], at: Size, string: [u8]) {
+internal inline fn StringPool.put(
+  edit self,
+  layout: Layout,
+  edit buffer: [u8],
+  at: Size,
+  string: [u8],
+) {
   hash = @hasher.hash(string)
   if @find(layout, buffer, string, hash) is some(first_user) {
     buffer.store_le32(at + 4, first_user)
@@ -79,10 +91,12 @@ pub inline fn StringPool.put(edit self, layout: Layout, edit buffer: [u8], at: S
   buffer.store_le32(at, @back)
 }
 
-pub fn StringPool.put_absent(self, edit buffer: [u8], at: Size) { buffer.store_le64(at, @back) }
+internal fn StringPool.put_absent(self, edit buffer: [u8], at: Size) {
+  buffer.store_le64(at, @back)
+}
 
 // Gives each string field below `front` its final offset and size. The pool can't be used again.
-pub fn StringPool.finish(self, layout: Layout, edit buffer: [u8], front: Size) {
+internal fn StringPool.finish(self, layout: Layout, edit buffer: [u8], front: Size) {
   @buckets.release(edit buffer)
   var previous_back = @end
   each_string_field(layout, front, at => {
