@@ -6,13 +6,15 @@ test "strings that share a bucket and a tag are still told apart" {
 
   // Each run of zeros looks like the start of every longer one, terminator and all.
   zeros = [u8(0); 400]
-  var size = 0
-  each_string_field(layout, 100 * layout.record_size, at => {
+  sizes = List.filled_by(200, i => 2 * i) + List.filled_by(400, i => i)
+  var done = 0
+  each_string_field(layout, 300 * layout.record_size, at => {
+    size = sizes[done]
+    expected_back = pool.back - (if sizes[..done].has(size) { 0 } else { size + 1 })
     pool.put(layout, edit buffer, at, zeros[..size])
-    size += 2
+    expect pool.back == expected_back
+    done += 1
   })
 
-  for other in 0..400 {
-    expect pool.has(layout, buffer, zeros[..other]) == (other % 2 == 0)
-  }
+  expect done == sizes.size
 }
