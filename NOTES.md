@@ -20,3 +20,5 @@
   isn't listed, and can't spoil a retry. Any token is accepted, and keys aren't hidden from callers.
 - The unused middle of a buffer is left as it was if the buffer is 128 KiB or less. In a larger one,
   some of it may be zeroed.
+- A call that fails leaves the buffer as if the list had ended before the failure. So the entries
+  that were packed are still there, and no byte depends on `hash_seed`.

@@ -58,10 +58,11 @@ FillError is Shown {
 // Packs the entries from `token` on, and stops before the first that can't fit. A buffer that's too
 // small for any, even an empty one, gets a count of 0 and the size to retry with.
 //
-// After a failure the buffer holds no reply, and the same token can be used again.
+// After a failure the buffer holds no reply, and the same token can be used again. The entries that
+// were packed by then are left in it.
 //
 // If strangers choose the strings, pass a random `hash_seed`, or they could slow a call down with
-// strings whose hashes collide. The seed makes no difference to the reply.
+// strings whose hashes collide. The seed makes no difference to what's left in the buffer.
 pub fn fill<S: Source>(
   entry_layout: Layout,
   source: S,
@@ -75,7 +76,11 @@ pub fn fill<S: Source>(
   source.entries_from(
     u64(token),
     (key, values) => call.offer(entry_layout, edit buffer, key, values),
-  )
+  ) catch failure {
+    // Until it's finished, the buffer holds the hash table, which could give the seed away.
+    _ = call.packer.finish(entry_layout, edit buffer)
+    fail failure
+  }
 
   call.finish(entry_layout, edit buffer)
 }

@@ -1,5 +1,5 @@
 // Compares `fill`, byte for byte, with a plain version that allocates freely.
-import listing { Kind, Layout, Next, Reader, Reply, Token }
+import listing { Kind, Layout, Next, Reader, Reply, Source, Token, Value }
 import random
 import ./rows { Cell, Row, Rows }
 
@@ -59,6 +59,15 @@ fn plain_fill(rows: Rows, token: Token, size: Size) -> Expected {
   Expected { reply, front, back: strings.reversed().flatten() }
 }
 
+// The buffer was filled with 0xee before the call.
+fn expect_only(expected: Expected, buffer: [u8]) {
+  expect buffer.starts_with(expected.front) and buffer.ends_with(expected.back)
+
+  // Nothing of the entry that didn't fit is left in the middle. A large reply may zero some of it.
+  middle = buffer[expected.front.size..buffer.size - expected.back.size]
+  expect middle.all(byte => byte == 0xee or (byte == 0 and buffer.size > 128 * 1024))
+}
+
 // Makes one call, checks all that it wrote, and returns its reply.
 fn checked_fill(rows: Rows, token: Token, size: Size, hash_seed: u64 = 0) -> Reply {
   layout = Layout.new(rows.kinds)
@@ -67,11 +76,7 @@ fn checked_fill(rows: Rows, token: Token, size: Size, hash_seed: u64 = 0) -> Rep
 
   expected = plain_fill(rows, token, size)
   expect reply == expected.reply
-  expect buffer.starts_with(expected.front) and buffer.ends_with(expected.back)
-
-  // Nothing of the entry that didn't fit is left in the middle. A large reply may zero some of it.
-  middle = buffer[expected.front.size..size - expected.back.size]
-  expect middle.all(byte => byte == 0xee or (byte == 0 and size > 128 * 1024))
+  expect_only(expected, buffer)
 
   reader = Reader.new(layout, buffer, reply.count)
   skipped = rows.all.count(row => row.key < u64(token))
@@ -146,4 +151,34 @@ test "one entry may need all of the room that the hash table has" {
   rows.put(Row { key: 2001, cells: [rows.all[9].cells[0], Cell {}, huge, huge] })
   count = if spare < 0 { 2000 } else if spare == 0 { 2001 } else { 2002 }
   expect checked_fill(rows, listing.start, 400_000).count == count
+}
+
+data Outage {}
+
+// Offers its rows, and then fails.
+data Failing { rows: Rows }
+
+Failing is Source {
+  fn entries_from(self, first_key: u64, offer: fn(u64, [Value]) -> Bool) fails Outage {
+    @rows.entries_from(first_key, offer)
+    fail Outage {}
+  }
+}
+
+// The first size is full before the source fails, and the second has the hash table in its middle.
+test "a source that fails leaves nothing of the hash table in the buffer" {
+  rows = many_rows(5000, 1)
+  var buffer = List.filled(each(4096, 1_000_000), u8(0xee))
+  layout = Layout.new(rows.kinds)
+  expect listing.fill(layout, Failing { rows }, listing.start, edit buffer, 77) fails Outage {}
+  expect_only(plain_fill(rows, listing.start, buffer.size), buffer)
+}
+
+test "an entry that's refused leaves nothing of itself or the hash table in the buffer" {
+  rows = many_rows(5000, 1)
+  disordered = Rows { ..rows, all: rows.all + [many_rows(1, 9).all[0]] }
+  var buffer = List.filled(1_000_000, u8(0xee))
+  layout = Layout.new(rows.kinds)
+  expect listing.fill(layout, disordered, listing.start, edit buffer, 77) fails :out_of_order(0)
+  expect_only(plain_fill(rows, listing.start, buffer.size), buffer)
 }
