@@ -111,3 +111,37 @@ test "a source's failure isn't mistaken for the end of its list" {
   var buffer = [u8(0); 100]
   expect fill(printer_layout, Offline {}, start, edit buffer) fails Offline {}
 }
+
+// A source that fails with the key that it was asked to start from.
+data Echo {}
+data AskedFor { first_key: u64 }
+
+Echo is Source {
+  fn entries_from(self, first_key: u64, _offer: fn(u64, [Value]) -> Bool) fails AskedFor {
+    fail AskedFor { first_key }
+  }
+}
+
+test "the source is told where to resume" {
+  first_key = each(0, 7, u64.max_value())
+  var buffer = [u8(0); 100]
+  expect fill(printer_layout, Echo {}, Token(first_key), edit buffer) fails AskedFor { first_key }
+}
+
+// A source that offers these keys, and fails with the answers that it got.
+data Asking { keys: List<u64> }
+data Answers { all: List<Bool> }
+
+Asking is Source {
+  fn entries_from(self, _first_key: u64, offer: fn(u64, [Value]) -> Bool) fails Answers {
+    fail Answers { all: @keys.map(key => offer(key, [:uint16(1), :absent, :absent])) }
+  }
+}
+
+test "the source is told to stop once the buffer is full, or an entry is refused" {
+  var buffer = [u8(0); 40]
+  source = Asking { keys: [0, 1, 2, each(3, 2), 4] }
+  expect fill(printer_layout, source, Token(1), edit buffer) fails Answers {
+    all: [true, true, true, false, false],
+  }
+}
