@@ -18,3 +18,14 @@ test "strings that share a bucket and a tag are still told apart" {
 
   expect done == sizes.size
 }
+
+test "each bit of the seed changes where a string is kept in the hash table" {
+  layout = Layout.new([:string])
+  var tables = List<Buckets>()
+  for seed in List.filled_by(64, bit => u64(1) << bit) + [0] {
+    var buffer = [u8(0); 16], pool = StringPool.new(16, seed)
+    pool.put(layout, edit buffer, 0, "ann")
+    expect not tables.has(pool.buckets)
+    tables.push(pool.buckets)
+  }
+}

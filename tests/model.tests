@@ -132,18 +132,44 @@ fn many_rows(count: Size, name_size: Size) -> Rows {
   rows
 }
 
+// Whether these rows take the hash table into the buffer, where it leaves zeros behind.
+fn borrows_middle(rows: Rows, size: Size) -> Bool {
+  var buffer = List.filled(size, u8(0xee))
+  _ = listing.fill(Layout.new(rows.kinds), rows, listing.start, edit buffer)
+  expected = plain_fill(rows, listing.start, size)
+  buffer[expected.front.size..size - expected.back.size].has(0)
+}
+
 test "a reply is the same when its hash table grows into the buffer, moves and shrinks" {
   set_time_limit(120s)
   (count, name_size) = each((30_000, 1), (12_000, 80))
+  expect borrows_middle(many_rows(2000, name_size), 1_000_003)
   expect checked_fill(many_rows(count, name_size), listing.start, 1_000_003).next is not none
 }
 
 test "a list may end while the hash table is in the buffer" {
-  expect checked_fill(many_rows(3000, 1), listing.start, 400_000).next is none
+  rows = many_rows(3000, 1)
+  expect borrows_middle(rows, 400_000)
+  expect checked_fill(rows, listing.start, 400_000).next is none
+}
+
+test "the hash table stays out of a buffer of 128 KiB, however many strings there are" {
+  var rows = Rows { kinds: [:string] }
+  for i in 0..3000 {
+    rows.all.push(Row { key: u64(i), cells: [Cell { string: u16(i).le_bytes().list() }] })
+  }
+
+  expect not borrows_middle(rows, 128 * 1024)
+}
+
+test "strings are shared between records that are megabytes into the buffer" {
+  set_time_limit(120s)
+  expect checked_fill(many_rows(80_000, 1), listing.start, 2_500_000).next is not none
 }
 
 test "one entry may need all of the room that the hash table has" {
   var rows = many_rows(2000, 7)
+  expect borrows_middle(rows, 400_000)
   room = 400_000 - 2000 * (28 + 8) - 28 - 1
   spare = each(-1, 0, 28, 50_000)
   huge = Cell { string: List.filled(room - spare, u8('x')) }
