@@ -3,6 +3,8 @@
 // A few of them fit on the stack, and that's enough for most replies. A reply with many strings
 // borrows the free middle of the buffer for more, and gives it back as the two ends close in.
 
+import ./regions { same_within, word }
+
 const stack_count = 2048
 const bucket_size = 4
 
@@ -14,18 +16,36 @@ internal data Gap { start: Int, end: Int }
 
 // The count is a power of two. If it's above stack_count, the buckets are in the buffer at `start`.
 internal type Buckets {
-  count: Size = stack_count,
+  pub readonly count: Size = stack_count,
   start: Size = 0,
   on_stack: [u32; stack_count] = [0; stack_count],
 }
+  claim @count > 0
 
-internal fn Buckets.new() -> Buckets { Buckets {} }
+internal fn Buckets.new() -> Buckets {
+  claim not result.is_in_buffer() and every head in result.on_stack { head == 0 }
+
+  Buckets {}
+}
 
 internal fn Buckets.get(self, buffer: [u8], hash: u32) -> u32 {
+  claim result == @head(buffer, hash)
+
   if @is_in_buffer() { buffer.load_le32(@position(hash)) } else { @on_stack[hash % stack_count] }
 }
 
 internal fn Buckets.set(edit self, edit buffer: [u8], hash: u32, value: u32) {
+  claim every other: u32 {
+    @head(buffer, other)
+      == if bucket_of(@count, other) == bucket_of(@count, hash) {
+        value
+      } else {
+        (old self).head(old buffer, other)
+      }
+  }
+
+  claim every at in 0..buffer.size { @cover(at) or buffer[at] == (old buffer)[at] }
+
   if @is_in_buffer() {
     buffer.store_le32(@position(hash), value)
   } else {
@@ -35,6 +55,8 @@ internal fn Buckets.set(edit self, edit buffer: [u8], hash: u32, value: u32) {
 
 // Whether the buckets are out of the next entry's way, and as many as they should be.
 internal fn Buckets.suit(self, gap: Gap, string_count: Size) -> Bool {
+  claim if result { @lie_within(gap.start, gap.end) }
+
   is_in_the_way = @is_in_buffer() and (@start < gap.start or @end() > gap.end)
   not is_in_the_way and not should_grow(@count, gap, string_count)
 }
@@ -42,8 +64,22 @@ internal fn Buckets.suit(self, gap: Gap, string_count: Size) -> Bool {
 // Moves the buckets to the middle of the gap, or to the stack. Returns true if their count changed,
 // which empties them. The bytes that they leave are zeroed, so the caller learns nothing of hashes.
 internal fn Buckets.refit(edit self, edit buffer: [u8], gap: Gap, string_count: Size) -> Bool {
+  claim if gap.start >= 0 { @lie_within(gap.start, gap.end) }
+  claim result == (@count != old @count)
+  claim every hash: u32 {
+    @head(buffer, hash) == if result { 0 } else { (old self).head(old buffer, hash) }
+  }
+
+  claim @moved_cleanly(buffer, old self, old buffer)
+  claim terminates
+
   var count = @count
-  while should_grow(count, gap, string_count) { count *= resize_factor }
+  while should_grow(count, gap, string_count) {
+    decreases gap.end - gap.start - count
+
+    count *= resize_factor
+  }
+
   while count > stack_count and not fits(count, gap) { count /= resize_factor }
 
   size = count * bucket_size
@@ -61,10 +97,18 @@ internal fn Buckets.refit(edit self, edit buffer: [u8], gap: Gap, string_count: 
 
 // Zeroes whatever part of the buffer was borrowed.
 internal fn Buckets.release(self, edit buffer: [u8]) {
+  claim every at in 0..buffer.size {
+    buffer[at] == if @cover(at) { 0 } else { (old buffer)[at] }
+  }
+
   if @is_in_buffer() { buffer[@start..@end()].fill(0) }
 }
 
 fn Buckets.move(edit self, edit buffer: [u8], start: Size) {
+  proved require @is_in_buffer()
+  claim @start == start and @moved_cleanly(buffer, old self, old buffer)
+  claim every hash: u32 { @head(buffer, hash) == (old self).head(old buffer, hash) }
+
   (old_start, old_end) = (@start, @end())
   buffer.copy_items(old_start, start, old_end - old_start)
   @start = start
@@ -86,3 +130,42 @@ fn should_grow(count: Size, gap: Gap, string_count: Size) -> Bool {
 
 // A quarter of the gap is kept spare, so that many entries are written between two moves.
 fn fits(count: Size, gap: Gap) -> Bool { count * bucket_size <= (gap.end - gap.start) / 4 * 3 }
+
+internal spec fn Gap.is_real(self) -> Bool { 0 <= @start <= @end < 1 << 32 }
+
+internal spec fn bucket_of(count: Int, hash: u32) -> Int {
+  opaque
+
+  claim 0 <= result < max(count, stack_count)
+
+  if count > stack_count { Int(hash) & (count - 1) } else { hash % stack_count }
+}
+
+// What's in this hash's bucket.
+internal spec fn Buckets.head(self, buffer: [u8], hash: u32) -> u32 {
+  bucket = bucket_of(@count, hash)
+  if @is_in_buffer() { word(buffer, @start + bucket * bucket_size) } else { @on_stack[bucket] }
+}
+
+// Whether they've borrowed this byte of the buffer.
+internal spec fn Buckets.cover(self, at: Int) -> Bool {
+  @is_in_buffer() and @start <= at < @start + @count * bucket_size
+}
+
+internal spec fn Buckets.lie_within(self, from: Int, to: Int) -> Bool {
+  if @is_in_buffer() { from <= @start and @start + @count * bucket_size <= to }
+}
+
+// The bytes that they gave back are zero, and those that they never had are unchanged.
+internal spec fn Buckets.moved_cleanly(self, buffer: [u8], earlier: Buckets, before: [u8]) -> Bool {
+  buffer.size == before.size and every at in 0..buffer.size {
+    @cover(at) or buffer[at] == if earlier.cover(at) { 0 } else { before[at] }
+  }
+}
+
+internal proof fn same_heads(buckets: Buckets, a: [u8], b: [u8], from: Int, to: Int) {
+  require buckets.lie_within(from, to), same_within(a, b, from, to)
+  claim every hash: u32 { buckets.head(a, hash) == buckets.head(b, hash) }
+
+  regions.same_words(a, b, from, to)
+}
