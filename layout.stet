@@ -1,5 +1,7 @@
 // Describes an entry's fixed record: which fields it has, and where each one is.
 
+part proofs/layout
+
 // A string's field is two 32-bit numbers: its offset from the start of the buffer, and its size.
 pub table Kind | size: Size | alignment: Size {
   uint8        | 1          | 1
@@ -24,6 +26,11 @@ pub type Layout {
   claim @record_size > 0
   claim every field in @fields { field.offset + field.kind.size <= @record_size }
   claim are_apart(@fields)
+  claim not @fields.is_empty()
+  claim @string_offsets == offsets_of_strings(@fields)
+  claim every field in @fields {
+    if field.kind == :string { field.offset % 4 == 0 and @record_size % 4 == 0 }
+  }
 
 // Places the fields in the order given, with the padding that a 64-bit C compiler would add.
 // This allocates, unless it's the value of a `const`, which is worked out at build time.
@@ -55,6 +62,8 @@ pub fn Layout.new(kinds: [Kind]) -> Layout {
 
 // Whether there's one value for each field, and each is of its field's kind.
 pub fn Layout.accepts(self, values: [Value]) -> Bool {
+  claim result == @matches(values)
+
   if values.size != @fields.size { return false }
   for i, field in @fields {
     if values[i].kind() != field.kind { return false }
@@ -88,4 +97,38 @@ spec fn Kind.is_aligned(self, offset: Int) -> Bool {
     :uint32 | :string => offset % 4 == 0
     :uint64 => offset % 8 == 0
   }
+}
+
+pub spec fn Layout.matches(self, values: [Value]) -> Bool {
+  values.size == @fields.size and every i, value in values { value.kind() == @fields[i].kind }
+}
+
+spec fn offsets_of_strings(fields: [Field]) -> [Size] {
+  fields.filter(field => field.kind == :string).map(field => field.offset)
+}
+
+// Where a field is in a buffer, if the fields of all the records are numbered from 0.
+internal spec fn Layout.field_position(self, number: Int) -> Int {
+  opaque
+
+  if number < 0 { return 0 }
+  number / @fields.size * @record_size + @fields[number % @fields.size].offset
+}
+
+// The same, if only the string fields are numbered.
+internal spec fn Layout.string_position(self, number: Int) -> Int {
+  opaque
+
+  per_record = @string_offsets.size
+  if number < 0 or per_record == 0 { return 0 }
+  number / per_record * @record_size + @string_offsets[number % per_record]
+}
+
+// How many of a record's first fields are strings.
+internal spec fn Layout.strings_among(self, field_count: Int) -> Int {
+  opaque
+
+  claim result >= 0
+
+  if 0 <= field_count <= @fields.size { offsets_of_strings(@fields[..field_count]).size } else { 0 }
 }

@@ -1,0 +1,53 @@
+// Lemmas about where fields are, which keep multiplication out of the other proofs.
+part of layout
+
+proof fn divides(quotient: Int, divisor: Int, remainder: Int) {
+  require quotient >= 0, 0 <= remainder < divisor
+  claim (quotient * divisor + remainder) / divisor == quotient
+  claim (quotient * divisor + remainder) % divisor == remainder
+}
+
+internal proof fn Layout.field_is_at(self, record: Int, i: Int) {
+  require record >= 0, 0 <= i < @fields.size
+  claim @field_position(record * @fields.size + i) == record * @record_size + @fields[i].offset
+
+  divides(record, @fields.size, i)
+}
+
+internal proof fn Layout.string_is_at(self, record: Int, i: Int) {
+  require record >= 0, 0 <= i < @string_offsets.size
+  claim @string_position(record * @string_offsets.size + i)
+    == record * @record_size + @string_offsets[i]
+
+  divides(record, @string_offsets.size, i)
+}
+
+internal proof fn Layout.counts_strings(self, i: Int) {
+  require 0 <= i < @fields.size
+  claim @strings_among(0) == 0 and @strings_among(@fields.size) == @string_offsets.size
+  claim @strings_among(i + 1) == @strings_among(i) + if @fields[i].kind == :string { 1 } else { 0 }
+  claim if @fields[i].kind == :string {
+    @string_offsets.get(@strings_among(i)) == @fields[i].offset
+  }
+
+  prove @fields[..i + 1] == @fields[..i] + [@fields[i]]
+  prove @fields == @fields[..i + 1] + @fields[i + 1..]
+  prove @string_offsets
+    == offsets_of_strings(@fields[..i + 1]) + offsets_of_strings(@fields[i + 1..])
+}
+
+proof fn Layout.string_offsets_rise(self) {
+  claim every offset in @string_offsets {
+    offset + 8 <= @record_size and offset % 4 == 0 and @record_size % 4 == 0
+  }
+
+  claim every later in 0..@string_offsets.size {
+    every earlier in 0..later { @string_offsets[earlier] + 8 <= @string_offsets[later] }
+  }
+}
+
+internal proof fn Layout.string_is_aligned(self, number: Int) {
+  claim @string_position(number) % 4 == 0
+
+  @string_offsets_rise()
+}
