@@ -17,7 +17,7 @@ internal data Gap { start: Int, end: Int }
 // The count is a power of two. If it's above stack_count, the buckets are in the buffer at `start`.
 internal type Buckets {
   pub readonly count: Size = stack_count,
-  start: Size = 0,
+  pub readonly start: Size = 0,
   on_stack: [u32; stack_count] = [0; stack_count],
 }
   claim @count > 0

@@ -11,6 +11,8 @@ internal fn Hasher.new(seed: u64) -> Hasher {
 }
 
 internal inline fn Hasher.hash(self, bytes: [u8]) -> u64 {
+  claim never panics
+
   size = bytes.size
   var state = @right_key, left = u64(0), right = u64(0)
   if size >= 8 {

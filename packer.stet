@@ -34,7 +34,7 @@ internal fn Packer.add(edit self, layout: Layout, edit buffer: [u8], values: [Va
     size = shared_size(layout, values, string => @strings.has(layout, buffer, string))
     gap = @gap_after(layout, size)
     if gap.start > gap.end { return false }
-    @strings.prepare(layout, edit buffer, @front, gap)
+    @strings.prepare(layout, edit buffer, @count, gap)
   }
 
   // Padding is zeroed, so that a record holds nothing from the buffer's last use.
@@ -63,7 +63,7 @@ fn Packer.gap_after(self, layout: Layout, size: Int) -> Gap {
 
 // Makes the records readable, and returns their count. Nothing can be added afterward.
 internal fn Packer.finish(self, layout: Layout, edit buffer: [u8]) -> Size {
-  @strings.finish(layout, edit buffer, @front)
+  @strings.finish(layout, edit buffer, @count)
   @count
 }
 

@@ -11,9 +11,12 @@
 // Here back is where the strings began just after the field was written. So a field is a first
 // user if its back is below the previous string field's, and its string lies between the two.
 
-import ./buckets { Buckets, Gap }
+part proofs/string_pool
+
+import ./buckets { Buckets, Gap, bucket_of, same_heads }
 import ./hasher { Hasher }
 import ./layout { Layout }
+import ./regions { same_outside, same_within, same_words, word }
 
 // A link is the position of a field's second word, so it's never 0. The bits that a position
 // doesn't need hold part of the string's hash, which rules out most nodes without a comparison.
@@ -26,16 +29,41 @@ internal type StringPool {
   hasher: Hasher,
   position_mask: u32,
   count: Size = 0,
-  buckets: Buckets = Buckets.new(),
+  pub readonly buckets: Buckets = Buckets.new(),
+  pub readonly slots: ProofOnly<List<Slot>> = proof_only([]),
+}
+
+// What the proofs remember of a string field. `first` is the number of the slot that first used its
+// string, or -1 if it's absent. The strings began at `end` before it was written, and `back` after.
+internal spec data Slot {
+  at: Int,
+  back: Int,
+  end: Int,
+  first: Int = -1,
+  string: List<u8> = [],
+  offset: Int = 0,
+  hash: u64 = 0,
+  link: u32 = 0,
 }
 
 internal fn StringPool.new(end: u32, hash_seed: u64) -> StringPool {
+  claim result.end == end and result.back == end and result.slots.is_empty()
+  claim result.buckets.lie_within(0, 0)
+  claim every layout: Layout {
+    every buffer: List<u8> {
+      if end <= buffer.size { result.is_sound(layout, buffer) }
+    }
+  }
+
   position_mask = u32((1 << end.bit_width()) - 1) & ~3
   StringPool { end, back: end, hasher: Hasher.new(hash_seed), position_mask }
 }
 
 internal fn StringPool.has(self, layout: Layout, buffer: [u8], string: [u8]) -> Bool {
   claim if @back == @end { not result }
+  claim if @is_sound(layout, buffer) { result == @holds(string) }
+
+  proof if @is_sound(layout, buffer) and @holds(string) { @has_first_user(layout, string) }
 
   // This saves hashing a huge string that's about to be turned away.
   if string.size >= @end - @back { return false }
@@ -45,27 +73,75 @@ internal fn StringPool.has(self, layout: Layout, buffer: [u8], string: [u8]) -> 
 // Whether an entry that leaves this gap can be written without a call to `prepare`.
 internal fn StringPool.is_prepared(self, gap: Gap) -> Bool { @buckets.suit(gap, @count) }
 
-// Gets the hash table ready for an entry that leaves this gap. The records so far end at `front`.
+// Gets the hash table ready for an entry that leaves this gap.
 internal fn StringPool.prepare(
   edit self,
   layout: Layout,
   edit buffer: [u8],
-  front: Size,
+  record_count: Size,
   gap: Gap,
 ) {
+  spec was_ready = (old self).is_sound(layout, old buffer)
+    and old @slots.size == record_count * layout.string_offsets.size
+    and end_by(old @slots, gap.start)
+    and 0 <= gap.start
+    and gap.end <= old @back
+
+  claim if was_ready {
+    @is_sound(layout, buffer) and @buckets.lie_within(gap.start, gap.end)
+  }
+
+  claim if was_ready {
+    every at in 0..buffer.size {
+      owns(@slots, at)
+        or @buckets.cover(at)
+        or buffer[at] == if (old @buckets).cover(at) { 0 } else { (old buffer)[at] }
+    }
+  }
+
   if @is_prepared(gap) { return }
   were_emptied = @buckets.refit(edit buffer, gap, @count)
+  proof if was_ready { @survives_refit(layout, buffer, old self, old buffer) }
   if not were_emptied { return }
 
+  spec emptied = buffer
   var previous_back = @end
-  each_string_field(layout, front, at => {
-    back = buffer.load_le32(at)
-    if back < previous_back {
-      @insert(edit buffer, at, @hasher.hash(buffer[back..previous_back - 1]))
+  for record in 0..record_count {
+    spec done = record * layout.string_offsets.size
+
+    invariant identical(self, StringPool { ..old self, buckets: @buckets })
+    invariant if was_ready {
+      @is_rehashing(layout, buffer, done, previous_back) and @only_links_differ(buffer, emptied)
     }
 
-    previous_back = back
-  })
+    for i, offset in layout.string_offsets {
+      invariant if was_ready {
+        @is_rehashing(layout, buffer, done + i, previous_back)
+          and @only_links_differ(buffer, emptied)
+      }
+
+      proof layout.string_is_at(record, i)
+      prove done + i < record_count * layout.string_offsets.size
+      at = record * layout.record_size + offset
+      back = buffer.load_le32(at)
+      spec (earlier, before) = (self, buffer)
+      prove if was_ready {
+        at == @slots[done + i].at
+          and back == @slots[done + i].back
+          and previous_back == @slots[done + i].end
+      }
+
+      if back < previous_back {
+        prove if was_ready { buffer[back..previous_back - 1] == @slots[done + i].string }
+        @insert(edit buffer, at, @hasher.hash(buffer[back..previous_back - 1]))
+        proof if was_ready { @rehashes_slot(layout, buffer, earlier, before, done + i) }
+      } else {
+        proof if was_ready { @skips_slot(buffer, done + i) }
+      }
+
+      previous_back = back
+    }
+  }
 }
 
 // Writes the field at `at`, and stores its string if that's new. The caller has checked that
@@ -77,64 +153,160 @@ internal inline fn StringPool.put(
   at: Size,
   string: [u8],
 ) {
+  spec room = if (old self).holds(string) { 0 } else { string.size + 1 }
+  spec was_ready = (old self).is_ready(layout, old buffer, at, room)
+
+  claim if was_ready { @is_sound(layout, buffer) and @back == old @back - room }
+  claim if was_ready {
+    @slots.last() is some(slot) and slot.first >= 0 and slot.string == string
+  }
+
+  claim @has_put(buffer, old self, old buffer, at)
+
   hash = @hasher.hash(string)
   if @find(layout, buffer, string, hash) is some(first_user) {
     buffer.store_le32(at + 4, first_user)
+    buffer.store_le32(at, @back)
+    @slots = proof_only(@slots + [Slot { ..@first_user(string), at, back: @back, end: @back }])
+    proof if was_ready { @adds_later_user(layout, buffer, old self, old buffer, at) }
   } else {
+    @slots = proof_only(@slots + [@new_slot(at, string, hash)])
     @back -= u32(string.size + 1)
     buffer[@back..@back + string.size].copy_from(string)
     buffer[@back + string.size] = 0
-    @insert(edit buffer, at, hash)
+    buffer.store_le32(at, @back)
     @count += 1
+    proof if was_ready {
+      @adds_first_user(layout, buffer, old self, old buffer, at, string)
+    }
+
+    spec (earlier, before) = (self, buffer)
+    @insert(edit buffer, at, hash)
+    proof if was_ready {
+      @rehashes_slot(layout, buffer, earlier, before, @slots.size - 1)
+    }
+  }
+}
+
+internal fn StringPool.put_absent(edit self, edit buffer: [u8], at: Size) {
+  claim @slots == old @slots + [Slot { at, back: @back, end: @back }]
+  claim @has_put(buffer, old self, old buffer, at)
+  claim every layout: Layout {
+    if (old self).is_ready(layout, old buffer, at, 0) { @is_sound(layout, buffer) }
+  } by {
+    @adds_later_user(layout, buffer, old self, old buffer, at)
   }
 
-  buffer.store_le32(at, @back)
-}
-
-internal fn StringPool.put_absent(self, edit buffer: [u8], at: Size) {
   buffer.store_le64(at, @back)
+  @slots = proof_only(@slots + [Slot { at, back: @back, end: @back }])
 }
 
-// Gives each string field below `front` its final offset and size. The pool can't be used again.
-internal fn StringPool.finish(self, layout: Layout, edit buffer: [u8], front: Size) {
-  @buckets.release(edit buffer)
-  var previous_back = @end
-  each_string_field(layout, front, at => {
-    back = buffer.load_le32(at)
-    link = buffer.load_le32(at + 4)
-    if back < previous_back {
-      buffer.store_le32(at + 4, previous_back - back - 1)
-      previous_back = back
-    } else {
-      // A first user comes before the others, so it's already final.
-      buffer.store_le64(at, if link == 0 { 0 } else { buffer.load_le64(@field_of(link)) })
+// Gives each string field its final offset and size. The pool can't be used again.
+internal fn StringPool.finish(self, layout: Layout, edit buffer: [u8], record_count: Size) {
+  spec was_ready =
+    @is_sound(layout, old buffer) and @slots.size == record_count * layout.string_offsets.size
+
+  claim if was_ready { are_final(@slots, buffer, @slots.size) }
+  claim if was_ready {
+    every at in 0..buffer.size {
+      owns(@slots, at) or buffer[at] == if @buckets.cover(at) { 0 } else { (old buffer)[at] }
     }
-  })
+  }
+
+  @buckets.release(edit buffer)
+  spec released = buffer
+  proof if was_ready { @survives_release(layout, buffer, old buffer) }
+  var previous_back = @end
+  for record in 0..record_count {
+    spec done = record * layout.string_offsets.size
+
+    invariant if was_ready { @is_finishing(buffer, released, done, previous_back) }
+
+    for i, offset in layout.string_offsets {
+      invariant if was_ready { @is_finishing(buffer, released, done + i, previous_back) }
+
+      proof layout.string_is_at(record, i)
+      prove done + i < record_count * layout.string_offsets.size
+      at = record * layout.record_size + offset
+      back = buffer.load_le32(at)
+      link = buffer.load_le32(at + 4)
+      spec before = buffer
+      proof if was_ready { @reads_slot(layout, buffer, done + i) }
+      if back < previous_back {
+        buffer.store_le32(at + 4, previous_back - back - 1)
+        previous_back = back
+      } else {
+        // A first user comes before the others, so it's already final.
+        buffer.store_le64(at, if link == 0 { 0 } else { buffer.load_le64(@field_of(link)) })
+      }
+
+      proof if was_ready { finishes_slot(@slots, buffer, before, done + i) }
+    }
+  }
 }
 
 // Returns a link to the string's first user.
 inline fn StringPool.find(self, layout: Layout, buffer: [u8], string: [u8], hash: u64) -> Link? {
+  spec is_ready = @is_sound(layout, buffer) and hash == hash_of(@hasher, string)
+
+  claim if is_ready {
+    result == if @holds(string) { @first_user(string).link } else { none }
+  }
+
   var link = @buckets.get(buffer, bucket_bits(hash))
+  spec var passed = Int(@slots.size)
   while link != 0 {
+    invariant if is_ready { @is_searching(string, passed, link) }
+
+    spec node = node_before(@slots, passed, @buckets.count, bucket_bits(hash))
+    proof if is_ready { @visits_node(layout, buffer, string, passed, link) }
     at = @field_of(link)
     if (link & ~@position_mask) == @tag(hash) and @stored(layout, buffer, at) == string {
       return link
     }
 
     link = buffer.load_le32(at + 4)
+    spec passed = node
   }
 
+  proof if is_ready { @misses(layout, string, passed) }
   none
 }
 
 // The string whose first user is the field at `at`.
 fn StringPool.stored(self, layout: Layout, buffer: [u8], at: Size) -> [u8] {
+  claim every number, slot in @slots {
+    if @is_sound(layout, buffer) and slot.at == at and slot.first == number {
+      result == slot.string
+    }
+  }
+
   previous_back = string_field_before(layout, at).map(before => buffer.load_le32(before)) else @end
+  prove every number, slot in @slots {
+    if @is_sound(layout, buffer) and slot.at == at {
+      previous_back == slot.end and word(buffer, at) == slot.back
+    }
+  } by {
+    @has_bounds(layout, buffer, number)
+  }
+
   buffer[buffer.load_le32(at)..previous_back - 1]
 }
 
 fn StringPool.insert(edit self, edit buffer: [u8], at: Size, hash: u64) {
+  claim if (old @buckets).lie_within(at + 8, buffer.size) {
+    @has_inserted(buffer, old self, old buffer, at, hash)
+  }
+
+  claim every other in 0..buffer.size {
+    at + 4 <= other < at + 8 or @buckets.cover(other) or buffer[other] == (old buffer)[other]
+  }
+
   buffer.store_le32(at + 4, @buckets.get(buffer, bucket_bits(hash)))
+  proof if @buckets.lie_within(at + 8, buffer.size) {
+    same_heads(@buckets, buffer, old buffer, at + 8, buffer.size)
+  }
+
   @buckets.set(edit buffer, bucket_bits(hash), u32(at + 4) | @tag(hash))
 }
 
@@ -142,21 +314,99 @@ fn StringPool.tag(self, hash: u64) -> u32 { u32.wrap(hash) & ~@position_mask }
 fn StringPool.field_of(self, link: Link) -> Size { Int(link & @position_mask) - 4 }
 fn bucket_bits(hash: u64) -> u32 { u32(hash >> 32) }
 
-// Visits the position of each string field in the records that end at `front`, in order.
-fn each_string_field(layout: Layout, front: Size, visit: fn(Size)) {
-  for record in 0..front by layout.record_size {
-    for offset in layout.string_offsets { visit(record + offset) }
-  }
-}
-
 // Takes the position of a string field in a buffer, and returns that of the one before it.
 fn string_field_before(layout: Layout, at: Size) -> Size? {
+  claim every number: Size {
+    if at == layout.string_position(number) {
+      if number == 0 {
+        result is none
+      } else {
+        result is some(before) and before == layout.string_position(number - 1)
+      }
+    }
+  } by {
+    layout.string_follows(number)
+  }
+
+  proof layout.string_offsets_rise()
   offset = at % layout.record_size
   var before = layout.string_offsets[layout.string_offsets.size - 1] - layout.record_size
-  for other in layout.string_offsets {
+  spec in_last_record = before
+  for i, other in layout.string_offsets {
+    invariant if i == 0 {
+      before == in_last_record
+    } else {
+      before == layout.string_offsets[i - 1] and before < offset
+    }
+
     if other >= offset { break }
     before = other
   }
 
   Size.of(at - offset + before)
+}
+
+internal spec fn StringPool.holds(self, string: [u8]) -> Bool {
+  any slot in @slots { slot.first >= 0 and slot.string == string }
+}
+
+// Whether this byte is part of a string field.
+internal spec fn owns(slots: [Slot], at: Int) -> Bool {
+  any slot in slots { slot.at <= at < slot.at + 8 }
+}
+
+internal spec fn end_by(slots: [Slot], limit: Int) -> Bool {
+  every slot in slots { slot.at + 8 <= limit }
+}
+
+// The buffer is as the top of this file describes it.
+internal spec fn StringPool.is_sound(self, layout: Layout, buffer: [u8]) -> Bool {
+  @is_intact(layout, buffer) and are_chained(@slots, @buckets, buffer, @slots.size)
+}
+
+// The next string field is at `at`, and nothing is in its way, or in that of `room` more bytes of
+// strings.
+internal spec fn StringPool.is_ready(
+  self,
+  layout: Layout,
+  buffer: [u8],
+  at: Int,
+  room: Int,
+) -> Bool {
+  @is_sound(layout, buffer)
+    and not layout.string_offsets.is_empty()
+    and at == layout.string_position(@slots.size)
+    and end_by(@slots, at)
+    and 0 <= at
+    and at + 8 <= @back - room
+    and @buckets.lie_within(at + 8, @back - room)
+}
+
+// One slot was added, and nothing was written outside its field, its string and the buckets.
+internal spec fn StringPool.has_put(
+  self,
+  buffer: [u8],
+  earlier: StringPool,
+  before: [u8],
+  at: Int,
+) -> Bool {
+  @slots.last() is some(slot)
+    and slot.at == at
+    and @slots == earlier.slots + [slot]
+    and buffer.size == before.size
+    and every other in 0..buffer.size {
+      at <= other < at + 8
+        or @back <= other < earlier.back
+        or @buckets.cover(other)
+        or buffer[other] == before[other]
+    }
+}
+
+// The first `count` fields have their string's offset and size.
+internal spec fn are_final(slots: [Slot], buffer: [u8], count: Int) -> Bool {
+  every number, slot in slots {
+    if number < count {
+      word(buffer, slot.at) == slot.offset and word(buffer, slot.at + 4) == slot.string.size
+    }
+  }
 }

@@ -7,16 +7,12 @@ test "strings that share a bucket and a tag are still told apart" {
   // Each run of zeros looks like the start of every longer one, terminator and all.
   zeros = [u8(0); 400]
   sizes = List.filled_by(200, i => 2 * i) + List.filled_by(400, i => i)
-  var done = 0
-  each_string_field(layout, 300 * layout.record_size, at => {
-    size = sizes[done]
+  for done, size in sizes {
+    at = done / 2 * layout.record_size + layout.string_offsets[done % 2]
     expected_back = pool.back - (if sizes[..done].has(size) { 0 } else { size + 1 })
     pool.put(layout, edit buffer, at, zeros[..size])
     expect pool.back == expected_back
-    done += 1
-  })
-
-  expect done == sizes.size
+  }
 }
 
 test "each bit of the seed changes where a string is kept in the hash table" {

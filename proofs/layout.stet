@@ -36,7 +36,7 @@ internal proof fn Layout.counts_strings(self, i: Int) {
     == offsets_of_strings(@fields[..i + 1]) + offsets_of_strings(@fields[i + 1..])
 }
 
-proof fn Layout.string_offsets_rise(self) {
+internal proof fn Layout.string_offsets_rise(self) {
   claim every offset in @string_offsets {
     offset + 8 <= @record_size and offset % 4 == 0 and @record_size % 4 == 0
   }
@@ -50,4 +50,30 @@ internal proof fn Layout.string_is_aligned(self, number: Int) {
   claim @string_position(number) % 4 == 0
 
   @string_offsets_rise()
+}
+
+// The string field before this one is in the same record, or is the last in the record before.
+internal proof fn Layout.string_follows(self, number: Int) {
+  require number >= 0, not @string_offsets.is_empty()
+
+  spec i = number % @string_offsets.size
+  spec start = @string_position(number) - @string_offsets[i]
+  claim @string_position(number) % @record_size == @string_offsets[i]
+  claim if number == 0 { start == 0 and i == 0 } else { @string_position(number - 1) >= 0 }
+  claim if number > 0 {
+    @string_position(number - 1)
+      == start
+        + if i > 0 {
+          @string_offsets[i - 1]
+        } else {
+          @string_offsets[@string_offsets.size - 1] - @record_size
+        }
+  }
+
+  record = number / @string_offsets.size
+  @string_offsets_rise()
+  @string_is_at(record, i)
+  divides(record, @record_size, @string_offsets[i])
+  if i > 0 { @string_is_at(record, i - 1) }
+  if i == 0 and number > 0 { @string_is_at(record - 1, @string_offsets.size - 1) }
 }
