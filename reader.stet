@@ -3,6 +3,7 @@
 
 must not panic
 
+import ./format { has_value }
 import ./layout { Layout, Value }
 
 pub type ReadError = too_short | damaged_string | no_such_entry | no_such_field | wrong_kind
@@ -34,6 +35,10 @@ pub fn Reader.new(layout: Layout, buffer: [u8], count: Size) -> Reader fails Rea
 // Entries and fields are numbered from 0. A string borrows the buffer.
 pub fn Reader.value(self, entry: Int, field: Int) -> Value fails ReadError {
   claim if succeeds { 0 <= entry < @count }
+  claim every value: Value {
+    if @shows(entry, field, value) { succeeds and result == value }
+  }
+
   claim never allocates
 
   if not (0 <= entry < @count) { fail :no_such_entry }
@@ -50,6 +55,16 @@ pub fn Reader.value(self, entry: Int, field: Int) -> Value fails ReadError {
 
 // Reads a number of any width.
 pub fn Reader.number(self, entry: Int, field: Int) -> u64 fails ReadError {
+  claim if @value(entry, field) returns value {
+    match value {
+      :uint8(number) => succeeds and result == number
+      :uint16(number) => succeeds and result == number
+      :uint32(number) => succeeds and result == number
+      :uint64(number) => succeeds and result == number
+      :string(_) | :absent => fails :wrong_kind
+    }
+  }
+
   claim never allocates
 
   match @value(entry, field) {
@@ -63,6 +78,14 @@ pub fn Reader.number(self, entry: Int, field: Int) -> u64 fails ReadError {
 
 // Reads a string, without the zero that follows it. Returns none if it's absent.
 pub fn Reader.string(self, entry: Int, field: Int) -> [u8]? fails ReadError {
+  claim if @value(entry, field) returns value {
+    match value {
+      :string(bytes) => succeeds and result == bytes
+      :absent => succeeds and result is none
+      else => fails :wrong_kind
+    }
+  }
+
   claim never allocates
 
   match @value(entry, field) {
@@ -77,4 +100,18 @@ fn Reader.follow(self, offset: u32, size: u32) -> Value fails ReadError {
   end = Int(offset) + size
   if offset < @count * @layout.record_size or @buffer.get(end) != 0 { fail :damaged_string }
   :string(@buffer[offset..end])
+}
+
+// The buffer has this value in that field, by the format's rules.
+spec fn Reader.shows(self, entry: Int, field: Int, value: Value) -> Bool {
+  0 <= entry < @count
+    and @layout.fields.get(field) is some(place)
+    and place.kind == value.kind()
+    and has_value(
+      @buffer,
+      entry * @layout.record_size + place.offset,
+      value,
+      @count * @layout.record_size,
+      @buffer.size,
+    )
 }

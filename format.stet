@@ -1,0 +1,42 @@
+// What the bytes of a reply mean. The packer is proved to write this, and the reader to read it.
+
+import ./layout { Layout, Value }
+import ./regions { word }
+
+// The buffer starts with a record for each of these entries, and their strings lie in `from..to`.
+internal spec fn has_entries(
+  buffer: [u8],
+  layout: Layout,
+  entries: [[Value]],
+  from: Int,
+  to: Int,
+) -> Bool {
+  entries.size * layout.record_size <= from <= to <= buffer.size
+    and every entry, values in entries {
+      layout.matches(values) and every i, field in layout.fields {
+        has_value(buffer, entry * layout.record_size + field.offset, values[i], from, to)
+      }
+    }
+}
+
+// The field at `at` has this value. If that's a string, it lies in `from..to`, and so does its
+// zero.
+internal spec fn has_value(buffer: [u8], at: Int, value: Value, from: Int, to: Int) -> Bool {
+  if at < 0 or at + value.kind().size > buffer.size { return false }
+  match value {
+    :uint8(number) => buffer[at] == number
+    :uint16(number) => buffer.load_le16(at) == number
+    :uint32(number) => buffer.load_le32(at) == number
+    :uint64(number) => buffer.load_le64(at) == number
+    :string(string) =>
+      word(buffer, at + 4) == string.size and has_string(buffer, word(buffer, at), string, from, to)
+    :absent => word(buffer, at) == 0 and word(buffer, at + 4) == 0
+  }
+}
+
+internal spec fn has_string(buffer: [u8], offset: Int, string: [u8], from: Int, to: Int) -> Bool {
+  from <= offset
+    and offset + string.size < to
+    and appears_at(buffer, string, offset)
+    and buffer.get(offset + string.size) == 0
+}
