@@ -107,15 +107,7 @@ spec fn offsets_of_strings(fields: [Field]) -> [Size] {
   fields.filter(field => field.kind == :string).map(field => field.offset)
 }
 
-// Where a field is in a buffer, if the fields of all the records are numbered from 0.
-internal spec fn Layout.field_position(self, number: Int) -> Int {
-  opaque
-
-  if number < 0 { return 0 }
-  number / @fields.size * @record_size + @fields[number % @fields.size].offset
-}
-
-// The same, if only the string fields are numbered.
+// Where a string field is in a buffer, if those of all the records are numbered from 0.
 internal spec fn Layout.string_position(self, number: Int) -> Int {
   opaque
 

@@ -1,24 +1,41 @@
 // Packs whole entries into a buffer: records upward from its start, and strings downward from its
 // end.
 
+part proofs/packer
+
 import ./buckets { Gap }
+import ./format { has_entries, has_value }
 import ./layout { Layout, Value }
-import ./string_pool { StringPool }
+import ./regions { same_outside, same_within }
+import ./string_pool { StringPool, are_final, end_by, owns }
 
 // The records end at `front`. Each method must be given the same layout and buffer.
-internal type Packer { pub readonly count: Size = 0, front: Size = 0, strings: StringPool }
+internal type Packer {
+  pub readonly count: Size = 0,
+  front: Size = 0,
+  strings: StringPool,
+  pub readonly entries: ProofOnly<List<List<Value>>> = proof_only([]),
+}
+  claim @entries.size == @count
   claim if @count == 0 { @front == 0 and @strings.back == @strings.end }
 
 internal fn Packer.new(buffer_size: u32, hash_seed: u64) -> Packer {
   claim result.count == 0 and result.capacity() == buffer_size
+  claim every layout: Layout {
+    every buffer: List<u8> {
+      if buffer_size <= buffer.size { result.is_sound(layout, buffer) }
+    }
+  }
 
   Packer { strings: StringPool.new(buffer_size, hash_seed) }
 }
 
 // Adds an entry that the layout accepts. If it doesn't fit, this writes nothing and returns false.
 internal fn Packer.add(edit self, layout: Layout, edit buffer: [u8], values: [Value]) -> Bool {
+  spec was_ready = (old self).is_sound(layout, old buffer) and layout.matches(values)
+
   claim if result {
-    @count == old @count + 1
+    @count == old @count + 1 and @entries == old @entries + [values]
   } else {
     identical(self, old self) and buffer == old buffer
   }
@@ -28,32 +45,89 @@ internal fn Packer.add(edit self, layout: Layout, edit buffer: [u8], values: [Va
     result == (size_alone(layout, values) <= (old self).capacity())
   }
 
+  claim if was_ready { @is_sound(layout, buffer) }
+  claim if was_ready {
+    result == (reply_size(layout, old @entries + [values]) <= @capacity())
+  }
+
+  spec packed = all_values(@entries)
+  spec last_back = @strings.end - distinct_strings_size(packed + values)
+  proof one_more_entry(layout, @entries, values)
+
   // Most entries would fit without sharing, which saves looking their strings up twice.
   least_gap = @gap_after(layout, unshared_size(layout, values))
   if least_gap.start > least_gap.end or not @strings.is_prepared(least_gap) {
-    size = shared_size(layout, values, string => @strings.has(layout, buffer, string))
+    size = shared_size(
+      layout,
+      values,
+      proof_only(packed),
+      string => @strings.has(layout, buffer, string),
+    )
+    prove if was_ready { size == layout.record_size + @strings.back - last_back }
     gap = @gap_after(layout, size)
     if gap.start > gap.end { return false }
     @strings.prepare(layout, edit buffer, @count, gap)
+    proof if was_ready { @survives_prepare(layout, buffer, old self, old buffer) }
   }
+
+  prove if was_ready { @has_room(layout, buffer, values) }
+  @write_record(layout, edit buffer, values)
+  true
+}
+
+inline fn Packer.write_record(edit self, layout: Layout, edit buffer: [u8], values: [Value]) {
+  spec was_ready = (old self).has_room(layout, old buffer, values)
+
+  claim @count == old @count + 1 and @entries == old @entries + [values]
+  claim if was_ready { @is_sound(layout, buffer) }
 
   // Padding is zeroed, so that a record holds nothing from the buffer's last use.
   buffer[@front..@front + layout.record_size].fill(0)
+  proof if was_ready { (old self).starts_record(layout, buffer, old buffer, values) }
   for i, field in layout.fields {
+    invariant if was_ready { (old self).is_writing(layout, buffer, @strings, values, i) }
+
     at = @front + field.offset
-    match values[i] {
-      :uint8(number) => buffer[at] = number
-      :uint16(number) => buffer.store_le16(at, number)
-      :uint32(number) => buffer.store_le32(at, number)
-      :uint64(number) => buffer.store_le64(at, number)
-      :string(string) => @strings.put(layout, edit buffer, at, string)
-      :absent => @strings.put_absent(edit buffer, at)
+    spec (earlier, before) = (@strings, buffer)
+    proof if was_ready { (old self).starts_field(layout, buffer, @strings, values, i) }
+    write_field(edit @strings, layout, edit buffer, at, values[i])
+    proof if was_ready {
+      (old self).ends_field(layout, buffer, @strings, values, i, earlier, before)
     }
   }
 
   @front += layout.record_size
   @count += 1
-  true
+  @entries = proof_only(@entries + [values])
+  proof if was_ready { @ends_record(layout, buffer, old self, values) }
+}
+
+inline fn write_field(
+  edit strings: StringPool,
+  layout: Layout,
+  edit buffer: [u8],
+  at: Size,
+  value: Value,
+) {
+  spec was_ready = can_write(old strings, layout, old buffer, at, value)
+
+  claim if was_ready { strings.is_sound(layout, buffer) }
+  claim if was_ready {
+    has_written(strings, buffer, old strings, old buffer, at, value)
+  }
+
+  match value {
+    :uint8(number) => buffer[at] = number
+    :uint16(number) => buffer.store_le16(at, number)
+    :uint32(number) => buffer.store_le32(at, number)
+    :uint64(number) => buffer.store_le64(at, number)
+    :string(string) => strings.put(layout, edit buffer, at, string)
+    :absent => strings.put_absent(edit buffer, at)
+  }
+
+  proof if was_ready and value.kind() != :string {
+    strings.survives_write(layout, buffer, old buffer, at, at + value.kind().size)
+  }
 }
 
 // What an entry of this size would leave free. If it doesn't fit, the gap ends before it starts.
@@ -63,7 +137,13 @@ fn Packer.gap_after(self, layout: Layout, size: Int) -> Gap {
 
 // Makes the records readable, and returns their count. Nothing can be added afterward.
 internal fn Packer.finish(self, layout: Layout, edit buffer: [u8]) -> Size {
+  spec was_sound = @is_sound(layout, old buffer)
+
+  claim result == @count
+  claim if was_sound { is_packed(buffer, layout, @entries, @capacity()) }
+
   @strings.finish(layout, edit buffer, @count)
+  proof if was_sound { @finishes(layout, buffer, old buffer) }
   @count
 }
 
@@ -71,15 +151,17 @@ internal fn Packer.finish(self, layout: Layout, edit buffer: [u8]) -> Size {
 internal fn size_alone(layout: Layout, values: [Value]) -> Int {
   claim result == layout.record_size + distinct_strings_size(values)
 
-  shared_size(layout, values, _ => false)
+  shared_size(layout, values, proof_only([]), _ => false)
 }
 
 fn unshared_size(layout: Layout, values: [Value]) -> Int {
   claim result >= layout.record_size + distinct_strings_size(values)
+  claim result == layout.record_size + values.sum(string_size)
 
   var size = Int(layout.record_size)
   for i, value in values {
     invariant size >= layout.record_size + distinct_strings_size(values[..i])
+    invariant size == layout.record_size + values[..i].sum(string_size)
 
     if value is :string(string) { size += string.size + 1 }
   }
@@ -88,19 +170,23 @@ fn unshared_size(layout: Layout, values: [Value]) -> Int {
 }
 
 // Leaves out the strings that are already stored, and those that the entry itself repeats.
-fn shared_size(layout: Layout, values: [Value], is_stored: fn([u8]) -> Bool) -> Int {
-  spec none_is_stored = every value in values {
-    if value is :string(string) { not is_stored(string) }
+fn shared_size(
+  layout: Layout,
+  values: [Value],
+  packed: ProofOnly<List<Value>>,
+  is_stored: fn([u8]) -> Bool,
+) -> Int {
+  spec is_told_truly = every value in values {
+    if value is :string(string) and is_stored(string) returns answer { answer == packed.has(value) }
   }
 
-  claim if none_is_stored { result == layout.record_size + distinct_strings_size(values) }
+  claim if is_told_truly { result == layout.record_size + added_size(packed, values) }
 
   var size = Int(layout.record_size)
   for i, value in values {
-    invariant if none_is_stored {
-      size == layout.record_size + distinct_strings_size(values[..i])
-    }
+    invariant if is_told_truly { size == layout.record_size + added_size(packed, values[..i]) }
 
+    proof one_more_value(packed, values, i)
     if value is :string(string) and not is_stored(string) and not values[..i].has(value) {
       size += string.size + 1
     }
@@ -111,7 +197,23 @@ fn shared_size(layout: Layout, values: [Value], is_stored: fn([u8]) -> Bool) -> 
 
 internal spec fn Packer.capacity(self) -> Int { @strings.end }
 
-// The bytes that an entry's different strings take, with a zero after each.
+// The buffer holds these entries, and its strings end at `end` and take only the room that one copy
+// of each does.
+internal spec fn is_packed(buffer: [u8], layout: Layout, entries: [[Value]], end: Int) -> Bool {
+  has_entries(buffer, layout, entries, end - distinct_strings_size(all_values(entries)), end)
+}
+
+// The size of the smallest buffer that holds all of these entries.
+internal spec fn reply_size(layout: Layout, entries: [[Value]]) -> Int {
+  entries.size * layout.record_size + distinct_strings_size(all_values(entries))
+}
+
+spec fn all_values(entries: [[Value]]) -> [Value] {
+  last = entries.last() else return []
+  all_values(entries[..entries.size - 1]) + last
+}
+
+// The bytes that these values' different strings take, with a zero after each.
 spec fn distinct_strings_size(values: [Value]) -> Int {
   last = values.last() else return 0
   earlier = values[..values.size - 1]

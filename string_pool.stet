@@ -14,6 +14,7 @@
 part proofs/string_pool
 
 import ./buckets { Buckets, Gap, bucket_of, same_heads }
+import ./format { has_string }
 import ./hasher { Hasher }
 import ./layout { Layout }
 import ./regions { same_outside, same_within, same_words, word }

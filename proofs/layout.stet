@@ -7,13 +7,6 @@ proof fn divides(quotient: Int, divisor: Int, remainder: Int) {
   claim (quotient * divisor + remainder) % divisor == remainder
 }
 
-internal proof fn Layout.field_is_at(self, record: Int, i: Int) {
-  require record >= 0, 0 <= i < @fields.size
-  claim @field_position(record * @fields.size + i) == record * @record_size + @fields[i].offset
-
-  divides(record, @fields.size, i)
-}
-
 internal proof fn Layout.string_is_at(self, record: Int, i: Int) {
   require record >= 0, 0 <= i < @string_offsets.size
   claim @string_position(record * @string_offsets.size + i)

@@ -604,3 +604,39 @@ proof fn finishes_slot(slots: [Slot], buffer: [u8], before: [u8], number: Int) {
 
   fields_stay(slots, buffer, before, number)
 }
+
+// What the packer needs to know.
+
+// A number or padding may be written between the last string field and the buckets.
+internal proof fn StringPool.survives_write(
+  self,
+  layout: Layout,
+  buffer: [u8],
+  before: [u8],
+  from: Int,
+  to: Int,
+) {
+  require @is_sound(layout, before), same_outside(buffer, before, from, to)
+  require end_by(@slots, from), to <= @back, @buckets.lie_within(to, @back)
+  claim @is_sound(layout, buffer)
+
+  fields_stay(@slots, buffer, before, -1)
+  @strings_stay(layout, buffer, before)
+  same_heads(@buckets, buffer, before, to, @back)
+}
+
+internal proof fn StringPool.has_string_of(
+  self,
+  layout: Layout,
+  buffer: [u8],
+  before: [u8],
+  number: Int,
+) {
+  require @is_sound(layout, before), same_within(buffer, before, @back, @end)
+  require 0 <= number < @slots.size, @slots[number].first >= 0
+  claim has_string(buffer, @slots[number].offset, @slots[number].string, @back, @end)
+
+  @strings_stay(layout, buffer, before)
+  first = @slots[@slots[number].first]
+  prove has_string(buffer, first.offset, first.string, @back, @end)
+}
