@@ -20,7 +20,7 @@ internal type Buckets {
   pub readonly start: Size = 0,
   on_stack: [u32; stack_count] = [0; stack_count],
 }
-  claim @count > 0
+  claim 0 < @count <= 1 << 30
 
 internal fn Buckets.new() -> Buckets {
   claim not result.is_in_buffer() and every head in result.on_stack { head == 0 }
@@ -29,12 +29,16 @@ internal fn Buckets.new() -> Buckets {
 }
 
 internal fn Buckets.get(self, buffer: [u8], hash: u32) -> u32 {
+  proved require @lie_within(0, buffer.size)
+  claim never panics
   claim result == @head(buffer, hash)
 
   if @is_in_buffer() { buffer.load_le32(@position(hash)) } else { @on_stack[hash % stack_count] }
 }
 
 internal fn Buckets.set(edit self, edit buffer: [u8], hash: u32, value: u32) {
+  proved require @lie_within(0, buffer.size)
+  claim never panics
   claim every other: u32 {
     @head(buffer, other)
       == if bucket_of(@count, other) == bucket_of(@count, hash) {
@@ -55,6 +59,8 @@ internal fn Buckets.set(edit self, edit buffer: [u8], hash: u32, value: u32) {
 
 // Whether the buckets are out of the next entry's way, and as many as they should be.
 internal fn Buckets.suit(self, gap: Gap, string_count: Size) -> Bool {
+  proved require gap.is_real(), @lie_within(0, 1 << 32)
+  claim never panics
   claim if result { @lie_within(gap.start, gap.end) }
 
   is_in_the_way = @is_in_buffer() and (@start < gap.start or @end() > gap.end)
@@ -64,14 +70,16 @@ internal fn Buckets.suit(self, gap: Gap, string_count: Size) -> Bool {
 // Moves the buckets to the middle of the gap, or to the stack. Returns true if their count changed,
 // which empties them. The bytes that they leave are zeroed, so the caller learns nothing of hashes.
 internal fn Buckets.refit(edit self, edit buffer: [u8], gap: Gap, string_count: Size) -> Bool {
-  claim if gap.start >= 0 { @lie_within(gap.start, gap.end) }
+  proved require gap.is_real(), gap.end <= buffer.size, @lie_within(0, buffer.size)
+  claim never panics
+  claim terminates
+  claim @lie_within(gap.start, gap.end)
   claim result == (@count != old @count)
   claim every hash: u32 {
     @head(buffer, hash) == if result { 0 } else { (old self).head(old buffer, hash) }
   }
 
   claim @moved_cleanly(buffer, old self, old buffer)
-  claim terminates
 
   var count = @count
   while should_grow(count, gap, string_count) {
@@ -97,6 +105,8 @@ internal fn Buckets.refit(edit self, edit buffer: [u8], gap: Gap, string_count: 
 
 // Zeroes whatever part of the buffer was borrowed.
 internal fn Buckets.release(self, edit buffer: [u8]) {
+  proved require @lie_within(0, buffer.size)
+  claim never panics
   claim every at in 0..buffer.size {
     buffer[at] == if @cover(at) { 0 } else { (old buffer)[at] }
   }
@@ -105,7 +115,8 @@ internal fn Buckets.release(self, edit buffer: [u8]) {
 }
 
 fn Buckets.move(edit self, edit buffer: [u8], start: Size) {
-  proved require @is_in_buffer()
+  proved require @is_in_buffer(), max(start, @start) + @count * bucket_size <= buffer.size
+  claim never panics
   claim @start == start and @moved_cleanly(buffer, old self, old buffer)
   claim every hash: u32 { @head(buffer, hash) == (old self).head(old buffer, hash) }
 

@@ -7,7 +7,7 @@ import ./buckets { Gap }
 import ./format { has_entries, has_value }
 import ./layout { Layout, Value }
 import ./regions { same_outside, same_within }
-import ./string_pool { StringPool, are_final, end_by, owns }
+import ./string_pool { StringPool, are_final, corrupt, end_by, owns }
 
 // The records end at `front`. Each method must be given the same layout and buffer.
 internal type Packer {
@@ -16,7 +16,7 @@ internal type Packer {
   strings: StringPool,
   pub readonly entries: ProofOnly<List<List<Value>>> = proof_only([]),
 }
-  claim @entries.size == @count
+  claim @entries.size == @count and @count <= @front <= @strings.end
   claim if @count == 0 { @front == 0 and @strings.back == @strings.end }
 
 internal fn Packer.new(buffer_size: u32, hash_seed: u64) -> Packer {
@@ -32,8 +32,12 @@ internal fn Packer.new(buffer_size: u32, hash_seed: u64) -> Packer {
 
 // Adds an entry that the layout accepts. If it doesn't fit, this writes nothing and returns false.
 internal fn Packer.add(edit self, layout: Layout, edit buffer: [u8], values: [Value]) -> Bool {
-  spec was_ready = (old self).is_sound(layout, old buffer) and layout.matches(values)
+  spec was_ready = (old self).is_sound(layout, old buffer)
 
+  require @goes_with(layout, buffer)
+  proved require layout.matches(values)
+  claim never panics except [corrupt, unshared_size, shared_size]
+  claim if was_ready { corrupt never called }
   claim if result {
     @count == old @count + 1 and @entries == old @entries + [values]
   } else {
@@ -78,6 +82,10 @@ internal fn Packer.add(edit self, layout: Layout, edit buffer: [u8], values: [Va
 inline fn Packer.write_record(edit self, layout: Layout, edit buffer: [u8], values: [Value]) {
   spec was_ready = (old self).has_room(layout, old buffer, values)
 
+  proved require @front + layout.record_size <= @strings.end <= buffer.size
+  proved require layout.matches(values)
+  claim never panics except [corrupt]
+  claim if was_ready { corrupt never called }
   claim @count == old @count + 1 and @entries == old @entries + [values]
   claim if was_ready { @is_sound(layout, buffer) }
 
@@ -111,6 +119,9 @@ inline fn write_field(
 ) {
   spec was_ready = can_write(old strings, layout, old buffer, at, value)
 
+  proved require at + value.kind().size <= strings.end <= buffer.size
+  claim never panics except [corrupt]
+  claim if was_ready { corrupt never called }
   claim if was_ready { strings.is_sound(layout, buffer) }
   claim if was_ready {
     has_written(strings, buffer, old strings, old buffer, at, value)
@@ -130,6 +141,10 @@ inline fn write_field(
   }
 }
 
+internal fn Packer.goes_with(self, layout: Layout, buffer: [u8]) -> Bool {
+  @front == i128(@count) * layout.record_size and @strings.end <= buffer.size
+}
+
 // What an entry of this size would leave free. If it doesn't fit, the gap ends before it starts.
 fn Packer.gap_after(self, layout: Layout, size: Int) -> Gap {
   Gap { start: @front + layout.record_size, end: @strings.back - (size - layout.record_size) }
@@ -139,6 +154,9 @@ fn Packer.gap_after(self, layout: Layout, size: Int) -> Gap {
 internal fn Packer.finish(self, layout: Layout, edit buffer: [u8]) -> Size {
   spec was_sound = @is_sound(layout, old buffer)
 
+  require @goes_with(layout, buffer)
+  claim never panics except [corrupt]
+  claim if was_sound { corrupt never called }
   claim result == @count
   claim if was_sound { is_packed(buffer, layout, @entries, @capacity()) }
 
@@ -180,6 +198,7 @@ fn shared_size(
     if value is :string(string) and is_stored(string) returns answer { answer == packed.has(value) }
   }
 
+  claim result >= layout.record_size
   claim if is_told_truly { result == layout.record_size + added_size(packed, values) }
 
   var size = Int(layout.record_size)

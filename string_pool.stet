@@ -33,6 +33,7 @@ internal type StringPool {
   pub readonly buckets: Buckets = Buckets.new(),
   pub readonly slots: ProofOnly<List<Slot>> = proof_only([]),
 }
+  claim @count <= @end - @back and @buckets.lie_within(0, @end)
 
 // What the proofs remember of a string field. `first` is the number of the slot that first used its
 // string, or -1 if it's absent. The strings began at `end` before it was written, and `back` after.
@@ -61,6 +62,9 @@ internal fn StringPool.new(end: u32, hash_seed: u64) -> StringPool {
 }
 
 internal fn StringPool.has(self, layout: Layout, buffer: [u8], string: [u8]) -> Bool {
+  proved require @end <= buffer.size
+  claim never panics except [corrupt]
+  claim if @is_sound(layout, buffer) { corrupt never called }
   claim if @back == @end { not result }
   claim if @is_sound(layout, buffer) { result == @holds(string) }
 
@@ -72,7 +76,11 @@ internal fn StringPool.has(self, layout: Layout, buffer: [u8], string: [u8]) -> 
 }
 
 // Whether an entry that leaves this gap can be written without a call to `prepare`.
-internal fn StringPool.is_prepared(self, gap: Gap) -> Bool { @buckets.suit(gap, @count) }
+internal fn StringPool.is_prepared(self, gap: Gap) -> Bool {
+  proved require gap.is_real()
+
+  @buckets.suit(gap, @count)
+}
 
 // Gets the hash table ready for an entry that leaves this gap.
 internal fn StringPool.prepare(
@@ -85,9 +93,11 @@ internal fn StringPool.prepare(
   spec was_ready = (old self).is_sound(layout, old buffer)
     and old @slots.size == record_count * layout.string_offsets.size
     and end_by(old @slots, gap.start)
-    and 0 <= gap.start
-    and gap.end <= old @back
 
+  proved require record_count * layout.record_size <= gap.start <= gap.end <= @back,
+    @end <= buffer.size
+  claim never panics except [corrupt]
+  claim if was_ready { corrupt never called }
   claim if was_ready {
     @is_sound(layout, buffer) and @buckets.lie_within(gap.start, gap.end)
   }
@@ -121,8 +131,7 @@ internal fn StringPool.prepare(
           and @only_links_differ(buffer, emptied)
       }
 
-      proof layout.string_is_at(record, i)
-      prove done + i < record_count * layout.string_offsets.size
+      proof layout.string_is_among(record_count, record, i)
       at = record * layout.record_size + offset
       back = buffer.load_le32(at)
       spec (earlier, before) = (self, buffer)
@@ -133,8 +142,9 @@ internal fn StringPool.prepare(
       }
 
       if back < previous_back {
-        prove if was_ready { buffer[back..previous_back - 1] == @slots[done + i].string }
-        @insert(edit buffer, at, @hasher.hash(buffer[back..previous_back - 1]))
+        string = string_between(buffer, back, previous_back)
+        prove if was_ready { string == @slots[done + i].string }
+        @insert(edit buffer, at, @hasher.hash(string))
         proof if was_ready { @rehashes_slot(layout, buffer, earlier, before, done + i) }
       } else {
         proof if was_ready { @skips_slot(buffer, done + i) }
@@ -157,6 +167,9 @@ internal inline fn StringPool.put(
   spec room = if (old self).holds(string) { 0 } else { string.size + 1 }
   spec was_ready = (old self).is_ready(layout, old buffer, at, room)
 
+  proved require at + 8 <= @end <= buffer.size
+  claim never panics except [corrupt]
+  claim if was_ready { corrupt never called }
   claim if was_ready { @is_sound(layout, buffer) and @back == old @back - room }
   claim if was_ready {
     @slots.last() is some(slot) and slot.first >= 0 and slot.string == string
@@ -172,7 +185,7 @@ internal inline fn StringPool.put(
     proof if was_ready { @adds_later_user(layout, buffer, old self, old buffer, at) }
   } else {
     @slots = proof_only(@slots + [@new_slot(at, string, hash)])
-    @back -= u32(string.size + 1)
+    @back = u32.of(@back - string.size - 1) else corrupt()
     buffer[@back..@back + string.size].copy_from(string)
     buffer[@back + string.size] = 0
     buffer.store_le32(at, @back)
@@ -190,6 +203,8 @@ internal inline fn StringPool.put(
 }
 
 internal fn StringPool.put_absent(edit self, edit buffer: [u8], at: Size) {
+  proved require at + 8 <= buffer.size
+  claim never panics
   claim @slots == old @slots + [Slot { at, back: @back, end: @back }]
   claim @has_put(buffer, old self, old buffer, at)
   claim every layout: Layout {
@@ -207,6 +222,9 @@ internal fn StringPool.finish(self, layout: Layout, edit buffer: [u8], record_co
   spec was_ready =
     @is_sound(layout, old buffer) and @slots.size == record_count * layout.string_offsets.size
 
+  proved require record_count * layout.record_size <= @end <= buffer.size
+  claim never panics except [corrupt]
+  claim if was_ready { corrupt never called }
   claim if was_ready { are_final(@slots, buffer, @slots.size) }
   claim if was_ready {
     every at in 0..buffer.size {
@@ -226,8 +244,7 @@ internal fn StringPool.finish(self, layout: Layout, edit buffer: [u8], record_co
     for i, offset in layout.string_offsets {
       invariant if was_ready { @is_finishing(buffer, released, done + i, previous_back) }
 
-      proof layout.string_is_at(record, i)
-      prove done + i < record_count * layout.string_offsets.size
+      proof layout.string_is_among(record_count, record, i)
       at = record * layout.record_size + offset
       back = buffer.load_le32(at)
       link = buffer.load_le32(at + 4)
@@ -250,6 +267,10 @@ internal fn StringPool.finish(self, layout: Layout, edit buffer: [u8], record_co
 inline fn StringPool.find(self, layout: Layout, buffer: [u8], string: [u8], hash: u64) -> Link? {
   spec is_ready = @is_sound(layout, buffer) and hash == hash_of(@hasher, string)
 
+  proved require @end <= buffer.size
+  claim never panics except [corrupt]
+  claim if is_ready { corrupt never called }
+  claim terminates
   claim if is_ready {
     result == if @holds(string) { @first_user(string).link } else { none }
   }
@@ -258,6 +279,7 @@ inline fn StringPool.find(self, layout: Layout, buffer: [u8], string: [u8], hash
   spec var passed = Int(@slots.size)
   while link != 0 {
     invariant if is_ready { @is_searching(string, passed, link) }
+    decreases link & @position_mask
 
     spec node = node_before(@slots, passed, @buckets.count, bucket_bits(hash))
     proof if is_ready { @visits_node(layout, buffer, string, passed, link) }
@@ -266,7 +288,9 @@ inline fn StringPool.find(self, layout: Layout, buffer: [u8], string: [u8], hash
       return link
     }
 
+    // A chain only leads to earlier fields, so it has an end.
     link = buffer.load_le32(at + 4)
+    if (link & @position_mask) > at { corrupt() }
     spec passed = node
   }
 
@@ -276,25 +300,29 @@ inline fn StringPool.find(self, layout: Layout, buffer: [u8], string: [u8], hash
 
 // The string whose first user is the field at `at`.
 fn StringPool.stored(self, layout: Layout, buffer: [u8], at: Size) -> [u8] {
-  claim every number, slot in @slots {
-    if @is_sound(layout, buffer) and slot.at == at and slot.first == number {
-      result == slot.string
-    }
-  }
+  spec number = @slots.find_where(slot => slot.at == at) else -1
+  spec is_ready = @is_sound(layout, buffer) and number >= 0 and @slots[number].first == number
 
+  proved require at + 8 <= buffer.size
+  claim never panics except [corrupt]
+  claim if is_ready { corrupt never called }
+  claim if is_ready { result == @slots[number].string }
+
+  proof if is_ready { @has_bounds(layout, buffer, number) }
   previous_back = string_field_before(layout, at).map(before => buffer.load_le32(before)) else @end
-  prove every number, slot in @slots {
-    if @is_sound(layout, buffer) and slot.at == at {
-      previous_back == slot.end and word(buffer, at) == slot.back
-    }
-  } by {
-    @has_bounds(layout, buffer, number)
-  }
+  prove if is_ready { previous_back == @slots[number].end }
+  string_between(buffer, buffer.load_le32(at), previous_back)
+}
 
-  buffer[buffer.load_le32(at)..previous_back - 1]
+// The string that took the pool from `previous_back` down to `back`, without its zero.
+inline fn string_between(buffer: [u8], back: u32, previous_back: u32) -> [u8] {
+  if not (back < previous_back <= buffer.size) { corrupt() }
+  buffer[back..previous_back - 1]
 }
 
 fn StringPool.insert(edit self, edit buffer: [u8], at: Size, hash: u64) {
+  proved require at + 8 <= @end <= buffer.size
+  claim never panics
   claim if (old @buckets).lie_within(at + 8, buffer.size) {
     @has_inserted(buffer, old self, old buffer, at, hash)
   }
@@ -311,14 +339,25 @@ fn StringPool.insert(edit self, edit buffer: [u8], at: Size, hash: u64) {
   @buckets.set(edit buffer, bucket_bits(hash), u32(at + 4) | @tag(hash))
 }
 
+inline fn StringPool.field_of(self, link: Link) -> Size {
+  at = Int(link & @position_mask) - 4
+  if at < 0 or at + 8 > @end { corrupt() }
+  at
+}
+
+// The checks that depend on what's in the buffer end here. `never panics` can't have a condition,
+// but a claim that this isn't called can.
+internal fn corrupt() -> never { panic("the string pool doesn't match its buffer") }
+
 fn StringPool.tag(self, hash: u64) -> u32 { u32.wrap(hash) & ~@position_mask }
-fn StringPool.field_of(self, link: Link) -> Size { Int(link & @position_mask) - 4 }
 fn bucket_bits(hash: u64) -> u32 { u32(hash >> 32) }
 
 // Takes the position of a string field in a buffer, and returns that of the one before it.
 fn string_field_before(layout: Layout, at: Size) -> Size? {
+  claim never panics
+  claim if result is some(before) { before < at }
   claim every number: Size {
-    if at == layout.string_position(number) {
+    if not layout.string_offsets.is_empty() and at == layout.string_position(number) {
       if number == 0 {
         result is none
       } else {
@@ -331,7 +370,7 @@ fn string_field_before(layout: Layout, at: Size) -> Size? {
 
   proof layout.string_offsets_rise()
   offset = at % layout.record_size
-  var before = layout.string_offsets[layout.string_offsets.size - 1] - layout.record_size
+  var before = (try layout.string_offsets.last()) - layout.record_size
   spec in_last_record = before
   for i, other in layout.string_offsets {
     invariant if i == 0 {

@@ -70,3 +70,16 @@ internal proof fn Layout.string_follows(self, number: Int) {
   if i > 0 { @string_is_at(record, i - 1) }
   if i == 0 and number > 0 { @string_is_at(record - 1, @string_offsets.size - 1) }
 }
+
+internal proof fn Layout.string_is_among(self, record_count: Int, record: Int, i: Int) {
+  spec number = record * @string_offsets.size + i
+
+  require 0 <= record < record_count, 0 <= i < @string_offsets.size
+
+  claim number < record_count * @string_offsets.size
+  claim @string_position(number) == record * @record_size + @string_offsets[i]
+  claim @string_position(number) + 8 <= record_count * @record_size
+
+  @string_is_at(record, i)
+  @string_offsets_rise()
+}

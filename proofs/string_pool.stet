@@ -111,7 +111,6 @@ spec fn StringPool.allows(self, layout: Layout, number: Int, slot: Slot) -> Bool
 spec fn StringPool.is_orderly(self, layout: Layout) -> Bool {
   covers_positions(@position_mask, @end)
     and @back == @back_after(@slots.size)
-    and @count <= @end - @back
     and are_apart(@slots)
     and are_stacked(@slots)
     and are_shared(@slots)
@@ -339,10 +338,14 @@ proof fn StringPool.visits_node(
     link & ~@position_mask == @tag(hash) and @holds(string) and link == @first_user(string).link
   } else {
     @is_searching(string, node, word(buffer, @slots[node].at + 4))
+      and word(buffer, @slots[node].at + 4) & @position_mask <= @slots[node].at
   }
 
   @is_ahead(layout, string, count, link)
   if @holds(string) { @has_first_user(layout, string) }
+  if @slots[node].string != string {
+    @is_ahead(layout, string, node, word(buffer, @slots[node].at + 4))
+  }
 }
 
 proof fn StringPool.misses(self, layout: Layout, string: [u8], count: Int) {
