@@ -5,9 +5,13 @@
 
 pub module
 
+part proofs/listing
+
+import ./hasher { Hasher }
 import ./layout
-import ./packer { Packer }
+import ./packer { Packer, is_packed, reply_size }
 import ./reader
+import ./string_pool { corrupt }
 
 pub type Kind = layout.Kind
 pub type Field = layout.Field
@@ -27,7 +31,13 @@ pub trait Source {
   // Calls `offer` with each entry's key and values, by rising key, until it returns false. Keys
   // below `first_key` are ignored, so a source that can't seek may start from its beginning.
   entries_from(self, first_key: u64, offer: fn(u64, [Value]) -> Bool) fails Self.Failure
+
+  // What `entries_from` offers if it's never stopped. A source only needs this if a proof about it
+  // is to use `fill`'s claim about the reply.
+  spec offers(self, _first_key: u64) -> [Entry]? { none }
 }
+
+pub spec data Entry { key: u64, values: List<Value> }
 
 // Where a listing continues. It's the lowest key that's still to come, so it stays good whatever
 // is added or removed, and the source needn't remember its callers.
@@ -70,26 +80,93 @@ pub fn fill<S: Source>(
   edit buffer: [u8],
   hash_seed: u64 = 0,
 ) -> Reply fails FillError | S.Failure {
+  claim if source.offers(u64(token)) is some(entries) and can_list(entry_layout, entries) {
+    not fails FillError
+      and if succeeds {
+        is_answer(result, buffer, entry_layout, due(entries, u64(token)))
+      }
+  }
+
+  claim before Hasher.new(seed) { seed == hash_seed }
+  claim corrupt never called
   claim never allocates
 
   var call = Call { first_key: u64(token), packer: Packer.new(usable_size(buffer.size), hash_seed) }
-  source.entries_from(
-    u64(token),
-    (key, values) => call.offer(entry_layout, edit buffer, key, values),
-  ) catch failure {
+  spec all = source.offers(u64(token))
+  spec var offer_count = 0
+  source.entries_from(u64(token), (key, values) => {
+    invariant call.is_sound(entry_layout, buffer)
+    invariant if all is some(entries) { call.has_heard(entries, offer_count) }
+
+    prove if all is some(entries) { entries.get(offer_count) == Entry { key, values } }
+    spec offer_count += 1
+    call.offer(entry_layout, edit buffer, key, values)
+  }) catch failure {
     // Until it's finished, the buffer holds the hash table, which could give the seed away.
     _ = call.packer.finish(entry_layout, edit buffer)
     fail failure
   }
 
+  proof if all is some(entries) and can_list(entry_layout, entries) {
+    call.stands_for_all(entry_layout, buffer, entries)
+  }
+
   call.finish(entry_layout, edit buffer)
 }
+
+// What a source owes: rising keys, values that match the layout, and no entry that's too large.
+pub spec fn can_list(entry_layout: Layout, entries: [Entry]) -> Bool {
+  keys_rise(entries) and every entry in entries {
+    entry_layout.matches(entry.values) and reply_size(entry_layout, [entry.values]) < 1 << 32
+  }
+}
+
+pub spec fn keys_rise(entries: [Entry]) -> Bool {
+  every later in 0..entries.size {
+    every earlier in 0..later { entries[earlier].key < entries[later].key }
+  }
+}
+
+// The entries that a listing has yet to return.
+pub spec fn due(entries: [Entry], first_key: u64) -> [Entry] {
+  entries.filter(entry => entry.key >= first_key)
+}
+
+// The buffer has the first of these entries, each whole, and the reply says where they stop.
+pub spec fn is_answer(reply: Reply, buffer: [u8], entry_layout: Layout, entries: [Entry]) -> Bool {
+  size = min(buffer.size, (1 << 32) - 1)
+  stops_at(reply.count, reply.next, entry_layout, entries, size)
+    and is_packed(buffer, entry_layout, values_of(entries[..reply.count]), size)
+}
+
+// A reply ends with the list, or else at an entry that can't fit, whose key and size it reports.
+pub spec fn stops_at(
+  count: Size,
+  next: Next?,
+  entry_layout: Layout,
+  entries: [Entry],
+  size: Int,
+) -> Bool {
+  Next { token, size_needed } = next else return count == entries.size
+  count < entries.size
+    and reply_size(entry_layout, values_of(entries[..count]) + [entries[count].values]) > size
+    and u64(token) == entries[count].key
+    and size_needed == reply_size(entry_layout, [entries[count].values])
+}
+
+pub spec fn values_of(entries: [Entry]) -> [[Value]] { entries.map(entry => entry.values) }
 
 fn usable_size(buffer_size: Size) -> u32 { u32(min(buffer_size, max_reply_size)) }
 
 type State = open | full(Next) | failed(FillError)
 
-type Call { first_key: u64, packer: Packer, last_key: u64? = none, state: State = :open }
+type Call {
+  first_key: u64,
+  packer: Packer,
+  last_key: u64? = none,
+  state: State = :open,
+  offered: ProofOnly<List<Entry>> = proof_only([]),
+}
   claim @is_on_track()
 
 // Returns whether the call wants another entry.
@@ -102,7 +179,13 @@ fn Call.offer(
 ) -> Bool {
   spec count = old @packer.count
   spec was_due = old @state is :open and key >= old @first_key
+  spec was_sound = (old self).is_sound(entry_layout, old buffer)
 
+  require @packer.goes_with(entry_layout, buffer)
+  claim never panics except [corrupt, packer.unshared_size, packer.shared_size]
+  claim if was_sound { corrupt never called }
+  claim if was_sound { @is_sound(entry_layout, buffer) }
+  claim if old @state is :open { @offered == old @offered + [Entry { key, values }] }
   claim result == (@state is :open) and @first_key == old @first_key
   claim if old @state is not :open { identical(self, old self) }
   claim if @packer.count == count { identical(@packer, old @packer) and buffer == old buffer }
@@ -134,6 +217,8 @@ fn Call.offer(
   // would come again in the next reply.
   if @state is not :open { return false }
 
+  proof one_more_offer(entry_layout, @offered, Entry { key, values }, @first_key)
+  @offered = proof_only(@offered + [Entry { key, values }])
   if @last_key is some(last_key) and key <= last_key {
     return @state.stop(:failed(:out_of_order(key)))
   }
@@ -156,6 +241,10 @@ fn State.stop(edit self, reason: State) -> Bool {
 }
 
 fn Call.finish(self, entry_layout: Layout, edit buffer: [u8]) -> Reply fails FillError {
+  claim if @is_sound(entry_layout, old buffer) {
+    is_packed(buffer, entry_layout, @packer.entries, @packer.capacity())
+  }
+
   claim fails == (@state is :failed(_))
   claim if succeeds {
     result.count == @packer.count and (result.next is none) == (@state is :open)

@@ -168,6 +168,7 @@ internal fn Packer.finish(self, layout: Layout, edit buffer: [u8]) -> Size {
 // The size of the smallest buffer that holds this entry.
 internal fn size_alone(layout: Layout, values: [Value]) -> Int {
   claim result == layout.record_size + distinct_strings_size(values)
+  claim result == reply_size(layout, [values])
 
   shared_size(layout, values, proof_only([]), _ => false)
 }

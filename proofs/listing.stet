@@ -1,0 +1,53 @@
+// How a call's state follows from the entries that it has been offered.
+part of listing
+
+// The call has packed the first of these entries, and has stopped only if the next can't fit.
+spec fn Call.answers(self, entry_layout: Layout, entries: [Entry]) -> Bool {
+  next = if @state is :full(resume) { some(resume) } else { none }
+  @state is not :failed(_)
+    and stops_at(@packer.count, next, entry_layout, entries, @packer.capacity())
+    and @packer.entries == values_of(entries[..@packer.count])
+}
+
+spec fn Call.is_sound(self, entry_layout: Layout, buffer: [u8]) -> Bool {
+  @packer.is_sound(entry_layout, buffer)
+    and (if @state is :open { @last_key == @offered.last()?.key })
+    and if can_list(entry_layout, @offered) { @answers(entry_layout, due(@offered, @first_key)) }
+}
+
+// The source has offered this many of its entries, and the call has taken each until it stopped.
+spec fn Call.has_heard(self, entries: [Entry], count: Int) -> Bool {
+  @offered.is_prefix_of(entries) and if @state is :open { @offered.size == count }
+}
+
+proof fn one_more_offer(entry_layout: Layout, offered: [Entry], entry: Entry, first_key: u64) {
+  spec before = due(offered, first_key)
+
+  claim due(offered + [entry], first_key)
+    == if entry.key < first_key { before } else { before + [entry] }
+  claim values_of(before + [entry]) == values_of(before) + [entry.values]
+  claim if can_list(entry_layout, offered + [entry]) {
+    can_list(entry_layout, offered)
+      and (if offered.last() is some(last) { last.key < entry.key })
+      and entry_layout.matches(entry.values)
+      and reply_size(entry_layout, [entry.values]) < 1 << 32
+  }
+
+  prove (offered + [entry])[offered.size] == entry
+  prove every i, earlier in offered { (offered + [entry])[i] == earlier }
+}
+
+// The entries after the one that stopped a call make no difference to its answer.
+proof fn Call.stands_for_all(self, entry_layout: Layout, buffer: [u8], entries: [Entry]) {
+  require @is_sound(entry_layout, buffer),
+    @has_heard(entries, entries.size),
+    can_list(entry_layout, entries)
+  claim @answers(entry_layout, due(entries, @first_key))
+
+  prove entries == @offered + entries[@offered.size..]
+  prove every i, entry in @offered { entries[i] == entry }
+  prove can_list(entry_layout, @offered)
+  prove due(entries, @first_key)
+    == due(@offered, @first_key) + due(entries[@offered.size..], @first_key)
+  prove due(entries, @first_key)[..@packer.count] == due(@offered, @first_key)[..@packer.count]
+}
