@@ -103,7 +103,7 @@ fn Reader.follow(self, offset: u32, size: u32) -> Value fails ReadError {
 }
 
 // The buffer has this value in that field, by the format's rules.
-spec fn Reader.shows(self, entry: Int, field: Int, value: Value) -> Bool {
+internal spec fn Reader.shows(self, entry: Int, field: Int, value: Value) -> Bool {
   0 <= entry < @count
     and @layout.fields.get(field) is some(place)
     and place.kind == value.kind()

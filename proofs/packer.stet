@@ -48,6 +48,18 @@ proof fn one_more_entry(layout: Layout, entries: [[Value]], values: [Value]) {
   added_size_rises(all_values(entries), values, 0, values.size)
 }
 
+internal proof fn reply_size_rises(layout: Layout, entries: [[Value]], count: Int) {
+  require 0 <= count <= entries.size
+  claim reply_size(layout, entries[..count]) <= reply_size(layout, entries)
+
+  if count < entries.size {
+    (earlier, last) = (entries[..entries.size - 1], entries[entries.size - 1])
+    reply_size_rises(layout, earlier, count)
+    one_more_entry(layout, earlier, last)
+    prove earlier + [last] == entries and earlier[..count] == entries[..count]
+  }
+}
+
 // Between entries.
 
 // The field at `at` ends by `limit`, and will have this value once the pool is finished.
