@@ -20,7 +20,7 @@ internal type Buckets {
   pub readonly start: Size = 0,
   on_stack: [u32; stack_count] = [0; stack_count],
 }
-  claim 0 < @count <= 1 << 30
+  claim is_bucket_count(@count) and @count <= 1 << 30
 
 internal fn Buckets.new() -> Buckets {
   claim not result.is_in_buffer() and every head in result.on_stack { head == 0 }
@@ -74,6 +74,7 @@ internal fn Buckets.refit(edit self, edit buffer: [u8], gap: Gap, string_count: 
   claim never panics
   claim terminates
   claim @lie_within(gap.start, gap.end)
+  claim if @is_in_buffer() { (old self).is_in_buffer() or gap.end > 128 * 1024 }
   claim result == (@count != old @count)
   claim every hash: u32 {
     @head(buffer, hash) == if result { 0 } else { (old self).head(old buffer, hash) }
@@ -83,12 +84,17 @@ internal fn Buckets.refit(edit self, edit buffer: [u8], gap: Gap, string_count: 
 
   var count = @count
   while should_grow(count, gap, string_count) {
+    invariant is_bucket_count(count) and (count == @count or gap.end > 128 * 1024)
     decreases gap.end - gap.start - count
 
     count *= resize_factor
   }
 
-  while count > stack_count and not fits(count, gap) { count /= resize_factor }
+  while count > stack_count and not fits(count, gap) {
+    invariant is_bucket_count(count)
+
+    count /= resize_factor
+  }
 
   size = count * bucket_size
   start = if count > stack_count { (gap.start + gap.end - size) / 2 } else { 0 }
@@ -130,7 +136,7 @@ fn Buckets.move(edit self, edit buffer: [u8], start: Size) {
   }
 }
 
-fn Buckets.is_in_buffer(self) -> Bool { @count > stack_count }
+internal fn Buckets.is_in_buffer(self) -> Bool { @count > stack_count }
 fn Buckets.end(self) -> Size { @start + @count * bucket_size }
 fn Buckets.position(self, hash: u32) -> Int { @start + (Int(hash) & (@count - 1)) * bucket_size }
 
@@ -143,6 +149,13 @@ fn should_grow(count: Size, gap: Gap, string_count: Size) -> Bool {
 fn fits(count: Size, gap: Gap) -> Bool { count * bucket_size <= (gap.end - gap.start) / 4 * 3 }
 
 internal spec fn Gap.is_real(self) -> Bool { 0 <= @start <= @end < 1 << 32 }
+
+spec fn is_bucket_count(count: Int) -> Bool {
+  claim if result { count >= stack_count }
+
+  if count <= stack_count { return count == stack_count }
+  count % resize_factor == 0 and is_bucket_count(count / resize_factor)
+}
 
 internal spec fn bucket_of(count: Int, hash: u32) -> Int {
   opaque

@@ -9,7 +9,7 @@ part proofs/listing
 
 import ./hasher { Hasher }
 import ./layout
-import ./packer { Packer, is_packed, reply_size }
+import ./packer { Packer, is_packed, reply_size, spares_the_rest }
 import ./reader
 import ./string_pool { corrupt }
 
@@ -87,15 +87,19 @@ pub fn fill<S: Source>(
       }
   }
 
+  // However the call ends, it leaves whole entries, and nothing of the hash table between them.
+  claim any entries: List<List<Value>> { has_only(buffer, old buffer, entry_layout, entries) }
+
   claim before Hasher.new(seed) { seed == hash_seed }
   claim corrupt never called
   claim never allocates
 
   var call = Call { first_key: u64(token), packer: Packer.new(usable_size(buffer.size), hash_seed) }
+  spec original = buffer
   spec all = source.offers(u64(token))
   spec var offer_count = 0
   source.entries_from(u64(token), (key, values) => {
-    invariant call.is_sound(entry_layout, buffer)
+    invariant call.is_sound(entry_layout, buffer) and call.packer.is_tidy(buffer, original)
     invariant if all is some(entries) { call.has_heard(entries, offer_count) }
 
     prove if all is some(entries) { entries.get(offer_count) == Entry { key, values } }
@@ -104,6 +108,7 @@ pub fn fill<S: Source>(
   }) catch failure {
     // Until it's finished, the buffer holds the hash table, which could give the seed away.
     _ = call.packer.finish(entry_layout, edit buffer)
+    prove has_only(buffer, original, entry_layout, call.packer.entries)
     fail failure
   }
 
@@ -154,6 +159,17 @@ pub spec fn stops_at(
     and size_needed == reply_size(entry_layout, [entries[count].values])
 }
 
+pub spec fn has_only(
+  buffer: [u8],
+  original: [u8],
+  entry_layout: Layout,
+  entries: [[Value]],
+) -> Bool {
+  size = min(buffer.size, (1 << 32) - 1)
+  is_packed(buffer, entry_layout, entries, size)
+    and spares_the_rest(buffer, original, entry_layout, entries, size)
+}
+
 pub spec fn values_of(entries: [Entry]) -> [[Value]] { entries.map(entry => entry.values) }
 
 fn usable_size(buffer_size: Size) -> u32 { u32(min(buffer_size, max_reply_size)) }
@@ -185,6 +201,7 @@ fn Call.offer(
   claim never panics except [corrupt, packer.unshared_size, packer.shared_size]
   claim if was_sound { corrupt never called }
   claim if was_sound { @is_sound(entry_layout, buffer) }
+  claim if was_sound { @packer.has_spared(buffer, old @packer, old buffer) }
   claim if old @state is :open { @offered == old @offered + [Entry { key, values }] }
   claim result == (@state is :open) and @first_key == old @first_key
   claim if old @state is not :open { identical(self, old self) }
@@ -243,6 +260,12 @@ fn State.stop(edit self, reason: State) -> Bool {
 fn Call.finish(self, entry_layout: Layout, edit buffer: [u8]) -> Reply fails FillError {
   claim if @is_sound(entry_layout, old buffer) {
     is_packed(buffer, entry_layout, @packer.entries, @packer.capacity())
+  }
+
+  claim every original: List<u8> {
+    if @is_sound(entry_layout, old buffer) and @packer.is_tidy(old buffer, original) {
+      spares_the_rest(buffer, original, entry_layout, @packer.entries, @packer.capacity())
+    }
   }
 
   claim fails == (@state is :failed(_))

@@ -23,7 +23,9 @@ internal fn Packer.new(buffer_size: u32, hash_seed: u64) -> Packer {
   claim result.count == 0 and result.capacity() == buffer_size
   claim every layout: Layout {
     every buffer: List<u8> {
-      if buffer_size <= buffer.size { result.is_sound(layout, buffer) }
+      if buffer_size <= buffer.size {
+        result.is_sound(layout, buffer) and result.is_tidy(buffer, buffer)
+      }
     }
   }
 
@@ -50,6 +52,7 @@ internal fn Packer.add(edit self, layout: Layout, edit buffer: [u8], values: [Va
   }
 
   claim if was_ready { @is_sound(layout, buffer) }
+  claim if was_ready { @has_spared(buffer, old self, old buffer) }
   claim if was_ready {
     result == (reply_size(layout, old @entries + [values]) <= @capacity())
   }
@@ -88,12 +91,20 @@ inline fn Packer.write_record(edit self, layout: Layout, edit buffer: [u8], valu
   claim if was_ready { corrupt never called }
   claim @count == old @count + 1 and @entries == old @entries + [values]
   claim if was_ready { @is_sound(layout, buffer) }
+  claim if was_ready { @has_spared(buffer, old self, old buffer) }
 
   // Padding is zeroed, so that a record holds nothing from the buffer's last use.
   buffer[@front..@front + layout.record_size].fill(0)
   proof if was_ready { (old self).starts_record(layout, buffer, old buffer, values) }
   for i, field in layout.fields {
     invariant if was_ready { (old self).is_writing(layout, buffer, @strings, values, i) }
+    invariant if was_ready {
+      @strings.back <= old @strings.back and every other in 0..buffer.size {
+        if is_spare(@strings, @front + layout.record_size, other) {
+          buffer[other] == (old buffer)[other]
+        }
+      }
+    }
 
     at = @front + field.offset
     spec (earlier, before) = (@strings, buffer)
@@ -159,6 +170,11 @@ internal fn Packer.finish(self, layout: Layout, edit buffer: [u8]) -> Size {
   claim if was_sound { corrupt never called }
   claim result == @count
   claim if was_sound { is_packed(buffer, layout, @entries, @capacity()) }
+  claim every original: List<u8> {
+    if was_sound and @is_tidy(old buffer, original) {
+      spares_the_rest(buffer, original, layout, @entries, @capacity())
+    }
+  }
 
   @strings.finish(layout, edit buffer, @count)
   proof if was_sound { @finishes(layout, buffer, old buffer) }
@@ -221,6 +237,23 @@ internal spec fn Packer.capacity(self) -> Int { @strings.end }
 // of each does.
 internal spec fn is_packed(buffer: [u8], layout: Layout, entries: [[Value]], end: Int) -> Bool {
   has_entries(buffer, layout, entries, end - distinct_strings_size(all_values(entries)), end)
+}
+
+// Apart from these entries, the buffer is as it was, though a large one's middle may be zeroed.
+internal spec fn spares_the_rest(
+  buffer: [u8],
+  original: [u8],
+  layout: Layout,
+  entries: [[Value]],
+  end: Int,
+) -> Bool {
+  back = end - distinct_strings_size(all_values(entries))
+  buffer.size == original.size and every at in 0..buffer.size {
+    at < entries.size * layout.record_size
+      or back <= at < end
+      or buffer[at] == original[at]
+      or (buffer[at] == 0 and at < end and end > 128 * 1024)
+  }
 }
 
 // The size of the smallest buffer that holds all of these entries.

@@ -136,3 +136,28 @@ pub fn list_all(layout: Layout, turns: [Turn]) -> Listed fails FillError {
 
   Listed { entries: received, is_complete: false }
 }
+
+// A source that fails once it has offered its table, which may be any part of a list.
+pub data Failing { table: Table }
+pub data Outage {}
+
+Failing is Source {
+  fn entries_from(self, first_key: u64, offer: fn(u64, [Value]) -> Bool) fails Outage {
+    @table.entries_from(first_key, offer)
+    fail Outage {}
+  }
+}
+
+// A source's failure is passed on, and the buffer is finished first.
+pub fn break_off(
+  layout: Layout,
+  source: Failing,
+  token: Token,
+  edit buffer: [u8],
+  hash_seed: u64,
+) -> Reply fails FillError | Outage {
+  claim fails Outage
+  claim any entries: List<List<Value>> { listing.has_only(buffer, old buffer, layout, entries) }
+
+  listing.fill(layout, source, token, edit buffer, hash_seed)
+}

@@ -34,6 +34,7 @@ internal type StringPool {
   pub readonly slots: ProofOnly<List<Slot>> = proof_only([]),
 }
   claim @count <= @end - @back and @buckets.lie_within(0, @end)
+  claim if @buckets.is_in_buffer() { @end > 128 * 1024 }
 
 // What the proofs remember of a string field. `first` is the number of the slot that first used its
 // string, or -1 if it's absent. The strings began at `end` before it was written, and `back` after.

@@ -205,6 +205,33 @@ proof fn Packer.survives_prepare(
   still_awaits_all(@strings, buffer, earlier.strings, before, @front, @front, layout, @entries)
 }
 
+// The bytes that aren't in use.
+
+spec fn is_spare(pool: StringPool, front: Int, at: Int) -> Bool {
+  front <= at and not (pool.back <= at < pool.end) and not pool.buckets.cover(at)
+}
+
+// Each spare byte is as it was, or is one that the buckets have given back.
+internal spec fn Packer.has_spared(self, buffer: [u8], earlier: Packer, before: [u8]) -> Bool {
+  buffer.size == before.size
+    and @front >= earlier.front
+    and @strings.back <= earlier.strings.back
+    and every at in 0..buffer.size {
+      if is_spare(@strings, @front, at) {
+        buffer[at] == if earlier.strings.buckets.cover(at) { 0 } else { before[at] }
+      }
+    }
+}
+
+internal spec fn Packer.is_tidy(self, buffer: [u8], original: [u8]) -> Bool {
+  buffer.size == original.size and every at in 0..buffer.size {
+    if is_spare(@strings, @front, at) {
+      buffer[at] == original[at]
+        or (buffer[at] == 0 and at < @strings.end and @strings.end > 128 * 1024)
+    }
+  }
+}
+
 // Writing a record.
 
 // Nothing is in the way of this entry's record and new strings.
