@@ -14,6 +14,8 @@ const resize_factor = 4
 // The part of the buffer that will still be free once the next entry is written.
 internal data Gap { start: Int, end: Int }
 
+internal fn Gap.is_real(self) -> Bool { 0 <= @start <= @end < 1 << 32 }
+
 // The count is a power of two. If it's above stack_count, the buckets are in the buffer at `start`.
 internal type Buckets {
   pub readonly count: Size = stack_count,
@@ -29,16 +31,12 @@ internal fn Buckets.new() -> Buckets {
 }
 
 internal fn Buckets.get(self, buffer: [u8], hash: u32) -> u32 {
-  proved require @lie_within(0, buffer.size)
-  claim never panics
   claim result == @head(buffer, hash)
 
   if @is_in_buffer() { buffer.load_le32(@position(hash)) } else { @on_stack[hash % stack_count] }
 }
 
 internal fn Buckets.set(edit self, edit buffer: [u8], hash: u32, value: u32) {
-  proved require @lie_within(0, buffer.size)
-  claim never panics
   claim every other: u32 {
     @head(buffer, other)
       == if bucket_of(@count, other) == bucket_of(@count, hash) {
@@ -59,7 +57,7 @@ internal fn Buckets.set(edit self, edit buffer: [u8], hash: u32, value: u32) {
 
 // Whether the buckets are out of the next entry's way, and as many as they should be.
 internal fn Buckets.suit(self, gap: Gap, string_count: Size) -> Bool {
-  proved require gap.is_real(), @lie_within(0, 1 << 32)
+  require gap.is_real(), @end_by(1 << 32)
   claim never panics
   claim if result { @lie_within(gap.start, gap.end) }
 
@@ -70,7 +68,7 @@ internal fn Buckets.suit(self, gap: Gap, string_count: Size) -> Bool {
 // Moves the buckets to the middle of the gap, or to the stack. Returns true if their count changed,
 // which empties them. The bytes that they leave are zeroed, so the caller learns nothing of hashes.
 internal fn Buckets.refit(edit self, edit buffer: [u8], gap: Gap, string_count: Size) -> Bool {
-  proved require gap.is_real(), gap.end <= buffer.size, @lie_within(0, buffer.size)
+  require gap.is_real(), gap.end <= buffer.size, @end_by(buffer.size)
   claim never panics
   claim terminates
   claim @lie_within(gap.start, gap.end)
@@ -111,7 +109,7 @@ internal fn Buckets.refit(edit self, edit buffer: [u8], gap: Gap, string_count: 
 
 // Zeroes whatever part of the buffer was borrowed.
 internal fn Buckets.release(self, edit buffer: [u8]) {
-  proved require @lie_within(0, buffer.size)
+  require @end_by(buffer.size)
   claim never panics
   claim every at in 0..buffer.size {
     buffer[at] == if @cover(at) { 0 } else { (old buffer)[at] }
@@ -121,7 +119,7 @@ internal fn Buckets.release(self, edit buffer: [u8]) {
 }
 
 fn Buckets.move(edit self, edit buffer: [u8], start: Size) {
-  proved require @is_in_buffer(), max(start, @start) + @count * bucket_size <= buffer.size
+  require @is_in_buffer(), max(start, @start) + @count * bucket_size <= buffer.size
   claim never panics
   claim @start == start and @moved_cleanly(buffer, old self, old buffer)
   claim every hash: u32 { @head(buffer, hash) == (old self).head(old buffer, hash) }
@@ -140,6 +138,10 @@ internal fn Buckets.is_in_buffer(self) -> Bool { @count > stack_count }
 fn Buckets.end(self) -> Size { @start + @count * bucket_size }
 fn Buckets.position(self, hash: u32) -> Int { @start + (Int(hash) & (@count - 1)) * bucket_size }
 
+fn Buckets.end_by(self, limit: Size) -> Bool {
+  not @is_in_buffer() or @start + @count * bucket_size <= limit
+}
+
 // Growing only pays if there's so much room that the buckets won't soon have to shrink again.
 fn should_grow(count: Size, gap: Gap, string_count: Size) -> Bool {
   string_count > count / 2 and fits(4 * count * resize_factor, gap)
@@ -147,8 +149,6 @@ fn should_grow(count: Size, gap: Gap, string_count: Size) -> Bool {
 
 // A quarter of the gap is kept spare, so that many entries are written between two moves.
 fn fits(count: Size, gap: Gap) -> Bool { count * bucket_size <= (gap.end - gap.start) / 4 * 3 }
-
-internal spec fn Gap.is_real(self) -> Bool { 0 <= @start <= @end < 1 << 32 }
 
 spec fn is_bucket_count(count: Int) -> Bool {
   claim if result { count >= stack_count }

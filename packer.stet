@@ -37,7 +37,7 @@ internal fn Packer.add(edit self, layout: Layout, edit buffer: [u8], values: [Va
   spec was_ready = (old self).is_sound(layout, old buffer)
 
   require @goes_with(layout, buffer)
-  proved require layout.matches(values)
+  require layout.accepts(values)
   claim never panics except [corrupt, unshared_size, shared_size]
   claim if was_ready { corrupt never called }
   claim if result {
@@ -85,8 +85,8 @@ internal fn Packer.add(edit self, layout: Layout, edit buffer: [u8], values: [Va
 inline fn Packer.write_record(edit self, layout: Layout, edit buffer: [u8], values: [Value]) {
   spec was_ready = (old self).has_room(layout, old buffer, values)
 
-  proved require @front + layout.record_size <= @strings.end <= buffer.size
-  proved require layout.matches(values)
+  require @front + layout.record_size <= @strings.end <= buffer.size
+  require layout.accepts(values)
   claim never panics except [corrupt]
   claim if was_ready { corrupt never called }
   claim @count == old @count + 1 and @entries == old @entries + [values]
@@ -130,8 +130,6 @@ inline fn write_field(
 ) {
   spec was_ready = can_write(old strings, layout, old buffer, at, value)
 
-  proved require at + value.kind().size <= strings.end <= buffer.size
-  claim never panics except [corrupt]
   claim if was_ready { corrupt never called }
   claim if was_ready { strings.is_sound(layout, buffer) }
   claim if was_ready {

@@ -63,7 +63,7 @@ internal fn StringPool.new(end: u32, hash_seed: u64) -> StringPool {
 }
 
 internal fn StringPool.has(self, layout: Layout, buffer: [u8], string: [u8]) -> Bool {
-  proved require @end <= buffer.size
+  require @end <= buffer.size
   claim never panics except [corrupt]
   claim if @is_sound(layout, buffer) { corrupt never called }
   claim if @back == @end { not result }
@@ -78,7 +78,7 @@ internal fn StringPool.has(self, layout: Layout, buffer: [u8], string: [u8]) -> 
 
 // Whether an entry that leaves this gap can be written without a call to `prepare`.
 internal fn StringPool.is_prepared(self, gap: Gap) -> Bool {
-  proved require gap.is_real()
+  require gap.is_real()
 
   @buckets.suit(gap, @count)
 }
@@ -95,8 +95,7 @@ internal fn StringPool.prepare(
     and old @slots.size == record_count * layout.string_offsets.size
     and end_by(old @slots, gap.start)
 
-  proved require record_count * layout.record_size <= gap.start <= gap.end <= @back,
-    @end <= buffer.size
+  require record_count * layout.record_size <= gap.start <= gap.end <= @back, @end <= buffer.size
   claim never panics except [corrupt]
   claim if was_ready { corrupt never called }
   claim if was_ready {
@@ -168,7 +167,7 @@ internal inline fn StringPool.put(
   spec room = if (old self).holds(string) { 0 } else { string.size + 1 }
   spec was_ready = (old self).is_ready(layout, old buffer, at, room)
 
-  proved require at + 8 <= @end <= buffer.size
+  require at + 8 <= @end <= buffer.size
   claim never panics except [corrupt]
   claim if was_ready { corrupt never called }
   claim if was_ready { @is_sound(layout, buffer) and @back == old @back - room }
@@ -204,7 +203,7 @@ internal inline fn StringPool.put(
 }
 
 internal fn StringPool.put_absent(edit self, edit buffer: [u8], at: Size) {
-  proved require at + 8 <= buffer.size
+  require at + 8 <= buffer.size
   claim never panics
   claim @slots == old @slots + [Slot { at, back: @back, end: @back }]
   claim @has_put(buffer, old self, old buffer, at)
@@ -223,7 +222,7 @@ internal fn StringPool.finish(self, layout: Layout, edit buffer: [u8], record_co
   spec was_ready =
     @is_sound(layout, old buffer) and @slots.size == record_count * layout.string_offsets.size
 
-  proved require record_count * layout.record_size <= @end <= buffer.size
+  require record_count * layout.record_size <= @end <= buffer.size
   claim never panics except [corrupt]
   claim if was_ready { corrupt never called }
   claim if was_ready { are_final(@slots, buffer, @slots.size) }
@@ -268,7 +267,7 @@ internal fn StringPool.finish(self, layout: Layout, edit buffer: [u8], record_co
 inline fn StringPool.find(self, layout: Layout, buffer: [u8], string: [u8], hash: u64) -> Link? {
   spec is_ready = @is_sound(layout, buffer) and hash == hash_of(@hasher, string)
 
-  proved require @end <= buffer.size
+  require @end <= buffer.size
   claim never panics except [corrupt]
   claim if is_ready { corrupt never called }
   claim terminates
@@ -304,7 +303,7 @@ fn StringPool.stored(self, layout: Layout, buffer: [u8], at: Size) -> [u8] {
   spec number = @slots.find_where(slot => slot.at == at) else -1
   spec is_ready = @is_sound(layout, buffer) and number >= 0 and @slots[number].first == number
 
-  proved require at + 8 <= buffer.size
+  require at + 8 <= buffer.size
   claim never panics except [corrupt]
   claim if is_ready { corrupt never called }
   claim if is_ready { result == @slots[number].string }
@@ -322,7 +321,7 @@ inline fn string_between(buffer: [u8], back: u32, previous_back: u32) -> [u8] {
 }
 
 fn StringPool.insert(edit self, edit buffer: [u8], at: Size, hash: u64) {
-  proved require at + 8 <= @end <= buffer.size
+  require at + 8 <= @end <= buffer.size
   claim never panics
   claim if (old @buckets).lie_within(at + 8, buffer.size) {
     @has_inserted(buffer, old self, old buffer, at, hash)
