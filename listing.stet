@@ -7,7 +7,6 @@ pub module
 
 part proofs/listing
 
-import ./hasher { Hasher }
 import ./layout
 import ./packer { Packer, is_packed, reply_size, spares_the_rest }
 import ./reader
@@ -90,8 +89,6 @@ pub fn fill<S: Source>(
   // However the call ends, it leaves whole entries, and nothing of the hash table between them.
   claim any entries: List<List<Value>> { has_only(buffer, old buffer, entry_layout, entries) }
 
-  claim before Hasher.new(seed) { seed == hash_seed }
-  claim corrupt never called
   claim never allocates
 
   var call = Call { first_key: u64(token), packer: Packer.new(usable_size(buffer.size), hash_seed) }
@@ -99,6 +96,7 @@ pub fn fill<S: Source>(
   spec all = source.offers(u64(token))
   spec var offer_count = 0
   source.entries_from(u64(token), (key, values) => {
+    invariant call.packer.goes_with(entry_layout, buffer)
     invariant call.is_sound(entry_layout, buffer) and call.packer.is_tidy(buffer, original)
     invariant if all is some(entries) { call.has_heard(entries, offer_count) }
 

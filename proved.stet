@@ -2,6 +2,7 @@
 
 part proofs/proved
 
+import ./hasher { Hasher }
 import ./listing {
   Entry, FillError, Layout, Reader, Reply, Source, Token, Value, can_list, due, is_answer,
   keys_rise,
@@ -15,16 +16,21 @@ pub data Row { key: u64, values: [Value] }
 
 Table is Source {
   fn entries_from(self, first_key: u64, offer: fn(u64, [Value]) -> Bool) {
-    for row in @rows[@first_row(first_key)..] {
+    // With an index, the prover soon sees that `fill`'s count of offers is the same number.
+    rows = @rows[@first_row(first_key)..]
+    for i in 0..rows.size {
+      row = rows[i]
       if not offer(row.key, row.values) and @stops { return }
     }
   }
 
-  spec fn offers(self, first_key: u64) -> [Entry]? { @entries()[@first_row(first_key)..] }
+  spec fn offers(self, first_key: u64) -> [Entry]? { entries_of(@rows[@first_row(first_key)..]) }
 }
 
 fn Table.first_row(self, first_key: u64) -> Size {
   claim result <= @rows.size and every i in 0..result { @rows[i].key < first_key }
+  claim if @seeks { result == @rows.size or @rows[result].key >= first_key } else { result == 0 }
+  claim never panics
 
   if @seeks {
     @rows.find_where(row => row.key >= first_key) else @rows.size
@@ -33,8 +39,10 @@ fn Table.first_row(self, first_key: u64) -> Size {
   }
 }
 
-pub spec fn Table.entries(self) -> [Entry] {
-  @rows.map(row => Entry { key: row.key, values: row.values })
+pub spec fn Table.entries(self) -> [Entry] { entries_of(@rows) }
+
+spec fn entries_of(rows: [Row]) -> [Entry] {
+  rows.map(row => Entry { key: row.key, values: row.values })
 }
 
 // A reply has the list's entries from the token on, up to the first that can't fit.
@@ -49,12 +57,16 @@ pub fn answer(
     succeeds and is_answer(result, buffer, layout, due(table.entries(), u64(token)))
   }
 
+  claim before Hasher.new(seed) { seed == hash_seed }
+
   // Even if the list breaks the rules, a call only panics if one entry's size overflows an Int.
   claim never panics except [corrupt, packer.unshared_size, packer.shared_size]
   claim corrupt never called
   claim terminates
 
-  proof seeking_loses_nothing(layout, table.entries(), u64(token), table.first_row(u64(token)))
+  spec first = table.first_row(u64(token))
+  prove entries_of(table.rows[first..]) == table.entries()[first..]
+  proof seeking_loses_nothing(layout, table.entries(), u64(token), first)
   listing.fill(layout, table, token, edit buffer, hash_seed)
 }
 

@@ -1,7 +1,8 @@
 // Reads the entries of a filled buffer in place. The buffer may have come from another process, so
 // nothing in it is trusted.
-
-must not panic
+//
+// Each public function needs `claim never panics`. One `must not panic` would say the same, but
+// `stet add` would then try the whole package's proofs, for a source that they can't cover.
 
 import ./format { has_value }
 import ./layout { Layout, Value }
@@ -10,6 +11,8 @@ pub type ReadError = too_short | damaged_string | no_such_entry | no_such_field 
 
 ReadError is Shown {
   fn text(self) -> LogLine {
+    claim never panics
+
     match self {
       :too_short => "the buffer is too short for that many records"
       :damaged_string => "a string is out of bounds, or has no zero after it"
@@ -26,6 +29,7 @@ pub type Reader { layout: read Layout, buffer: [u8], pub readonly count: Size }
 // `count` is the number of entries that the reply reported.
 pub fn Reader.new(layout: Layout, buffer: [u8], count: Size) -> Reader fails ReadError {
   claim fails == (count * layout.record_size > buffer.size)
+  claim never panics
   claim never allocates
 
   if count > buffer.size / layout.record_size { fail :too_short }
@@ -39,6 +43,7 @@ pub fn Reader.value(self, entry: Int, field: Int) -> Value fails ReadError {
     if @shows(entry, field, value) { succeeds and result == value }
   }
 
+  claim never panics
   claim never allocates
 
   if not (0 <= entry < @count) { fail :no_such_entry }
@@ -65,6 +70,7 @@ pub fn Reader.number(self, entry: Int, field: Int) -> u64 fails ReadError {
     }
   }
 
+  claim never panics
   claim never allocates
 
   match @value(entry, field) {
@@ -86,6 +92,7 @@ pub fn Reader.string(self, entry: Int, field: Int) -> [u8]? fails ReadError {
     }
   }
 
+  claim never panics
   claim never allocates
 
   match @value(entry, field) {

@@ -10,6 +10,8 @@ spec fn Call.answers(self, entry_layout: Layout, entries: [Entry]) -> Bool {
 }
 
 spec fn Call.is_sound(self, entry_layout: Layout, buffer: [u8]) -> Bool {
+  opaque
+
   @packer.is_sound(entry_layout, buffer)
     and (if @state is :open { @last_key == @offered.last()?.key })
     and if can_list(entry_layout, @offered) { @answers(entry_layout, due(@offered, @first_key)) }
