@@ -94,14 +94,16 @@ pub fn fill<S: Source>(
   var call = Call { first_key: u64(token), packer: Packer.new(usable_size(buffer.size), hash_seed) }
   spec original = buffer
   spec all = source.offers(u64(token))
-  spec var offer_count = 0
+
+  // Only proofs read this. As a `spec var`, it takes a long search to tie it to a source's loop.
+  var offer_count = 0
   source.entries_from(u64(token), (key, values) => {
     invariant call.packer.goes_with(entry_layout, buffer)
     invariant call.is_sound(entry_layout, buffer) and call.packer.is_tidy(buffer, original)
     invariant if all is some(entries) { call.has_heard(entries, offer_count) }
 
     prove if all is some(entries) { entries.get(offer_count) == Entry { key, values } }
-    spec offer_count += 1
+    offer_count += 1
     call.offer(entry_layout, edit buffer, key, values)
   }) catch failure {
     // Until it's finished, the buffer holds the hash table, which could give the seed away.
@@ -199,7 +201,12 @@ fn Call.offer(
   claim never panics except [corrupt, packer.unshared_size, packer.shared_size]
   claim if was_sound { corrupt never called }
   claim if was_sound { @is_sound(entry_layout, buffer) }
-  claim if was_sound { @packer.has_spared(buffer, old @packer, old buffer) }
+  claim every original: List<u8> {
+    if was_sound and (old @packer).is_tidy(old buffer, original) {
+      @packer.is_tidy(buffer, original)
+    }
+  }
+
   claim if old @state is :open { @offered == old @offered + [Entry { key, values }] }
   claim result == (@state is :open) and @first_key == old @first_key
   claim if old @state is not :open { identical(self, old self) }

@@ -10,16 +10,14 @@ import ./listing {
 import ./packer
 import ./string_pool { corrupt }
 
-// Any list at all. As a source, it may or may not seek, and may or may not stop when it's told to.
-pub data Table { rows: [Row], seeks: Bool, stops: Bool }
+// Any list at all. As a source, it seeks past `skips` rows if they're below the first key, and it
+// may or may not stop when it's told to.
+pub data Table { rows: [Row], skips: Size, stops: Bool }
 pub data Row { key: u64, values: [Value] }
 
 Table is Source {
   fn entries_from(self, first_key: u64, offer: fn(u64, [Value]) -> Bool) {
-    // With an index, the prover soon sees that `fill`'s count of offers is the same number.
-    rows = @rows[@first_row(first_key)..]
-    for i in 0..rows.size {
-      row = rows[i]
+    for row in @rows[@first_row(first_key)..] {
       if not offer(row.key, row.values) and @stops { return }
     }
   }
@@ -28,15 +26,7 @@ Table is Source {
 }
 
 fn Table.first_row(self, first_key: u64) -> Size {
-  claim result <= @rows.size and every i in 0..result { @rows[i].key < first_key }
-  claim if @seeks { result == @rows.size or @rows[result].key >= first_key } else { result == 0 }
-  claim never panics
-
-  if @seeks {
-    @rows.find_where(row => row.key >= first_key) else @rows.size
-  } else {
-    0
-  }
+  if 0 < @skips <= @rows.size and @rows[@skips - 1].key < first_key { @skips } else { 0 }
 }
 
 pub spec fn Table.entries(self) -> [Entry] { entries_of(@rows) }

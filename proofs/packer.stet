@@ -224,6 +224,8 @@ internal spec fn Packer.has_spared(self, buffer: [u8], earlier: Packer, before: 
 }
 
 internal spec fn Packer.is_tidy(self, buffer: [u8], original: [u8]) -> Bool {
+  opaque
+
   buffer.size == original.size and every at in 0..buffer.size {
     if is_spare(@strings, @front, at) {
       buffer[at] == original[at]

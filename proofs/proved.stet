@@ -2,12 +2,15 @@
 part of proved
 
 proof fn seeking_loses_nothing(layout: Layout, entries: [Entry], first_key: u64, skipped: Int) {
-  require 0 <= skipped <= entries.size, every i in 0..skipped { entries[i].key < first_key }
-  claim due(entries[skipped..], first_key) == due(entries, first_key)
+  require 0 <= skipped <= entries.size, skipped == 0 or entries[skipped - 1].key < first_key
+  claim if keys_rise(entries) {
+    due(entries[skipped..], first_key) == due(entries, first_key)
+  }
+
   claim if can_list(layout, entries) { can_list(layout, entries[skipped..]) }
 
   prove entries == entries[..skipped] + entries[skipped..]
-  prove due(entries[..skipped], first_key) == []
+  prove if keys_rise(entries) { due(entries[..skipped], first_key) == [] }
 }
 
 spec fn first_due(entries: [Entry], first_key: u64) -> Int {
