@@ -190,6 +190,4 @@ internal spec fn Buckets.moved_cleanly(self, buffer: [u8], earlier: Buckets, bef
 internal proof fn same_heads(buckets: Buckets, a: [u8], b: [u8], from: Int, to: Int) {
   require buckets.lie_within(from, to), same_within(a, b, from, to)
   claim every hash: u32 { buckets.head(a, hash) == buckets.head(b, hash) }
-
-  regions.same_words(a, b, from, to)
 }

@@ -159,6 +159,7 @@ pub spec fn stops_at(
     and size_needed == reply_size(entry_layout, [entries[count].values])
 }
 
+// The buffer has these entries, and the rest of it is as it was, or zeroed where that's allowed.
 pub spec fn has_only(
   buffer: [u8],
   original: [u8],

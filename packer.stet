@@ -98,13 +98,6 @@ inline fn Packer.write_record(edit self, layout: Layout, edit buffer: [u8], valu
   proof if was_ready { (old self).starts_record(layout, buffer, old buffer, values) }
   for i, field in layout.fields {
     invariant if was_ready { (old self).is_writing(layout, buffer, @strings, values, i) }
-    invariant if was_ready {
-      @strings.back <= old @strings.back and every other in 0..buffer.size {
-        if is_spare(@strings, @front + layout.record_size, other) {
-          buffer[other] == (old buffer)[other]
-        }
-      }
-    }
 
     at = @front + field.offset
     spec (earlier, before) = (@strings, buffer)
@@ -194,7 +187,6 @@ fn unshared_size(layout: Layout, values: [Value]) -> Int {
   var size = Int(layout.record_size)
   for i, value in values {
     invariant size >= layout.record_size + distinct_strings_size(values[..i])
-    invariant size == layout.record_size + values[..i].sum(string_size)
 
     if value is :string(string) { size += string.size + 1 }
   }

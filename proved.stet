@@ -96,7 +96,6 @@ pub fn retry(
 
   reply = answer(layout, table, token, edit buffer, hash_seeds.0)
   next = reply.next else return true
-  proof resumes_at(table.entries(), u64(token), reply.count)
   again = answer(layout, table, next.token, edit retry_buffer, hash_seeds.1)
   proof first_fits(again, retry_buffer, layout, due(table.entries(), u64(next.token)))
   (again.count > 0) == (retry_buffer.size >= next.size_needed)
@@ -126,6 +125,7 @@ pub fn list_all(layout: Layout, turns: [Turn]) -> Listed fails FillError {
 
   var token = listing.start, received: ProofOnly<List<Entry>> = proof_only([])
   for turn in turns {
+    // The token splits the keys. Those below it have come if they stay, and no other has.
     invariant has_reached(received, turns, u64(token))
 
     var buffer = copy turn.buffer

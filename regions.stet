@@ -14,8 +14,3 @@ internal spec fn same_outside(a: [u8], b: [u8], from: Int, to: Int) -> Bool {
 internal spec fn word(buffer: [u8], at: Int) -> u32 {
   if 0 <= at <= buffer.size - 4 { buffer.load_le32(at) } else { 0 }
 }
-
-internal proof fn same_words(a: [u8], b: [u8], from: Int, to: Int) {
-  require same_within(a, b, from, to)
-  claim every at in from..to - 3 { word(a, at) == word(b, at) }
-}

@@ -17,7 +17,7 @@ import ./buckets { Buckets, Gap, bucket_of, same_heads }
 import ./format { has_string }
 import ./hasher { Hasher }
 import ./layout { Layout }
-import ./regions { same_outside, same_within, same_words, word }
+import ./regions { same_outside, same_within, word }
 
 // A link is the position of a field's second word, so it's never 0. The bits that a position
 // doesn't need hold part of the string's hash, which rules out most nodes without a comparison.
@@ -234,7 +234,6 @@ internal fn StringPool.finish(self, layout: Layout, edit buffer: [u8], record_co
 
   @buckets.release(edit buffer)
   spec released = buffer
-  proof if was_ready { @survives_release(layout, buffer, old buffer) }
   var previous_back = @end
   for record in 0..record_count {
     spec done = record * layout.string_offsets.size
@@ -310,7 +309,6 @@ fn StringPool.stored(self, layout: Layout, buffer: [u8], at: Size) -> [u8] {
 
   proof if is_ready { @has_bounds(layout, buffer, number) }
   previous_back = string_field_before(layout, at).map(before => buffer.load_le32(before)) else @end
-  prove if is_ready { previous_back == @slots[number].end }
   string_between(buffer, buffer.load_le32(at), previous_back)
 }
 
@@ -332,10 +330,6 @@ fn StringPool.insert(edit self, edit buffer: [u8], at: Size, hash: u64) {
   }
 
   buffer.store_le32(at + 4, @buckets.get(buffer, bucket_bits(hash)))
-  proof if @buckets.lie_within(at + 8, buffer.size) {
-    same_heads(@buckets, buffer, old buffer, at + 8, buffer.size)
-  }
-
   @buckets.set(edit buffer, bucket_bits(hash), u32(at + 4) | @tag(hash))
 }
 

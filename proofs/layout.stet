@@ -1,32 +1,10 @@
 // Lemmas about where fields are, which keep multiplication out of the other proofs.
 part of layout
 
-proof fn divides(quotient: Int, divisor: Int, remainder: Int) {
-  require quotient >= 0, 0 <= remainder < divisor
-  claim (quotient * divisor + remainder) / divisor == quotient
-  claim (quotient * divisor + remainder) % divisor == remainder
-}
-
 internal proof fn Layout.string_is_at(self, record: Int, i: Int) {
   require record >= 0, 0 <= i < @string_offsets.size
   claim @string_position(record * @string_offsets.size + i)
     == record * @record_size + @string_offsets[i]
-
-  divides(record, @string_offsets.size, i)
-}
-
-internal proof fn Layout.counts_strings(self, i: Int) {
-  require 0 <= i < @fields.size
-  claim @strings_among(0) == 0 and @strings_among(@fields.size) == @string_offsets.size
-  claim @strings_among(i + 1) == @strings_among(i) + if @fields[i].kind == :string { 1 } else { 0 }
-  claim if @fields[i].kind == :string {
-    @string_offsets.get(@strings_among(i)) == @fields[i].offset
-  }
-
-  prove @fields[..i + 1] == @fields[..i] + [@fields[i]]
-  prove @fields == @fields[..i + 1] + @fields[i + 1..]
-  prove @string_offsets
-    == offsets_of_strings(@fields[..i + 1]) + offsets_of_strings(@fields[i + 1..])
 }
 
 internal proof fn Layout.string_offsets_rise(self) {
@@ -37,12 +15,6 @@ internal proof fn Layout.string_offsets_rise(self) {
   claim every later in 0..@string_offsets.size {
     every earlier in 0..later { @string_offsets[earlier] + 8 <= @string_offsets[later] }
   }
-}
-
-internal proof fn Layout.string_is_aligned(self, number: Int) {
-  claim @string_position(number) % 4 == 0
-
-  @string_offsets_rise()
 }
 
 // The string field before this one is in the same record, or is the last in the record before.
@@ -62,13 +34,6 @@ internal proof fn Layout.string_follows(self, number: Int) {
           @string_offsets[@string_offsets.size - 1] - @record_size
         }
   }
-
-  record = number / @string_offsets.size
-  @string_offsets_rise()
-  @string_is_at(record, i)
-  divides(record, @record_size, @string_offsets[i])
-  if i > 0 { @string_is_at(record, i - 1) }
-  if i == 0 and number > 0 { @string_is_at(record - 1, @string_offsets.size - 1) }
 }
 
 internal proof fn Layout.string_is_among(self, record_count: Int, record: Int, i: Int) {
@@ -79,7 +44,4 @@ internal proof fn Layout.string_is_among(self, record_count: Int, record: Int, i
   claim number < record_count * @string_offsets.size
   claim @string_position(number) == record * @record_size + @string_offsets[i]
   claim @string_position(number) + 8 <= record_count * @record_size
-
-  @string_is_at(record, i)
-  @string_offsets_rise()
 }

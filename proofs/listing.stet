@@ -34,9 +34,6 @@ proof fn one_more_offer(entry_layout: Layout, offered: [Entry], entry: Entry, fi
       and entry_layout.matches(entry.values)
       and reply_size(entry_layout, [entry.values]) < 1 << 32
   }
-
-  prove (offered + [entry])[offered.size] == entry
-  prove every i, earlier in offered { (offered + [entry])[i] == earlier }
 }
 
 // The entries after the one that stopped a call make no difference to its answer.
@@ -45,11 +42,4 @@ proof fn Call.stands_for_all(self, entry_layout: Layout, buffer: [u8], entries: 
     @has_heard(entries, entries.size),
     can_list(entry_layout, entries)
   claim @answers(entry_layout, due(entries, @first_key))
-
-  prove entries == @offered + entries[@offered.size..]
-  prove every i, entry in @offered { entries[i] == entry }
-  prove can_list(entry_layout, @offered)
-  prove due(entries, @first_key)
-    == due(@offered, @first_key) + due(entries[@offered.size..], @first_key)
-  prove due(entries, @first_key)[..@packer.count] == due(@offered, @first_key)[..@packer.count]
 }

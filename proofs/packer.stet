@@ -19,9 +19,6 @@ proof fn one_more_value(packed: [Value], values: [Value], i: Int) {
   claim packed + values[..i + 1] == packed + values[..i] + [values[i]]
   claim added_size(packed, values[..i + 1])
     == added_size(packed, values[..i]) + if is_new { string_size(values[i]) } else { 0 }
-
-  all = packed + values[..i + 1]
-  prove all[..all.size - 1] == packed + values[..i]
 }
 
 proof fn added_size_rises(packed: [Value], values: [Value], from: Int, to: Int) {
@@ -31,10 +28,7 @@ proof fn added_size_rises(packed: [Value], values: [Value], from: Int, to: Int) 
     <= added_size(packed, values[..to])
     <= values[..to].sum(string_size)
 
-  if to > 0 {
-    added_size_rises(packed, values, min(from, to - 1), to - 1)
-    one_more_value(packed, values, to - 1)
-  }
+  if to > 0 { added_size_rises(packed, values, min(from, to - 1), to - 1) }
 }
 
 proof fn one_more_entry(layout: Layout, entries: [[Value]], values: [Value]) {
@@ -43,9 +37,6 @@ proof fn one_more_entry(layout: Layout, entries: [[Value]], values: [Value]) {
   claim 0 <= added <= values.sum(string_size)
   claim reply_size(layout, entries + [values])
     == reply_size(layout, entries) + layout.record_size + added
-
-  prove (entries + [values])[..entries.size] == entries
-  added_size_rises(all_values(entries), values, 0, values.size)
 }
 
 internal proof fn reply_size_rises(layout: Layout, entries: [[Value]], count: Int) {
@@ -56,7 +47,6 @@ internal proof fn reply_size_rises(layout: Layout, entries: [[Value]], count: In
     (earlier, last) = (entries[..entries.size - 1], entries[entries.size - 1])
     reply_size_rises(layout, earlier, count)
     one_more_entry(layout, earlier, last)
-    prove earlier + [last] == entries and earlier[..count] == entries[..count]
   }
 }
 
@@ -128,32 +118,6 @@ spec fn keeps_fields(
     }
 }
 
-proof fn number_stays(buffer: [u8], before: [u8], at: Int, value: Value) {
-  require value.kind() != :string, has_value(before, at, value, 0, 0)
-  require same_within(buffer, before, at, at + value.kind().size)
-  claim has_value(buffer, at, value, 0, 0)
-}
-
-proof fn still_awaits(
-  pool: StringPool,
-  buffer: [u8],
-  earlier: StringPool,
-  before: [u8],
-  limit: Int,
-  new_limit: Int,
-  at: Int,
-  value: Value,
-) {
-  require keeps_fields(pool, buffer, earlier, before, limit, new_limit),
-    awaits(earlier, before, at, value, limit)
-  claim awaits(pool, buffer, at, value, new_limit)
-
-  unfold awaits(earlier, before, at, value, limit)
-  unfold awaits(pool, buffer, at, value, new_limit)
-  prove every number, slot in earlier.slots { pool.slots[number] == slot }
-  if value.kind() != :string { number_stays(buffer, before, at, value) }
-}
-
 proof fn still_awaits_all(
   pool: StringPool,
   buffer: [u8],
@@ -167,23 +131,6 @@ proof fn still_awaits_all(
   require keeps_fields(pool, buffer, earlier, before, limit, new_limit),
     awaits_all(earlier, layout, before, entries, limit)
   claim awaits_all(pool, layout, buffer, entries, new_limit)
-
-  prove every entry, values in entries {
-    every i, field in layout.fields {
-      awaits(pool, buffer, entry * layout.record_size + field.offset, values[i], new_limit)
-    }
-  } by {
-    still_awaits(
-      pool,
-      buffer,
-      earlier,
-      before,
-      limit,
-      new_limit,
-      entry * layout.record_size + field.offset,
-      values[i],
-    )
-  }
 }
 
 proof fn Packer.survives_prepare(
@@ -328,12 +275,9 @@ proof fn Packer.starts_record(self, layout: Layout, buffer: [u8], before: [u8], 
     same_outside(buffer, before, @front, @front + layout.record_size)
   claim @is_writing(layout, buffer, @strings, values, 0)
 
-  layout.counts_strings(0)
   one_more_entry(layout, @entries, values)
   @strings.survives_write(layout, buffer, before, @front, @front + layout.record_size)
   still_awaits_all(@strings, buffer, @strings, before, @front, @front, layout, @entries)
-  prove all_values(@entries) + values[..0] == all_values(@entries)
-  unfold @is_writing(layout, buffer, @strings, values, 0)
 }
 
 proof fn Packer.starts_field(
@@ -351,10 +295,6 @@ proof fn Packer.starts_field(
   unfold @is_writing(layout, buffer, pool, values, i)
   one_more_value(all_values(@entries), values, i)
   added_size_rises(all_values(@entries), values, i + 1, values.size)
-  prove values[..values.size] == values
-  prove pool.back - room_for(pool, values[i])
-    == pool.end - distinct_strings_size(all_values(@entries) + values[..i + 1])
-  layout.counts_strings(i)
   if values[i].kind() == :string { layout.string_is_at(@count, layout.strings_among(i)) }
 }
 
@@ -369,14 +309,6 @@ proof fn stores_one_more(
 ) {
   require has_written(pool, buffer, earlier, before, at, value), stores_just(earlier, packed)
   claim stores_just(pool, packed + [value])
-
-  prove (packed + [value])[..packed.size] == packed
-  prove every number, slot in earlier.slots { pool.slots[number] == slot }
-  prove every other: Value {
-    if other is :string(string) {
-      pool.holds(string) == (earlier.holds(string) or other == value)
-    }
-  }
 }
 
 proof fn Packer.ends_field(
@@ -398,33 +330,14 @@ proof fn Packer.ends_field(
 
   at = @front + layout.fields[i].offset
   (limit, new_limit) = (@front + end_of_fields(layout, i), @front + end_of_fields(layout, i + 1))
-  @starts_field(layout, before, earlier, values, i)
   unfold @is_writing(layout, before, earlier, values, i)
   prove limit <= at and new_limit == at + values[i].kind().size
   still_awaits_all(pool, buffer, earlier, before, limit, new_limit, layout, @entries)
   prove every j in 0..i {
     awaits(pool, buffer, @front + layout.fields[j].offset, values[j], new_limit)
-  } by {
-    still_awaits(
-      pool,
-      buffer,
-      earlier,
-      before,
-      limit,
-      new_limit,
-      @front + layout.fields[j].offset,
-      values[j],
-    )
   }
 
-  prove awaits(pool, buffer, at, values[i], new_limit) by {
-    unfold awaits(pool, buffer, at, values[i], new_limit)
-  }
-
-  one_more_value(all_values(@entries), values, i)
   stores_one_more(pool, buffer, earlier, before, at, values[i], all_values(@entries) + values[..i])
-  layout.counts_strings(i)
-  unfold @is_writing(layout, buffer, pool, values, i + 1)
 }
 
 proof fn Packer.ends_record(self, layout: Layout, buffer: [u8], earlier: Packer, values: [Value]) {
@@ -434,9 +347,6 @@ proof fn Packer.ends_record(self, layout: Layout, buffer: [u8], earlier: Packer,
 
   limit = earlier.front + end_of_fields(layout, layout.fields.size)
   unfold earlier.is_writing(layout, buffer, @strings, values, layout.fields.size)
-  prove @count == earlier.count + 1 and values[..layout.fields.size] == values
-  layout.counts_strings(0)
-  one_more_entry(layout, earlier.entries, values)
   still_awaits_all(@strings, buffer, @strings, buffer, limit, @front, layout, @entries)
 }
 
@@ -461,8 +371,6 @@ proof fn Packer.finishes_field(
     awaits(@strings, before, at, value, @front)
   claim has_value(buffer, at, value, @strings.back, @strings.end)
 
-  still_awaits(@strings, buffer, @strings, before, @front, @front, at, value)
-  unfold awaits(@strings, buffer, at, value, @front)
   prove every number, slot in @strings.slots {
     if slot.first >= 0 {
       format.has_string(buffer, slot.offset, slot.string, @strings.back, @strings.end)

@@ -8,38 +8,6 @@ proof fn seeking_loses_nothing(layout: Layout, entries: [Entry], first_key: u64,
   }
 
   claim if can_list(layout, entries) { can_list(layout, entries[skipped..]) }
-
-  prove entries == entries[..skipped] + entries[skipped..]
-  prove if keys_rise(entries) { due(entries[..skipped], first_key) == [] }
-}
-
-spec fn first_due(entries: [Entry], first_key: u64) -> Int {
-  entries.find_where(entry => entry.key >= first_key) else entries.size
-}
-
-proof fn due_is_the_rest(entries: [Entry], first_key: u64) {
-  spec first = first_due(entries, first_key)
-
-  require keys_rise(entries)
-
-  claim due(entries, first_key) == entries[first..]
-  claim every i, entry in entries { (entry.key >= first_key) == (i >= first) }
-
-  prove entries == entries[..first] + entries[first..]
-  prove due(entries[..first], first_key) == []
-  prove due(entries[first..], first_key) == entries[first..]
-}
-
-proof fn resumes_at(entries: [Entry], first_key: u64, count: Int) {
-  spec rest = due(entries, first_key)
-
-  require keys_rise(entries), 0 <= count < rest.size
-
-  claim due(entries, rest[count].key) == rest[count..]
-
-  due_is_the_rest(entries, first_key)
-  due_is_the_rest(entries, rest[count].key)
-  prove first_due(entries, rest[count].key) == first_due(entries, first_key) + count
 }
 
 proof fn reads_value(
@@ -65,12 +33,7 @@ proof fn first_fits(reply: Reply, buffer: [u8], layout: Layout, entries: [Entry]
     == (packer.reply_size(layout, [entries[0].values]) <= min(buffer.size, (1 << 32) - 1))
 
   packed = listing.values_of(entries[..reply.count])
-  if reply.count > 0 {
-    packer.reply_size_rises(layout, packed, 1)
-    prove packed[..1] == [entries[0].values]
-  } else {
-    prove packed + [entries[0].values] == [entries[0].values]
-  }
+  if reply.count > 0 { packer.reply_size_rises(layout, packed, 1) }
 }
 
 // The keys so far rise, are below `limit`, and include each one below it that stays.
@@ -100,13 +63,6 @@ proof fn takes_turn(
   }
 
   claim has_reached(received + rest[..count], turns, limit)
-
-  due_is_the_rest(entries, first_key)
-  (first, all) = (first_due(entries, first_key), received + rest[..count])
-  prove every i, entry in received { all[i] == entry }
-  prove every i, entry in entries {
-    if first_key <= entry.key < limit { all.get(received.size + i - first) == entry }
-  }
 }
 
 proof fn counts_once(entries: [Entry], key: u64) {

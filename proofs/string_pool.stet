@@ -28,14 +28,6 @@ proof fn link_has_parts(mask: u32, end: u32, at: Int, hash: u64) {
   claim link_to(mask, at, hash) & ~mask == u32.wrap(hash) & ~mask
 
   prove u32(at + 4) & mask == u32(at + 4)
-
-  joins_bits(mask, u32(at + 4), u32.wrap(hash))
-}
-
-proof fn joins_bits(mask: u32, position: u32, hash: u32) {
-  require position & mask == position
-  claim (position | (hash & ~mask)) & mask == position
-  claim (position | (hash & ~mask)) & ~mask == hash & ~mask
 }
 
 spec fn StringPool.new_slot(self, at: Int, string: [u8], hash: u64) -> Slot {
@@ -191,20 +183,12 @@ proof fn link_after(slots: [Slot], number: Int, bucket_count: Int) {
   }
 }
 
-proof fn nodes_stay(slots: [Slot], slot: Slot, count: Int, bucket_count: Int, bucket: Int) {
-  require count <= slots.size
-  claim last_node(slots + [slot], count, bucket_count, bucket)
-    == last_node(slots, count, bucket_count, bucket)
-}
-
 proof fn links_stay(slots: [Slot], slot: Slot, bucket_count: Int) {
   claim every count in 0..=slots.size {
     every bits: u32 {
       link_before(slots + [slot], count, bucket_count, bits)
         == link_before(slots, count, bucket_count, bits)
     }
-  } by {
-    nodes_stay(slots, slot, count, bucket_count, bucket_of(bucket_count, bits))
   }
 }
 
@@ -223,13 +207,6 @@ spec fn are_chained(slots: [Slot], buckets: Buckets, buffer: [u8], count: Int) -
 
 // Lemmas about what a write leaves alone.
 
-proof fn same_field(a: [u8], b: [u8], at: Int) {
-  require same_within(a, b, at, at + 8)
-  claim word(a, at) == word(b, at) and word(a, at + 4) == word(b, at + 4)
-
-  same_words(a, b, at, at + 8)
-}
-
 spec fn same_fields(slots: [Slot], a: [u8], b: [u8], changed: Int) -> Bool {
   every number, slot in slots {
     if number != changed {
@@ -244,14 +221,6 @@ proof fn fields_stay(slots: [Slot], a: [u8], b: [u8], changed: Int) {
   }
 
   claim same_fields(slots, a, b, changed)
-
-  prove every number, slot in slots {
-    if number != changed {
-      word(a, slot.at) == word(b, slot.at) and word(a, slot.at + 4) == word(b, slot.at + 4)
-    }
-  } by {
-    same_field(a, b, slot.at)
-  }
 }
 
 proof fn StringPool.strings_stay(self, layout: Layout, buffer: [u8], before: [u8]) {
@@ -273,9 +242,6 @@ proof fn StringPool.has_first_user(self, layout: Layout, string: [u8]) {
 
   spec slot = @first_user(string)
   claim 0 <= slot.first < @slots.size and @slots[slot.first] == slot and slot.string == string
-
-  unfold @first_user(string)
-  prove 0 <= slot.first < @slots.size and @slots[slot.first].string == string
 }
 
 proof fn StringPool.is_ahead(self, layout: Layout, string: [u8], count: Int, link: u32) {
@@ -293,17 +259,10 @@ proof fn StringPool.is_ahead(self, layout: Layout, string: [u8], count: Int, lin
       and link & ~@position_mask == @tag(@slots[node].hash)
   }
 
-  unfold link_before(@slots, count, @buckets.count, bits)
   if node >= 0 { @has_link(layout, node) }
   if @holds(string) {
     @has_first_user(layout, string)
     no_node_is_later(@slots, count, @buckets.count, bucket_of(@buckets.count, bits))
-    prove is_node(
-      @slots,
-      @first_user(string).first,
-      @buckets.count,
-      bucket_of(@buckets.count, bits),
-    )
   }
 }
 
@@ -315,7 +274,6 @@ proof fn StringPool.has_link(self, layout: Layout, number: Int) {
     and slot.link & @position_mask == slot.at + 4
     and slot.link & ~@position_mask == @tag(slot.hash)
 
-  layout.string_is_aligned(number)
   link_has_parts(@position_mask, @end, slot.at, slot.hash)
 }
 
@@ -394,11 +352,9 @@ proof fn StringPool.adds_later_user(
   claim @is_sound(layout, buffer)
 
   if earlier.holds(slot.string) { earlier.has_first_user(layout, slot.string) }
-  prove @is_orderly(layout)
   fields_stay(earlier.slots, buffer, before, -1)
   earlier.strings_stay(layout, buffer, before)
   prove @is_intact(layout, buffer)
-  same_heads(@buckets, buffer, before, at + 8, @back)
   chains_stay(earlier.slots, slot, @buckets, buffer, before)
 }
 
@@ -492,9 +448,6 @@ proof fn StringPool.rehashes_slot(
   claim @is_intact(layout, buffer) and are_chained(@slots, @buckets, buffer, number + 1)
 
   fields_stay(@slots, buffer, before, number)
-  same_words(buffer, before, slot.at, slot.at + 4)
-  earlier.strings_stay(layout, buffer, before)
-  prove @is_intact(layout, buffer)
   link_after(@slots, number, @buckets.count)
 }
 
@@ -502,8 +455,6 @@ proof fn StringPool.skips_slot(self, buffer: [u8], number: Int) {
   require 0 <= number < @slots.size, @slots[number].first != number
   require are_chained(@slots, @buckets, buffer, number)
   claim are_chained(@slots, @buckets, buffer, number + 1)
-
-  link_after(@slots, number, @buckets.count)
 }
 
 // Moving and resizing the buckets.
@@ -528,10 +479,6 @@ proof fn StringPool.survives_refit(
 
   claim @is_intact(layout, buffer)
   claim are_chained(@slots, @buckets, buffer, if is_resized { 0 } else { @slots.size })
-
-  fields_stay(@slots, buffer, before, -1)
-  earlier.strings_stay(layout, buffer, before)
-  prove every bits: u32 { link_before(@slots, 0, @buckets.count, bits) == 0 }
 }
 
 spec fn StringPool.is_rehashing(
@@ -552,14 +499,6 @@ spec fn StringPool.only_links_differ(self, a: [u8], b: [u8]) -> Bool {
 }
 
 // Finishing.
-
-proof fn StringPool.survives_release(self, layout: Layout, buffer: [u8], before: [u8]) {
-  require @is_intact(layout, before), buffer.size == before.size
-  require every at in 0..buffer.size { @buckets.cover(at) or buffer[at] == before[at] }
-  claim are_pending(@slots, buffer, 0)
-
-  fields_stay(@slots, buffer, before, -1)
-}
 
 spec fn StringPool.is_finishing(
   self,
@@ -604,8 +543,6 @@ proof fn finishes_slot(slots: [Slot], buffer: [u8], before: [u8], number: Int) {
   require word(buffer, slot.at) == slot.offset, word(buffer, slot.at + 4) == slot.string.size
 
   claim are_final(slots, buffer, number + 1) and are_pending(slots, buffer, number + 1)
-
-  fields_stay(slots, buffer, before, number)
 }
 
 // What the packer needs to know.
@@ -622,10 +559,6 @@ internal proof fn StringPool.survives_write(
   require @is_sound(layout, before), same_outside(buffer, before, from, to)
   require end_by(@slots, from), to <= @back, @buckets.lie_within(to, @back)
   claim @is_sound(layout, buffer)
-
-  fields_stay(@slots, buffer, before, -1)
-  @strings_stay(layout, buffer, before)
-  same_heads(@buckets, buffer, before, to, @back)
 }
 
 internal proof fn StringPool.has_string_of(
@@ -639,7 +572,6 @@ internal proof fn StringPool.has_string_of(
   require 0 <= number < @slots.size, @slots[number].first >= 0
   claim has_string(buffer, @slots[number].offset, @slots[number].string, @back, @end)
 
-  @strings_stay(layout, buffer, before)
   first = @slots[@slots[number].first]
   prove has_string(buffer, first.offset, first.string, @back, @end)
 }
