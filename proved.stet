@@ -160,6 +160,8 @@ pub fn break_off(
 ) -> Reply fails FillError | Outage {
   claim fails Outage
   claim any entries: List<List<Value>> { listing.has_only(buffer, old buffer, layout, entries) }
+  claim never panics except [corrupt, packer.unshared_size, packer.shared_size]
+  claim corrupt never called
 
   listing.fill(layout, source, token, edit buffer, hash_seed)
 }
