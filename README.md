@@ -49,7 +49,8 @@ fn main() {
   removed meanwhile may or may not come.
 - **`size_needed`** is the smallest buffer that holds the next entry. Offer more to save calls.
 - **`fill` fails** if the source does, if the keys that it sees don't rise, if an entry's values
-  don't match the layout, or if an entry needs 4 GiB or more. The buffer then holds no reply.
+  don't match the layout, or if an entry needs 4 GiB or more. The buffer then holds no reply,
+  though the entries that were already packed are still in it.
 - **If strangers choose the strings,** pass `fill` a random `hash_seed`, which makes it hard for
   them to slow it down with collisions.
 
@@ -74,22 +75,43 @@ through 1 MB, and 500 ns when a million of them fill 56 MB to the brim.
 
 ## What's proved, and what's tested
 
-Proved:
+proved.stet proves these of real calls of `fill`, for any layout, buffer, token and seed, and any
+list whose keys rise and whose entries match the layout and need less than 4 GiB each:
+- **No entry comes in part.** The call succeeds, its reply has the entries from the token on, in
+  order, and a `Reader` gives back each of their fields just as the source gave it.
+- **A retry makes progress.** If the list is unchanged, it gets an entry exactly when its buffer has
+  at least the size that was reported.
+- **An entry that stays comes exactly once** in a listing that's completed, however the list changes
+  between calls. No key ever comes twice.
+- **No room is wasted.** The strings take the room of one copy of each, and a reply stops only at an
+  entry that can't fit.
+
+These are proved even if the list breaks those rules, or the source fails partway:
+- The buffer is left with whole records and their strings. Every other byte is as it was, or may be
+  zero if the buffer is over 128 KiB.
+- The call doesn't panic, unless one entry's strings add up to about 2^63 bytes, which is checked at
+  run time.
+
+Also proved:
 - Reading never panics, whatever the buffer holds, and never allocates.
-- Filling doesn't allocate. That's checked for the demo's and the benchmark's sources.
+- Filling doesn't allocate. That's checked for this project's own sources.
+- A call whose source doesn't fail comes to an end, and makes its hasher from the whole seed.
 - A layout's fields are aligned, lie inside the record and don't overlap.
-- An entry that doesn't fit writes nothing, and no later entry overtakes it.
-- Until the reply stops, each entry that's offered from the token on is counted, becomes the next
-  token or fails the call. None below the token is counted, and no key is counted twice in a reply.
-- A reply's first entry is turned away for lack of room exactly when the buffer is smaller than the
-  size that's reported for it.
-- A reply that isn't the last has entries and a later token, or asks for a larger buffer.
 
-The last four are proved of the steps that `fill` takes, when those return. These are only tested:
-- That the bytes are right, that every repeat is shared, and that a reply stops no sooner than it
-  must. Replies are compared byte for byte with a plain version's, and read back.
-- That `fill` joins those steps rightly, so that every retry makes progress and a whole listing has
-  each entry exactly once. That's tried with three callers and a changing list.
-- That a full 4 GiB reply reads back, by slow/largest.stet.
+**Where the proofs stop.** Their source loops over a table, and may or may not seek, or stop when
+it's told to. Nothing here proves that your own source offers its whole list, or keeps its keys
+stable. To use `fill`'s claim about the reply in a proof of your own, give your source the spec
+function `offers`. A proof can't follow `fill` through a recursive source, though one works just as
+well. The demo's and the benchmark's sources have no `offers`, so `stet prove` notes that this
+claim is empty for them.
 
-The indexes and sums in the packing code are checked at run time.
+Only tested:
+- That the padding is zero, and is where a C compiler would put it, and that the seed makes no
+  difference to the bytes. Buffers are compared byte for byte with a plain version's, after
+  failures too.
+- Which `FillError` a bad entry gets, and that the source is told where to resume and when to stop.
+- What keeps a call fast: the hash spreads its strings and uses every bit of the seed, and the
+  buckets grow.
+- That the built code handles buffers of 4 GiB and more. test/huge_buffer.stet puts a few entries
+  in one, and slow/largest.stet, which the gate doesn't run, fills one.
+- That a program with a recursive source can import the package, by test/importer.sh.
