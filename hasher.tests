@@ -24,3 +24,18 @@ test "numbered names spread evenly over the buckets" {
   // Chance alone would put about 12 in the fullest.
   expect counts.all(count => count <= 16)
 }
+
+// These are 2^64 times the fractions of the golden ratio and the root of 3, which people often use
+// when they want an arbitrary number.
+test "well-known constants are as good as other seeds" {
+  hasher = Hasher.new(each(0x9e37_79b9_7f4a_7c15, 0xbb67_ae85_84ca_a73b))
+  var hashes = Set<u64>()
+  for i in 0..1000 {
+    // This is an IPv4 address in IPv6 form, so it starts with ten zeros.
+    var address = [u8(0); 16]
+    address[10..12].fill(0xff)
+    address[12..].copy_from(u32(0x0a00_0000 + i).be_bytes())
+    expect hashes.add(hasher.hash(address))
+    expect hashes.add(hasher.hash("{i}"))
+  }
+}
