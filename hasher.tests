@@ -39,3 +39,18 @@ test "well-known constants are as good as other seeds" {
     expect hashes.add(hasher.hash("{i}"))
   }
 }
+
+// Each key is 0 for one of these seeds. The fillers are the words that cancel a key, or all but do.
+test "each byte reaches the hash, whatever the seed and the bytes around it" (noise: u64) {
+  hasher = Hasher.new(each(0, golden_ratio, root_of_three) ^ each(0, noise))
+  filler = each(0, hasher.left_key, hasher.right_key) ^ each(0, 1, u64.max_value())
+  for size in [3, 7, 8, 16, 24, 48] {
+    var bytes = List.filled_by(size, at => filler.le_bytes()[at % 8])
+    hash = hasher.hash(bytes)
+    for at in 0..size {
+      bytes[at] ^= 2
+      expect hasher.hash(bytes) != hash
+      bytes[at] ^= 2
+    }
+  }
+}
