@@ -29,7 +29,7 @@ Users is Source {
 
 fn main() {
   users = Users { by_id: [User { id: 7, name: "ann" }, User { id: 12, name: "bo" }] }
-  var buffer = List<u8>(), token = listing.start
+  var buffer = List.filled(4096, u8(0)), token = listing.start
   loop {
     reply = listing.fill(user_layout, users, token, edit buffer)
     reader = Reader.new(user_layout, buffer, reply.count)
@@ -47,7 +47,9 @@ fn main() {
 - **A source** offers its entries by rising key, and an entry keeps its key for as long as it's in
   the list. Then an entry that's there throughout a listing comes exactly once. One that's added or
   removed meanwhile may or may not come.
-- **`size_needed`** is the smallest buffer that holds the next entry. Offer more to save calls.
+- **`size_needed`** is the smallest buffer that holds the next entry, so it's only a minimum. Offer
+  room for many entries, above all if the source can't seek, since each call then walks past all
+  that came before.
 - **`fill` fails** if the source does, if the keys that it sees don't rise, if an entry's values
   don't match the layout, or if an entry needs 4 GiB or more. The buffer then holds no reply,
   though the entries that were already packed are still in it.
