@@ -91,8 +91,7 @@ list whose keys rise and whose entries match the layout and need less than 4 GiB
 These are proved even if the list breaks those rules, or the source fails partway:
 - The buffer is left with whole records and their strings. Every other byte is as it was, or may be
   zero if the buffer is over 128 KiB.
-- The call doesn't panic, unless one entry's strings add up to about 2^63 bytes, which is checked at
-  run time.
+- The call doesn't panic.
 
 Also proved:
 - Reading never panics, whatever the buffer holds, and never allocates.

@@ -199,7 +199,7 @@ fn Call.offer(
   spec was_sound = (old self).is_sound(entry_layout, old buffer)
 
   require @packer.goes_with(entry_layout, buffer)
-  claim never panics except [corrupt, packer.unshared_size, packer.shared_size]
+  claim never panics except [corrupt]
   claim if was_sound { corrupt never called }
   claim if was_sound { @is_sound(entry_layout, buffer) }
   claim every original: List<u8> {
@@ -254,7 +254,7 @@ fn Call.offer(
 
   size_needed = packer.size_alone(entry_layout, values)
   if size_needed > max_reply_size { return @state.stop(:failed(:too_large(key))) }
-  @state.stop(:full(Next { token: Token(key), size_needed }))
+  @state.stop(:full(Next { token: Token(key), size_needed: Int(size_needed) }))
 }
 
 // Returns false, for the source to see.

@@ -38,7 +38,7 @@ internal fn Packer.add(edit self, layout: Layout, edit buffer: [u8], values: [Va
 
   require @goes_with(layout, buffer)
   require layout.accepts(values)
-  claim never panics except [corrupt, unshared_size, shared_size]
+  claim never panics except [corrupt]
   claim if was_ready { corrupt never called }
   claim if result {
     @count == old @count + 1 and @entries == old @entries + [values]
@@ -62,8 +62,9 @@ internal fn Packer.add(edit self, layout: Layout, edit buffer: [u8], values: [Va
   proof one_more_entry(layout, @entries, values)
 
   // Most entries would fit without sharing, which saves looking their strings up twice.
-  least_gap = @gap_after(layout, unshared_size(layout, values))
-  if least_gap.start > least_gap.end or not @strings.is_prepared(least_gap) {
+  fits_unshared = @gap_after(layout, unshared_size(layout, values)) is some(least_gap)
+    and @strings.is_prepared(least_gap)
+  if not fits_unshared {
     size = shared_size(
       layout,
       values,
@@ -71,8 +72,7 @@ internal fn Packer.add(edit self, layout: Layout, edit buffer: [u8], values: [Va
       string => @strings.has(layout, buffer, string),
     )
     prove if was_ready { size == layout.record_size + @strings.back - last_back }
-    gap = @gap_after(layout, size)
-    if gap.start > gap.end { return false }
+    gap = @gap_after(layout, size) else return false
     @strings.prepare(layout, edit buffer, @count, gap)
     proof if was_ready { @survives_prepare(layout, buffer, old self, old buffer) }
   }
@@ -147,9 +147,10 @@ internal fn Packer.goes_with(self, layout: Layout, buffer: [u8]) -> Bool {
   @front == i128(@count) * layout.record_size and @strings.end <= buffer.size
 }
 
-// What an entry of this size would leave free. If it doesn't fit, the gap ends before it starts.
-fn Packer.gap_after(self, layout: Layout, size: Int) -> Gap {
-  Gap { start: @front + layout.record_size, end: @strings.back - (size - layout.record_size) }
+// What an entry of this size would leave free, or none if it doesn't fit.
+fn Packer.gap_after(self, layout: Layout, size: i128) -> Gap? {
+  if size > @strings.back - @front { return none }
+  Gap { start: @front + layout.record_size, end: @strings.back - (Int(size) - layout.record_size) }
 }
 
 // Makes the records readable, and returns their count. Nothing can be added afterward.
@@ -172,19 +173,20 @@ internal fn Packer.finish(self, layout: Layout, edit buffer: [u8]) -> Size {
   @count
 }
 
-// The size of the smallest buffer that holds this entry.
-internal fn size_alone(layout: Layout, values: [Value]) -> Int {
+// The size of the smallest buffer that holds this entry. Its strings may overlap in memory, so
+// their total needn't fit in an Int.
+internal fn size_alone(layout: Layout, values: [Value]) -> i128 {
   claim result == layout.record_size + distinct_strings_size(values)
   claim result == reply_size(layout, [values])
 
   shared_size(layout, values, proof_only([]), _ => false)
 }
 
-fn unshared_size(layout: Layout, values: [Value]) -> Int {
+fn unshared_size(layout: Layout, values: [Value]) -> i128 {
   claim result >= layout.record_size + distinct_strings_size(values)
   claim result == layout.record_size + values.sum(string_size)
 
-  var size = Int(layout.record_size)
+  var size = i128(layout.record_size)
   for i, value in values {
     invariant size >= layout.record_size + distinct_strings_size(values[..i])
 
@@ -200,7 +202,7 @@ fn shared_size(
   values: [Value],
   packed: ProofOnly<List<Value>>,
   is_stored: fn([u8]) -> Bool,
-) -> Int {
+) -> i128 {
   spec is_told_truly = every value in values {
     if value is :string(string) and is_stored(string) returns answer { answer == packed.has(value) }
   }
@@ -208,7 +210,7 @@ fn shared_size(
   claim result >= layout.record_size
   claim if is_told_truly { result == layout.record_size + added_size(packed, values) }
 
-  var size = Int(layout.record_size)
+  var size = i128(layout.record_size)
   for i, value in values {
     invariant if is_told_truly { size == layout.record_size + added_size(packed, values[..i]) }
 

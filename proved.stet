@@ -49,8 +49,8 @@ pub fn answer(
 
   claim before Hasher.new(seed) { seed == hash_seed }
 
-  // Even if the list breaks the rules, a call only panics if one entry's size overflows an Int.
-  claim never panics except [corrupt, packer.unshared_size, packer.shared_size]
+  // Even if the list breaks the rules, a call doesn't panic.
+  claim never panics except [corrupt]
   claim corrupt never called
   claim terminates
 
@@ -160,7 +160,7 @@ pub fn break_off(
 ) -> Reply fails FillError | Outage {
   claim fails Outage
   claim any entries: List<List<Value>> { listing.has_only(buffer, old buffer, layout, entries) }
-  claim never panics except [corrupt, packer.unshared_size, packer.shared_size]
+  claim never panics except [corrupt]
   claim corrupt never called
 
   listing.fill(layout, source, token, edit buffer, hash_seed)
