@@ -89,8 +89,9 @@ list whose keys rise and whose entries match the layout and need less than 4 GiB
   entry that can't fit.
 
 These are proved even if the list breaks those rules, or the source fails partway:
-- The buffer is left with whole records and their strings. Every other byte is as it was, or may be
-  zero if the buffer is over 128 KiB.
+- The buffer is left with the first few of the entries that were offered from the token on, each
+  whole, and as many as the count if the call succeeds. Outside their records and strings, each byte
+  is as it was, or may be zero if the buffer is over 128 KiB.
 - The call doesn't panic.
 
 Also proved:

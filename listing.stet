@@ -86,8 +86,12 @@ pub fn fill<S: Source>(
       }
   }
 
-  // However the call ends, it leaves whole entries, and nothing of the hash table between them.
-  claim any entries: List<List<Value>> { has_only(buffer, old buffer, entry_layout, entries) }
+  // However the call ends, it leaves the first of the source's entries, whole, and nothing else.
+  claim any packed: List<List<Value>> {
+    has_only(buffer, old buffer, entry_layout, packed)
+      and (if succeeds { packed.size == result.count })
+      and if source.offers(u64(token)) is some(entries) { come_first(packed, entries, u64(token)) }
+  }
 
   claim never allocates
 
@@ -109,11 +113,19 @@ pub fn fill<S: Source>(
     // Until it's finished, the buffer holds the hash table, which could give the seed away.
     _ = call.packer.finish(entry_layout, edit buffer)
     prove has_only(buffer, original, entry_layout, call.packer.entries)
+    proof if all is some(entries) {
+      still_come_first(call.packer.entries, call.offered, entries, u64(token))
+    }
+
     fail failure
   }
 
   proof if all is some(entries) and can_list(entry_layout, entries) {
     call.stands_for_all(entry_layout, buffer, entries)
+  }
+
+  proof if all is some(entries) {
+    still_come_first(call.packer.entries, call.offered, entries, u64(token))
   }
 
   call.finish(entry_layout, edit buffer)
@@ -135,6 +147,11 @@ pub spec fn keys_rise(entries: [Entry]) -> Bool {
 // The entries that a listing has yet to return.
 pub spec fn due(entries: [Entry], first_key: u64) -> [Entry] {
   entries.filter(entry => entry.key >= first_key)
+}
+
+// What's packed is the first few of the entries that are due, in order.
+pub spec fn come_first(packed: [[Value]], entries: [Entry], first_key: u64) -> Bool {
+  packed.is_prefix_of(values_of(due(entries, first_key)))
 }
 
 // The buffer has the first of these entries, each whole, and the reply says where they stop.

@@ -35,6 +35,20 @@ spec fn entries_of(rows: [Row]) -> [Entry] {
   rows.map(row => Entry { key: row.key, values: row.values })
 }
 
+// The buffer has the first few of the entries that this table offered, and its other bytes are as
+// they were, or zeroed where that's allowed. The table needn't keep the rules.
+pub spec fn Table.has_left(
+  self,
+  packed: [[Value]],
+  buffer: [u8],
+  original: [u8],
+  layout: Layout,
+  token: Token,
+) -> Bool {
+  listing.has_only(buffer, original, layout, packed)
+    and listing.come_first(packed, entries_of(@rows[@first_row(u64(token))..]), u64(token))
+}
+
 // A reply has the list's entries from the token on, up to the first that can't fit.
 pub fn answer(
   layout: Layout,
@@ -45,6 +59,11 @@ pub fn answer(
 ) -> Reply fails FillError {
   claim if can_list(layout, table.entries()) {
     succeeds and is_answer(result, buffer, layout, due(table.entries(), u64(token)))
+  }
+
+  claim any packed: List<List<Value>> {
+    table.has_left(packed, buffer, old buffer, layout, token)
+      and if succeeds { packed.size == result.count }
   }
 
   claim before Hasher.new(seed) { seed == hash_seed }
@@ -148,6 +167,8 @@ Failing is Source {
     @table.entries_from(first_key, offer)
     fail Outage {}
   }
+
+  spec fn offers(self, first_key: u64) -> [Entry]? { @table.offers(first_key) }
 }
 
 // A source's failure is passed on, and the buffer is finished first.
@@ -159,7 +180,10 @@ pub fn break_off(
   hash_seed: u64,
 ) -> Reply fails FillError | Outage {
   claim fails Outage
-  claim any entries: List<List<Value>> { listing.has_only(buffer, old buffer, layout, entries) }
+  claim any packed: List<List<Value>> {
+    source.table.has_left(packed, buffer, old buffer, layout, token)
+  }
+
   claim never panics except [corrupt]
   claim corrupt never called
 

@@ -13,7 +13,10 @@ spec fn Call.is_sound(self, entry_layout: Layout, buffer: [u8]) -> Bool {
   opaque
 
   @packer.is_sound(entry_layout, buffer)
-    and (if @state is :open { @last_key == @offered.last()?.key })
+    and come_first(@packer.entries, @offered, @first_key)
+    and (if @state is :open {
+      @last_key == @offered.last()?.key and @packer.entries == values_of(due(@offered, @first_key))
+    })
     and if can_list(entry_layout, @offered) { @answers(entry_layout, due(@offered, @first_key)) }
 }
 
@@ -34,6 +37,14 @@ proof fn one_more_offer(entry_layout: Layout, offered: [Entry], entry: Entry, fi
       and entry_layout.matches(entry.values)
       and reply_size(entry_layout, [entry.values]) < 1 << 32
   }
+}
+
+proof fn still_come_first(packed: [[Value]], offered: [Entry], entries: [Entry], first_key: u64) {
+  require come_first(packed, offered, first_key), offered.is_prefix_of(entries)
+  claim come_first(packed, entries, first_key)
+
+  prove entries == offered + entries[offered.size..]
+  prove due(entries, first_key) == due(offered, first_key) + due(entries[offered.size..], first_key)
 }
 
 // The entries after the one that stopped a call make no difference to its answer.
