@@ -45,6 +45,8 @@ pub spec fn Table.has_left(
   layout: Layout,
   token: Token,
 ) -> Bool {
+  opaque
+
   listing.has_only(buffer, original, layout, packed)
     and listing.come_first(packed, entries_of(@rows[@first_row(u64(token))..]), u64(token))
 }

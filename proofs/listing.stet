@@ -42,9 +42,6 @@ proof fn one_more_offer(entry_layout: Layout, offered: [Entry], entry: Entry, fi
 proof fn still_come_first(packed: [[Value]], offered: [Entry], entries: [Entry], first_key: u64) {
   require come_first(packed, offered, first_key), offered.is_prefix_of(entries)
   claim come_first(packed, entries, first_key)
-
-  prove entries == offered + entries[offered.size..]
-  prove due(entries, first_key) == due(offered, first_key) + due(entries[offered.size..], first_key)
 }
 
 // The entries after the one that stopped a call make no difference to its answer.

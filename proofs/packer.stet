@@ -330,7 +330,6 @@ proof fn Packer.ends_field(
 
   at = @front + layout.fields[i].offset
   (limit, new_limit) = (@front + end_of_fields(layout, i), @front + end_of_fields(layout, i + 1))
-  unfold @is_writing(layout, before, earlier, values, i)
   prove limit <= at and new_limit == at + values[i].kind().size
   still_awaits_all(pool, buffer, earlier, before, limit, new_limit, layout, @entries)
   prove every j in 0..i {
