@@ -6,6 +6,15 @@
   only names needs a serial number for each. Should a token be able to hold a name instead?
 - "The size needed next" is taken as the smallest buffer that holds the next entry, and not one
   that holds all the rest, which would make every call read the whole list.
+- Should `hash_seed` be required? It defaults to 0, so a caller who forgets it lets strangers slow a
+  call down: 58,000 names, found by 4 s of searching, take 3 s to pack into 1 MB, and not 3 ms.
+  Requiring it would break callers, and drawing one here would need the Random port.
+- Should an entry that's refused hold up the good ones before it? The call that meets it fails and
+  gives no count, so no buffer size gets the entry just before it. The alternative is to end the
+  reply there, and to fail on the next call.
+- Should a call check the order of the whole list? It only checks the keys that it's offered, so a
+  source that holds 1, 5, 3 and skips keys below the token can lose 3 with no error. To catch that,
+  every call would have to read the list from its start.
 
 ## Rules that must always hold
 1. I never get part of an entry: each one that's counted reads back just as the source gave it.

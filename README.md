@@ -46,7 +46,8 @@ fn main() {
 
 - **A source** offers its entries by rising key, and an entry keeps its key for as long as it's in
   the list. Then an entry that's there throughout a listing comes exactly once. One that's added or
-  removed meanwhile may or may not come.
+  removed meanwhile may or may not come. If a source seeks but isn't in order, `fill` may never see
+  that, and entries can be left out with no error.
 - **`size_needed`** is the smallest buffer that holds the next entry, so it's only a minimum. Offer
   room for many entries, above all if the source can't seek, since each call then walks past all
   that came before.
@@ -54,7 +55,8 @@ fn main() {
   don't match the layout, or if an entry needs 4 GiB or more. The buffer then holds no reply,
   though the entries that were already packed are still in it.
 - **If strangers choose the strings,** pass `fill` a random `hash_seed`, which makes it hard for
-  them to slow it down with collisions.
+  them to slow it down with collisions. With the default seed, chosen strings can make a 1 MB reply
+  take seconds.
 
 demo/main.stet lists printers while they come and go. Build it with
 `stet build demo/main.stet -o tmp/demo`, and run `tmp/demo`.
@@ -73,7 +75,9 @@ Only the first 2^32 - 1 bytes of a buffer are used.
 Repeats are found by a hash table that takes no room from the entries. Its links are kept in the
 records until the reply is finished, and its buckets in 8 KB of stack or the buffer's unused middle.
 In bench/main.stet, an entry with three strings takes about 35 ns through a 4 KB buffer, 85 ns
-through 1 MB, and 500 ns when a million of them fill 56 MB to the brim.
+through 1 MB, and 500 ns when a million of them fill 56 MB to the brim. Millions of tiny strings
+that fill a buffer take about 1.5 µs each. An entry can take time by the square of its number of
+fields, which is about 1 ms for a thousand strings.
 
 ## What's proved, and what's tested
 
@@ -102,18 +106,23 @@ Also proved:
 
 **Where the proofs stop.** Their source loops over a table, and may or may not seek, or stop when
 it's told to. Nothing here proves that your own source offers its whole list, or keeps its keys
-stable. To use `fill`'s claim about the reply in a proof of your own, give your source the spec
+stable. To use `fill`'s claims about the entries in a proof of your own, give your source the spec
 function `offers`. A proof can't follow `fill` through a recursive source, though one works just as
-well. The demo's and the benchmark's sources have no `offers`, so `stet prove` notes that this
-claim is empty for them.
+well. The demo's and the benchmark's sources have no `offers`, so `stet prove` notes that the claim
+about the reply is empty for them.
+
+The proof that a call doesn't panic doesn't carry over to your program. A module that says
+`must not panic` can use a `Reader`, but a release rejects its call of `fill`.
+`must only panic explicitly` accepts both.
 
 Only tested:
 - That the padding is zero, and is where a C compiler would put it, and that the seed makes no
   difference to the bytes. Buffers are compared byte for byte with a plain version's, after
   failures too.
 - Which `FillError` a bad entry gets, and that the source is told where to resume and when to stop.
-- What keeps a call fast: the hash spreads its strings and uses every bit of the seed, and the
-  buckets grow.
+- What keeps a call fast: the hash spreads its strings, no seed makes it ignore a byte, it uses
+  every bit of the seed, and the buckets grow.
 - That the built code handles buffers of 4 GiB and more. test/huge_buffer.stet puts a few entries
   in one, and slow/largest.stet, which the gate doesn't run, fills one.
-- That a program with a recursive source can import the package, by test/importer.sh.
+- That a program with a recursive source can import the package, by test/importer.sh, and that the
+  example above works, by test/readme.sh.
