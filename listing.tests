@@ -145,3 +145,24 @@ test "the source is told to stop once the buffer is full, or an entry is refused
     all: [true, true, true, false, false],
   }
 }
+
+// A source whose second entry lacks a field. It fails with the answers that it got.
+data Flawed {}
+
+Flawed is Source {
+  fn entries_from(self, _first_key: u64, offer: fn(u64, [Value]) -> Bool) fails Answers {
+    good = [Value.uint16(1), :absent, :absent]
+    fail Answers { all: [offer(1, good), offer(2, good[..2]), offer(3, good)] }
+  }
+}
+
+test "the source is told to stop at a refused entry, unless that's below the token" {
+  var buffer = [u8(0); 100]
+  expect fill(printer_layout, Flawed {}, Token(each(1, 2)), edit buffer) fails Answers {
+    all: [true, false, false],
+  }
+
+  expect fill(printer_layout, Flawed {}, Token(3), edit buffer) fails Answers {
+    all: [true, true, true],
+  }
+}

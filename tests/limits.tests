@@ -1,5 +1,5 @@
 // Tries entries on both sides of the largest size that 32-bit offsets allow.
-import listing { Kind, Layout, Source, Value }
+import listing { Kind, Layout, Next, Reply, Source, Token, Value }
 
 const field_count = 256
 const wide_layout = Layout.new([Kind.string; field_count])
@@ -29,4 +29,23 @@ test "a size is reported only if some buffer could hold the entry" {
     listing.start,
     edit buffer,
   ) fails :too_large(1)
+}
+
+// Entry 1 has every string absent, and entry 2 is the wide one.
+data EmptyThenWide { wide: Wide }
+
+EmptyThenWide is Source {
+  fn entries_from(self, first_key: u64, offer: fn(u64, [Value]) -> Bool) {
+    _ = offer(1, [Value.absent; field_count])
+    @wide.entries_from(first_key, (_, values) => offer(2, values))
+  }
+}
+
+test "a reply ends before an entry that's too large, and the next call names it" {
+  source = EmptyThenWide { wide: entry_of_size(1 << 32) }
+  var buffer = [u8(0xee); 4096]
+  expect listing.fill(wide_layout, source, listing.start, edit buffer)
+    == Reply { count: 1, next: Next { token: Token(2), size_needed: 2048 } }
+  expect listing.fill(wide_layout, source, Token(2), edit buffer) fails :too_large(2)
+  expect buffer[..2048].all(byte => byte == 0) and buffer[2048..].all(byte => byte == 0xee)
 }

@@ -1,7 +1,7 @@
 // Compares `fill`, byte for byte, with a plain version that allocates freely.
-import listing { Kind, Layout, Next, Reader, Reply, Source, Token, Value }
+import listing { Kind, Layout, Next, Reader, Reply, Token }
 import random
-import ./rows { Cell, Row, Rows }
+import ./rows { Cell, Failing, Outage, Row, Rows }
 
 fn width(kind: Kind) -> Int {
   match kind {
@@ -177,18 +177,6 @@ test "one entry may need all of the room that the hash table has" {
   rows.put(Row { key: 2001, cells: [rows.all[9].cells[0], Cell {}, huge, huge] })
   count = if spare < 0 { 2000 } else if spare == 0 { 2001 } else { 2002 }
   expect checked_fill(rows, listing.start, 400_000).count == count
-}
-
-data Outage {}
-
-// Offers its rows, and then fails.
-data Failing { rows: Rows }
-
-Failing is Source {
-  fn entries_from(self, first_key: u64, offer: fn(u64, [Value]) -> Bool) fails Outage {
-    @rows.entries_from(first_key, offer)
-    fail Outage {}
-  }
 }
 
 // The first size is full before the source fails, and the second has the hash table in its middle.

@@ -3,20 +3,36 @@ import listing { Kind, Source, Value }
 
 // A number's field takes the low bits of `number`, and a string's field takes `string`.
 pub data Cell { number: u64 = 0, string: List<u8>? = none }
+
+// A row with too few cells lacks the layout's last fields.
 pub data Row { key: u64, cells: List<Cell> }
-pub data Rows { kinds: List<Kind>, all: List<Row> = [] }
+
+pub data Rows { kinds: List<Kind>, all: List<Row> = [], seeks: Bool = true, stops: Bool = true }
 
 pub Rows is Source {
   fn entries_from(self, first_key: u64, offer: fn(u64, [Value]) -> Bool) {
-    for row in @all[@all.partition_point(row => row.key < first_key)..] {
-      if not offer(row.key, row.values(@kinds)) { return }
+    skipped = if @seeks { @all.partition_point(row => row.key < first_key) } else { 0 }
+    for row in @all[skipped..] {
+      if not offer(row.key, row.values(@kinds)) and @stops { return }
     }
+  }
+}
+
+pub data Outage {}
+
+// Offers its rows, and then fails.
+pub data Failing { rows: Rows }
+
+pub Failing is Source {
+  fn entries_from(self, first_key: u64, offer: fn(u64, [Value]) -> Bool) fails Outage {
+    @rows.entries_from(first_key, offer)
+    fail Outage {}
   }
 }
 
 pub fn Row.values(self, kinds: [Kind]) -> List<Value> {
   var values = List<Value>()
-  for i, kind in kinds {
+  for i, kind in kinds[..@cells.size] {
     number = @cells[i].number
     values.push(match kind {
       :uint8 => :uint8(u8.wrap(number))
