@@ -79,11 +79,10 @@ pub fn fill<S: Source>(
   edit buffer: [u8],
   hash_seed: u64 = 0,
 ) -> Reply fails FillError | S.Failure {
-  claim if source.offers(u64(token)) is some(entries) and can_list(entry_layout, entries) {
-    not fails FillError
-      and if succeeds {
-        is_answer(result, buffer, entry_layout, due(entries, u64(token)))
-      }
+  claim if source.offers(u64(token)) is some(entries) and keys_rise(entries) {
+    rest = due(entries, u64(token))
+    (if fails FillError(error) { first_refusal(entry_layout, rest) == error })
+      and if succeeds { is_answer(result, buffer, entry_layout, rest) }
   }
 
   // However the call ends, it leaves the first of the source's entries, whole, and nothing else.
@@ -133,9 +132,21 @@ pub fn fill<S: Source>(
 
 // What a source owes: rising keys, values that match the layout, and no entry that's too large.
 pub spec fn can_list(entry_layout: Layout, entries: [Entry]) -> Bool {
-  keys_rise(entries) and every entry in entries {
-    entry_layout.matches(entry.values) and reply_size(entry_layout, [entry.values]) < 1 << 32
-  }
+  keys_rise(entries) and are_good(entry_layout, entries)
+}
+
+pub spec fn are_good(entry_layout: Layout, entries: [Entry]) -> Bool {
+  every entry in entries { refusal(entry_layout, entry) is none }
+}
+
+// Why no reply can hold this entry, or none if it's good.
+pub spec fn refusal(entry_layout: Layout, entry: Entry) -> FillError? {
+  if not entry_layout.matches(entry.values) { return :wrong_fields(entry.key) }
+  if reply_size(entry_layout, [entry.values]) >= 1 << 32 { :too_large(entry.key) } else { none }
+}
+
+pub spec fn first_refusal(entry_layout: Layout, entries: [Entry]) -> FillError? {
+  refusal(entry_layout, try entries.first())
 }
 
 pub spec fn keys_rise(entries: [Entry]) -> Bool {
@@ -161,7 +172,8 @@ pub spec fn is_answer(reply: Reply, buffer: [u8], entry_layout: Layout, entries:
     and is_packed(buffer, entry_layout, values_of(entries[..reply.count]), size)
 }
 
-// A reply ends with the list, or else at an entry that can't fit, whose key and size it reports.
+// A reply has only good entries. It ends with the list, or else it reports the key of the next one,
+// which either can't fit, or is refused and isn't the first.
 pub spec fn stops_at(
   count: Size,
   next: Next?,
@@ -169,11 +181,16 @@ pub spec fn stops_at(
   entries: [Entry],
   size: Int,
 ) -> Bool {
+  if count > entries.size or not are_good(entry_layout, entries[..count]) { return false }
   Next { token, size_needed } = next else return count == entries.size
-  count < entries.size
-    and reply_size(entry_layout, values_of(entries[..count]) + [entries[count].values]) > size
-    and u64(token) == entries[count].key
-    and size_needed == reply_size(entry_layout, [entries[count].values])
+  entry = entries.get(count) else return false
+  u64(token) == entry.key
+    and if refusal(entry_layout, entry) is none {
+      reply_size(entry_layout, values_of(entries[..count]) + [entry.values]) > size
+        and size_needed == reply_size(entry_layout, [entry.values])
+    } else {
+      count > 0 and size_needed == entry_layout.record_size
+    }
 }
 
 // The buffer has these entries, and the rest of it is as it was, or zeroed where that's allowed.

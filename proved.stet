@@ -4,8 +4,8 @@ part proofs/proved
 
 import ./hasher { Hasher }
 import ./listing {
-  Entry, FillError, Layout, Reader, Reply, Source, Token, Value, can_list, due, is_answer,
-  keys_rise,
+  Entry, FillError, Layout, Reader, Reply, Source, Token, Value, can_list, due, first_refusal,
+  is_answer, keys_rise, refusal,
 }
 import ./packer
 import ./string_pool { corrupt }
@@ -51,7 +51,8 @@ pub spec fn Table.has_left(
     and listing.come_first(packed, entries_of(@rows[@first_row(u64(token))..]), u64(token))
 }
 
-// A reply has the list's entries from the token on, up to the first that can't fit.
+// A reply has the list's entries from the token on, up to the first that can't fit or is refused.
+// The call fails only if that's a refused one with none before it.
 pub fn answer(
   layout: Layout,
   table: Table,
@@ -59,8 +60,15 @@ pub fn answer(
   edit buffer: [u8],
   hash_seed: u64,
 ) -> Reply fails FillError {
-  claim if can_list(layout, table.entries()) {
-    succeeds and is_answer(result, buffer, layout, due(table.entries(), u64(token)))
+  spec rest = due(table.entries(), u64(token))
+
+  claim if can_list(layout, table.entries()) { succeeds }
+  claim if keys_rise(table.entries()) {
+    if first_refusal(layout, rest) is some(error) {
+      fails error
+    } else {
+      succeeds and is_answer(result, buffer, layout, rest)
+    }
   }
 
   claim any packed: List<List<Value>> {
@@ -77,7 +85,7 @@ pub fn answer(
 
   spec first = table.first_row(u64(token))
   prove entries_of(table.rows[first..]) == table.entries()[first..]
-  proof seeking_loses_nothing(layout, table.entries(), u64(token), first)
+  proof seeking_loses_nothing(table.entries(), u64(token), first)
   listing.fill(layout, table, token, edit buffer, hash_seed)
 }
 
@@ -91,19 +99,20 @@ pub fn read_back(
 ) -> Reply fails FillError {
   spec entries = due(table.entries(), u64(token))
 
-  proved require can_list(layout, table.entries())
+  proved require keys_rise(table.entries()), first_refusal(layout, entries) is none
   claim succeeds and every number, entry in entries[..result.count] {
     every field, value in entry.values {
       Reader.new(layout, buffer, result.count).value(number, field) == value
     }
-  } by {
-    reads_value(result, buffer, layout, entries, number, field)
   }
 
-  answer(layout, table, token, edit buffer, hash_seed)
+  reply = answer(layout, table, token, edit buffer, hash_seed)
+  proof shows_values(reply, buffer, layout, entries)
+  reply
 }
 
-// A retry gets an entry if it has the size that was reported, and not if it has less.
+// A retry gets the next entry if it has the size that was reported, and not if it has less. If that
+// entry is refused, the retry gets an error that names it, whatever its size.
 pub fn retry(
   layout: Layout,
   table: Table,
@@ -112,21 +121,29 @@ pub fn retry(
   edit retry_buffer: [u8],
   hash_seeds: (u64, u64),
 ) -> Bool fails FillError {
-  proved require can_list(layout, table.entries())
+  proved require keys_rise(table.entries())
+  proved require first_refusal(layout, due(table.entries(), u64(token))) is none
   claim succeeds and result
 
   reply = answer(layout, table, token, edit buffer, hash_seeds.0)
   next = reply.next else return true
-  again = answer(layout, table, next.token, edit retry_buffer, hash_seeds.1)
-  proof first_fits(again, retry_buffer, layout, due(table.entries(), u64(next.token)))
+  key = u64(next.token)
+  again = answer(layout, table, next.token, edit retry_buffer, hash_seeds.1) catch error {
+    return error == :wrong_fields(key) or error == :too_large(key)
+  }
+
+  proof first_fits(again, retry_buffer, layout, due(table.entries(), key))
   (again.count > 0) == (retry_buffer.size >= next.size_needed)
 }
 
 // One call of a listing, and the list as it is by then.
 pub data Turn { table: Table, buffer: [u8], hash_seed: u64 }
 
-// The entries are those that `read_back` shows the replies to hold.
-pub data Listed { entries: ProofOnly<List<Entry>>, is_complete: Bool }
+// A key that the caller has met, in an error or else in a reply. `read_back` shows that the replies
+// hold those entries.
+pub spec data Met { key: u64, error: FillError? }
+
+pub data Listed { met: ProofOnly<List<Met>>, is_complete: Bool }
 
 pub spec fn stays(key: u64, turns: [Turn]) -> Bool {
   every turn in turns {
@@ -134,30 +151,59 @@ pub spec fn stays(key: u64, turns: [Turn]) -> Bool {
   }
 }
 
-// However the list changes between calls, no key comes twice, and one that stays comes once.
+// Some turn's list had this key, in a good entry if it came in a reply, and in a bad one if not.
+pub spec fn is_true_to(met: Met, layout: Layout, turns: [Turn]) -> Bool {
+  any turn in turns {
+    any entry in turn.table.entries() {
+      entry.key == met.key and refusal(layout, entry) == met.error
+    }
+  }
+}
+
+// This caller goes on past each refused key. However the list changes between calls, it meets no
+// key twice, and one that stays once: in a reply if it stays good, and in an error if it stays bad.
 pub fn list_all(layout: Layout, turns: [Turn]) -> Listed fails FillError {
-  proved require every turn in turns { can_list(layout, turn.table.entries()) }
+  proved require every turn in turns { keys_rise(turn.table.entries()) }
   claim succeeds and every key: u64 {
-    times = result.entries.count(entry => entry.key == key)
+    times = result.met.count(met => met.key == key)
     times <= 1 and if result.is_complete and stays(key, turns) { times == 1 }
   } by {
-    counts_once(result.entries, key)
+    counts_once(result.met, key)
   }
 
-  var token = listing.start, received: ProofOnly<List<Entry>> = proof_only([])
+  claim succeeds and every met in result.met { is_true_to(met, layout, turns) }
+
+  var token = listing.start, met: ProofOnly<List<Met>> = proof_only([])
   for turn in turns {
-    // The token splits the keys. Those below it have come if they stay, and no other has.
-    invariant has_reached(received, turns, u64(token))
+    // The token splits the keys. Those below it have been met if they stay, and no other has.
+    invariant has_reached(met, turns, u64(token))
+    invariant every one in met { is_true_to(one, layout, turns) }
 
+    spec rest = due(turn.table.entries(), u64(token))
     var buffer = copy turn.buffer
-    reply = answer(layout, turn.table, token, edit buffer, turn.hash_seed)
-    proof takes_turn(received, turns, turn.table.entries(), u64(token), reply.count)
-    received = proof_only(received + due(turn.table.entries(), u64(token))[..reply.count])
-    next = reply.next else return Listed { entries: received, is_complete: true }
-    token = next.token
+    reply = answer(layout, turn.table, token, edit buffer, turn.hash_seed) catch error {
+      (:wrong_fields(key) | :too_large(key)) = error else fail error
+      proof takes_turn(
+        met,
+        [Met { key, error }],
+        turns,
+        turn.table.entries(),
+        u64(token),
+        i128(key) + 1,
+      )
+      met = proof_only(met + [Met { key, error }])
+      token = Token(key.checked_add(1) else return Listed { met, is_complete: true })
+      continue
+    }
+
+    spec added = rest[..reply.count].map(entry => Met { key: entry.key, error: none })
+    spec limit = if reply.next is some(next) { i128(u64(next.token)) } else { 1 << 64 }
+    proof takes_turn(met, added, turns, turn.table.entries(), u64(token), limit)
+    met = proof_only(met + added)
+    token = reply.next?.token else return Listed { met, is_complete: true }
   }
 
-  Listed { entries: received, is_complete: false }
+  Listed { met, is_complete: false }
 }
 
 // A source that fails once it has offered its table, which may be any part of a list.

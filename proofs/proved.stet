@@ -1,30 +1,22 @@
 // Lemmas about lists whose keys rise.
 part of proved
 
-proof fn seeking_loses_nothing(layout: Layout, entries: [Entry], first_key: u64, skipped: Int) {
+proof fn seeking_loses_nothing(entries: [Entry], first_key: u64, skipped: Int) {
   require 0 <= skipped <= entries.size, skipped == 0 or entries[skipped - 1].key < first_key
   claim if keys_rise(entries) {
-    due(entries[skipped..], first_key) == due(entries, first_key)
+    keys_rise(entries[skipped..]) and due(entries[skipped..], first_key) == due(entries, first_key)
   }
-
-  claim if can_list(layout, entries) { can_list(layout, entries[skipped..]) }
 }
 
-proof fn reads_value(
-  reply: Reply,
-  buffer: [u8],
-  layout: Layout,
-  entries: [Entry],
-  number: Int,
-  field: Int,
-) {
+proof fn shows_values(reply: Reply, buffer: [u8], layout: Layout, entries: [Entry]) {
   require is_answer(reply, buffer, layout, entries)
-  require 0 <= number < reply.count, 0 <= field < entries[number].values.size
-  claim Reader.new(layout, buffer, reply.count).value(number, field)
-    == entries[number].values[field]
-
-  prove listing.values_of(entries[..reply.count])[number] == entries[number].values
-  prove Reader.new(layout, buffer, reply.count).shows(number, field, entries[number].values[field])
+  claim every number, entry in entries[..reply.count] {
+    every field, value in entry.values {
+      Reader.new(layout, buffer, reply.count).shows(number, field, value)
+    }
+  } by {
+    prove listing.values_of(entries[..reply.count])[number] == entry.values
+  }
 }
 
 proof fn first_fits(reply: Reply, buffer: [u8], layout: Layout, entries: [Entry]) {
@@ -36,39 +28,47 @@ proof fn first_fits(reply: Reply, buffer: [u8], layout: Layout, entries: [Entry]
   if reply.count > 0 { packer.reply_size_rises(layout, packed, 1) }
 }
 
+spec fn are_in_order(met: [Met]) -> Bool {
+  every later in 0..met.size {
+    every earlier in 0..later { met[earlier].key < met[later].key }
+  }
+}
+
 // The keys so far rise, are below `limit`, and include each one below it that stays.
-spec fn has_reached(received: [Entry], turns: [Turn], limit: i128) -> Bool {
-  keys_rise(received) and (every entry in received { entry.key < limit }) and every key: u64 {
+spec fn has_reached(met: [Met], turns: [Turn], limit: i128) -> Bool {
+  are_in_order(met) and (every one in met { one.key < limit }) and every key: u64 {
     if key < limit and stays(key, turns) {
-      any entry in received { entry.key == key }
+      any one in met { one.key == key }
     }
   }
 }
 
+// A turn adds the keys that are due and below `limit`.
 proof fn takes_turn(
-  received: [Entry],
+  met: [Met],
+  added: [Met],
   turns: [Turn],
   entries: [Entry],
   first_key: u64,
-  count: Int,
+  limit: i128,
 ) {
   spec rest = due(entries, first_key)
-  spec limit = if count < rest.size { i128(rest[count].key) } else { 1 << 64 }
 
-  require has_reached(received, turns, first_key), keys_rise(entries), 0 <= count <= rest.size
+  require has_reached(met, turns, first_key), keys_rise(entries), first_key <= limit
+  require added.size <= rest.size, every i, one in added { one.key == rest[i].key }
+  require every i, entry in rest { (entry.key < limit) == (i < added.size) }
   require every key: u64 {
     if stays(key, turns) {
       any entry in entries { entry.key == key }
     }
   }
 
-  claim has_reached(received + rest[..count], turns, limit)
+  claim has_reached(met + added, turns, limit)
 }
 
-proof fn counts_once(entries: [Entry], key: u64) {
-  require keys_rise(entries)
-  claim entries.count(entry => entry.key == key)
-    == if any entry in entries { entry.key == key } { 1 } else { 0 }
+proof fn counts_once(met: [Met], key: u64) {
+  require are_in_order(met)
+  claim met.count(one => one.key == key) == if any one in met { one.key == key } { 1 } else { 0 }
 
-  if not entries.is_empty() { counts_once(entries[..entries.size - 1], key) }
+  if not met.is_empty() { counts_once(met[..met.size - 1], key) }
 }

@@ -1,5 +1,5 @@
 // Compares `fill`, byte for byte, with a plain version that allocates freely.
-import listing { Kind, Layout, Next, Reader, Reply, Token }
+import listing { FillError, Kind, Layout, Next, Reader, Reply, Token }
 import random
 import ./rows { Cell, Failing, Outage, Row, Rows }
 
@@ -24,6 +24,12 @@ fn plain_fill(rows: Rows, token: Token, size: Size) -> Expected {
   var reply = Reply { count: 0, next: none }
   for row in rows.all {
     if row.key < u64(token) { continue }
+    if row.cells.size < rows.kinds.size {
+      if reply.count == 0 { fail FillError.wrong_fields(row.key) }
+      reply.next = Next { token: Token(row.key), size_needed: front.size / reply.count }
+      break
+    }
+
     var record = List<u8>(), added = List<List<u8>>(), used = Set<List<u8>>()
     for i, kind in rows.kinds {
       pad(edit record, width(kind))
@@ -102,20 +108,51 @@ fn random_cell(edit rng: random.Rng) -> Cell {
 
 type Kinds = List<Kind> where not it.is_empty()
 
-test "each reply of a listing is the plain version's" (kinds: Kinds, seed: u64) {
-  var rng = random.new(seed), rows = Rows { kinds }
+fn random_rows(kinds: Kinds, edit rng: random.Rng) -> Rows {
+  var rows = Rows { kinds }
   for _ in 0..rng.below(3) { rows.kinds.insert(rng.below(rows.kinds.size + 1), :string) }
   for _ in 0..rng.below(30) {
     cells = rows.kinds.map(_ => random_cell(edit rng))
     rows.put(Row { key: u64(rng.below(50)), cells })
   }
 
+  rows
+}
+
+test "each reply of a listing is the plain version's" (kinds: Kinds, seed: u64) {
+  var rng = random.new(seed)
+  rows = random_rows(kinds, edit rng)
   var token = listing.start
   while checked_fill(rows, token, rng.below(600), seed).next is some(next) {
     expect checked_fill(rows, next.token, next.size_needed - 1).count == 0
     retry = checked_fill(rows, next.token, next.size_needed)
     expect retry.count == 1
     token = retry.next?.token else break
+  }
+}
+
+test "each call is the plain version's when some entries lack a field" (
+  kinds: Kinds,
+  seed: u64,
+  seeks: Bool,
+  stops: Bool,
+) {
+  var rng = random.new(seed)
+  var rows = Rows { ..random_rows(kinds, edit rng), seeks, stops }
+  for edit row in rows.all {
+    if rng.below(4) == 0 { _ = row.cells.pop() }
+  }
+
+  for _ in 0..10 {
+    (token, size) = (Token(u64(rng.below(50))), rng.below(600))
+    _ = plain_fill(rows, token, size) catch error {
+      var buffer = List.filled(size, u8(0xee))
+      expect listing.fill(Layout.new(rows.kinds), rows, token, edit buffer, seed) fails error
+      expect buffer.all(byte => byte == 0xee)
+      continue
+    }
+
+    _ = checked_fill(rows, token, size, seed)
   }
 }
 
@@ -195,4 +232,10 @@ test "an entry that's refused leaves nothing of itself or the hash table in the 
   layout = Layout.new(rows.kinds)
   expect listing.fill(layout, disordered, listing.start, edit buffer, 77) fails :out_of_order(0)
   expect_only(plain_fill(rows, listing.start, buffer.size), buffer)
+}
+
+test "a reply that ends at a refused entry leaves nothing of the hash table in the buffer" {
+  var rows = many_rows(5000, 1)
+  _ = rows.all[4000].cells.pop()
+  expect checked_fill(rows, listing.start, 1_000_000, 77).count == 4000
 }
