@@ -9,24 +9,28 @@
 - Should `hash_seed` be required? It defaults to 0, so a caller who forgets it lets strangers slow a
   call down: 58,000 names, found by 4 s of searching, take 3 s to pack into 1 MB, and not 3 ms.
   Requiring it would break callers, and drawing one here would need the Random port.
-- Should an entry that's refused hold up the good ones before it? The call that meets it fails and
-  gives no count, so no buffer size gets the entry just before it. The alternative is to end the
-  reply there, and to fail on the next call.
 - Should a call check the order of the whole list? It only checks the keys that it's offered, so a
   source that holds 1, 5, 3 and skips keys below the token can lose 3 with no error. To catch that,
   every call would have to read the list from its start.
 
 ## Rules that must always hold
 1. I never get part of an entry: each one that's counted reads back just as the source gave it.
-2. If I retry with the size that I was told, and the list hasn't changed, I get at least one entry.
-3. An entry that's there throughout my listing comes exactly once, whatever else comes or goes.
-4. My buffer isn't wasted: a reply holds each string once, and ends only at an entry that can't fit.
+2. If I retry with the size that I was told, and the list hasn't changed, I get the next entry, or
+   an error that names that very entry. That's if the keys rise and the source doesn't fail.
+3. If I go on past each refused key, a good entry that's there throughout my listing comes exactly
+   once, and I'm told of each refused one that's there throughout, whatever else comes or goes and
+   whatever my buffers' sizes.
+4. My buffer isn't wasted: a reply holds each string once, and ends only at an entry that can't fit
+   or is refused.
 5. Filling or reading a buffer allocates no memory.
 6. A damaged reply can't crash the program that reads it.
 
 ## Other rules
-- A token is the key of the entry that didn't fit, so an entry that's added just before that one
-  isn't listed, and can't spoil a retry. Any token is accepted, and keys aren't hidden from callers.
+- A token is the key of the entry that didn't fit or was refused, so an entry that's added just
+  before that one isn't listed, and can't spoil a retry. Any token is accepted, and keys aren't
+  hidden from callers.
+- Once a source is told to stop, whatever else it offers is ignored, even a key that doesn't rise.
+  If it then fails, the call gives that failure and no reply.
 - The unused middle of a buffer is left as it was if the buffer is 128 KiB or less. In a larger one,
   some of it may be zeroed.
 - A call that fails leaves the buffer as if the list had ended before the failure. So the entries

@@ -51,9 +51,13 @@ fn main() {
 - **`size_needed`** is the smallest buffer that holds the next entry, so it's only a minimum. Offer
   room for many entries, above all if the source can't seek, since each call then walks past all
   that came before.
-- **`fill` fails** if the source does, if the keys that it sees don't rise, if an entry's values
-  don't match the layout, or if an entry needs 4 GiB or more. The buffer then holds no reply,
-  though the entries that were already packed are still in it.
+- **An entry is refused** if its values don't match the layout, or if it needs 4 GiB or more. A
+  reply ends before it, with its key as the token and a record's size as `size_needed`. The call
+  that starts with it fails with `:wrong_fields(key)` or `:too_large(key)`, whatever the buffer's
+  size. To go on, use `Token(key + 1)`. If the key is 2^64 - 1, the listing is complete.
+- **`fill` also fails** if the source does, or if the keys that it sees don't rise, and no later
+  token is then safe. The buffer holds no reply, though the entries that were already packed are
+  still in it.
 - **If strangers choose the strings,** pass `fill` a random `hash_seed`, which makes it hard for
   them to slow it down with collisions. With the default seed, chosen strings can make a 1 MB reply
   take seconds.
@@ -82,17 +86,20 @@ fields, which is about 1 ms for a thousand strings.
 ## What's proved, and what's tested
 
 proved.stet proves these of real calls of `fill`, for any layout, buffer, token and seed, and any
-list whose keys rise and whose entries match the layout and need less than 4 GiB each:
-- **No entry comes in part.** The call succeeds, its reply has the entries from the token on, in
-  order, and a `Reader` gives back each of their fields just as the source gave it.
-- **A retry makes progress.** If the list is unchanged, it gets an entry exactly when its buffer has
-  at least the size that was reported.
-- **An entry that stays comes exactly once** in a listing that's completed, however the list changes
-  between calls. No key ever comes twice.
+list whose keys rise:
+- **A call fails exactly when the first entry from its token on is refused,** and the error gives
+  that entry's key and what's wrong with it.
+- **No entry comes in part.** A reply has the entries from the token on, in order, and a `Reader`
+  gives back each of their fields just as the source gave it.
+- **A retry makes progress.** If the list is unchanged, it gets the next entry exactly when its
+  buffer has at least the size that was reported. If that entry is refused, it gets the error.
+- **A key that stays comes exactly once** in a listing that goes on past each refused key and is
+  completed, however the list changes between calls. It comes in a reply if its entry stays good,
+  and in an error if it stays refused. No key ever comes twice.
 - **No room is wasted.** The strings take the room of one copy of each, and a reply stops only at an
-  entry that can't fit.
+  entry that can't fit or is refused.
 
-These are proved even if the list breaks those rules, or the source fails partway:
+These are proved even if the keys don't rise, or the source fails partway:
 - The buffer is left with the first few of the entries that were offered from the token on, each
   whole, and as many as the count if the call succeeds. Outside their records and strings, each byte
   is as it was, or may be zero if the buffer is over 128 KiB.
@@ -119,7 +126,8 @@ Only tested:
 - That the padding is zero, and is where a C compiler would put it, and that the seed makes no
   difference to the bytes. Buffers are compared byte for byte with a plain version's, after
   failures too.
-- Which `FillError` a bad entry gets, and that the source is told where to resume and when to stop.
+- That a key that doesn't rise gets `:out_of_order`, and that the source is told where to resume and
+  when to stop.
 - What keeps a call fast: the hash spreads its strings, no seed makes it ignore a byte, it uses
   every bit of the seed, and the buckets grow.
 - That the built code handles buffers of 4 GiB and more. test/huge_buffer.stet puts a few entries

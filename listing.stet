@@ -48,10 +48,11 @@ pub const start: Token = Token(0)
 // `next` is none once the listing is complete.
 pub data Reply { count: Size, next: Next? }
 
-// `size_needed` is the size of the smallest buffer that holds the next entry.
+// `size_needed` is the size of the smallest buffer that holds the next entry. If that entry is
+// refused, it's the size of a record.
 pub data Next { token: Token, size_needed: Size }
 
-// These are the source's faults. Each holds the key of the entry that was refused.
+// These are the source's faults. Each holds the key of the entry that's at fault.
 pub type FillError = out_of_order(u64) | wrong_fields(u64) | too_large(u64)
 
 FillError is Shown {
@@ -66,6 +67,10 @@ FillError is Shown {
 
 // Packs the entries from `token` on, and stops before the first that can't fit. A buffer that's too
 // small for any, even an empty one, gets a count of 0 and the size to retry with.
+//
+// An entry is refused if it doesn't match the layout, or is too large for any reply. A reply ends
+// before such an entry, and the call that starts with it fails. To go on, use its key plus one as
+// the token. If it has the highest possible key, the listing is complete.
 //
 // After a failure the buffer holds no reply, and the same token can be used again. The entries that
 // were packed by then are left in it.
@@ -119,7 +124,7 @@ pub fn fill<S: Source>(
     fail failure
   }
 
-  proof if all is some(entries) and can_list(entry_layout, entries) {
+  proof if all is some(entries) and keys_rise(entries) {
     call.stands_for_all(entry_layout, buffer, entries)
   }
 
@@ -209,7 +214,7 @@ pub spec fn values_of(entries: [Entry]) -> [[Value]] { entries.map(entry => entr
 
 fn usable_size(buffer_size: Size) -> u32 { u32(min(buffer_size, max_reply_size)) }
 
-type State = open | full(Next) | failed(FillError)
+type State = open | stopped(Next) | failed(FillError)
 
 type Call {
   first_key: u64,
@@ -251,7 +256,7 @@ fn Call.offer(
   claim if was_due {
     match @state {
       :open => @packer.count == count + 1
-      :full(next) => @packer.count == count and u64(next.token) == key
+      :stopped(next) => @packer.count == count and u64(next.token) == key
       :failed(_) => @packer.count == count
     }
   }
@@ -262,12 +267,17 @@ fn Call.offer(
     @last_key == key and (if old @last_key is some(last_key) { last_key < key })
   }
 
-  // A retry makes progress: the size that's reported is one at which a first entry is packed.
-  claim if old @state is :open and @state is :full(next) {
+  // A retry makes progress: the size that's reported is one at which a first entry is packed. A
+  // refused entry has no such size, and is put off only if it isn't the first.
+  claim if old @state is :open and @state is :stopped(next) {
     was_due
-      and next.size_needed == packer.size_alone(entry_layout, values)
-      and next.size_needed <= max_reply_size
-      and (if count == 0 { next.size_needed > @packer.capacity() })
+      and if refusal(entry_layout, Entry { key, values }) is none {
+        next.size_needed == packer.size_alone(entry_layout, values)
+          and next.size_needed <= max_reply_size
+          and (if count == 0 { next.size_needed > @packer.capacity() })
+      } else {
+        count > 0
+      }
   }
 
   // A source may carry on after it's told to stop. If a later, smaller entry were packed now, it
@@ -283,12 +293,26 @@ fn Call.offer(
   @last_key = key
   if key < @first_key { return true }
 
-  if not entry_layout.accepts(values) { return @state.stop(:failed(:wrong_fields(key))) }
+  if not entry_layout.accepts(values) {
+    return @state.stop(@state_on_refusal(entry_layout, key, :wrong_fields(key)))
+  }
+
+  proof packer.fits_alone(entry_layout, @packer.entries, values)
   if @packer.add(entry_layout, edit buffer, values) { return true }
 
   size_needed = packer.size_alone(entry_layout, values)
-  if size_needed > max_reply_size { return @state.stop(:failed(:too_large(key))) }
-  @state.stop(:full(Next { token: Token(key), size_needed: Int(size_needed) }))
+  if size_needed > max_reply_size {
+    return @state.stop(@state_on_refusal(entry_layout, key, :too_large(key)))
+  }
+
+  @state.stop(:stopped(Next { token: Token(key), size_needed: Int(size_needed) }))
+}
+
+// A failure would cost the caller the entries that are packed. So if there are any, the reply ends
+// here, and it's the next call that fails.
+fn Call.state_on_refusal(self, entry_layout: Layout, key: u64, error: FillError) -> State {
+  if @packer.count == 0 { return :failed(error) }
+  :stopped(Next { token: Token(key), size_needed: entry_layout.record_size })
 }
 
 // Returns false, for the source to see.
@@ -311,16 +335,19 @@ fn Call.finish(self, entry_layout: Layout, edit buffer: [u8]) -> Reply fails Fil
   }
 
   claim fails == (@state is :failed(_))
+  claim if @state is :failed(error) { fails error }
   claim if succeeds {
     result.count == @packer.count and (result.next is none) == (@state is :open)
   }
 
-  claim if succeeds and result.next is some(next) { @state == :full(next) and @moves_on_to(next) }
+  claim if succeeds and result.next is some(next) {
+    @state == :stopped(next) and @moves_on_to(next)
+  }
 
   count = @packer.finish(entry_layout, edit buffer)
   match @state {
     :open => Reply { count, next: none }
-    :full(next) => Reply { count, next }
+    :stopped(next) => Reply { count, next }
     :failed(error) => fail error
   }
 }
@@ -337,7 +364,7 @@ spec fn Call.is_on_track(self) -> Bool {
   match @state {
     :open =>
       @packer.count == 0 or (@last_key is some(key) and key + 1 >= @first_key + @packer.count)
-    :full(next) => @moves_on_to(next)
+    :stopped(next) => @moves_on_to(next)
     :failed(_) => true
   }
 }

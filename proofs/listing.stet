@@ -1,11 +1,12 @@
 // How a call's state follows from the entries that it has been offered.
 part of listing
 
-// The call has packed the first of these entries, and has stopped only if the next can't fit.
+// The call has packed the first of these entries, and has stopped only if the next can't fit or is
+// refused.
 spec fn Call.answers(self, entry_layout: Layout, entries: [Entry]) -> Bool {
-  next = if @state is :full(resume) { some(resume) } else { none }
-  @state is not :failed(_)
-    and stops_at(@packer.count, next, entry_layout, entries, @packer.capacity())
+  if @state is :failed(error) { return first_refusal(entry_layout, entries) == error }
+  next = if @state is :stopped(resume) { some(resume) } else { none }
+  stops_at(@packer.count, next, entry_layout, entries, @packer.capacity())
     and @packer.entries == values_of(entries[..@packer.count])
 }
 
@@ -17,7 +18,7 @@ spec fn Call.is_sound(self, entry_layout: Layout, buffer: [u8]) -> Bool {
     and (if @state is :open {
       @last_key == @offered.last()?.key and @packer.entries == values_of(due(@offered, @first_key))
     })
-    and if can_list(entry_layout, @offered) { @answers(entry_layout, due(@offered, @first_key)) }
+    and if keys_rise(@offered) { @answers(entry_layout, due(@offered, @first_key)) }
 }
 
 // The source has offered this many of its entries, and the call has taken each until it stopped.
@@ -31,11 +32,8 @@ proof fn one_more_offer(entry_layout: Layout, offered: [Entry], entry: Entry, fi
   claim due(offered + [entry], first_key)
     == if entry.key < first_key { before } else { before + [entry] }
   claim values_of(before + [entry]) == values_of(before) + [entry.values]
-  claim if can_list(entry_layout, offered + [entry]) {
-    can_list(entry_layout, offered)
-      and (if offered.last() is some(last) { last.key < entry.key })
-      and entry_layout.matches(entry.values)
-      and reply_size(entry_layout, [entry.values]) < 1 << 32
+  claim if keys_rise(offered + [entry]) {
+    keys_rise(offered) and (if offered.last() is some(last) { last.key < entry.key })
   }
 }
 
@@ -46,8 +44,6 @@ proof fn still_come_first(packed: [[Value]], offered: [Entry], entries: [Entry],
 
 // The entries after the one that stopped a call make no difference to its answer.
 proof fn Call.stands_for_all(self, entry_layout: Layout, buffer: [u8], entries: [Entry]) {
-  require @is_sound(entry_layout, buffer),
-    @has_heard(entries, entries.size),
-    can_list(entry_layout, entries)
+  require @is_sound(entry_layout, buffer), @has_heard(entries, entries.size), keys_rise(entries)
   claim @answers(entry_layout, due(entries, @first_key))
 }

@@ -50,6 +50,36 @@ internal proof fn reply_size_rises(layout: Layout, entries: [[Value]], count: In
   }
 }
 
+// An entry that fits after others would fit alone, however much it shares with them.
+internal proof fn fits_alone(layout: Layout, entries: [[Value]], values: [Value]) {
+  claim reply_size(layout, [values]) <= reply_size(layout, entries + [values])
+
+  one_more_entry(layout, entries, values)
+  one_more_entry(layout, [], values)
+  earlier_values_add(all_values(entries), values)
+}
+
+proof fn earlier_values_add(earlier: [Value], values: [Value]) {
+  claim distinct_strings_size(values) <= distinct_strings_size(earlier + values)
+
+  if not earlier.is_empty() {
+    earlier_values_add(earlier[1..], values)
+    one_earlier_value(earlier[0], earlier[1..] + values)
+    prove earlier + values == [earlier[0]] + (earlier[1..] + values)
+  }
+}
+
+proof fn one_earlier_value(first: Value, values: [Value]) {
+  claim distinct_strings_size([first] + values)
+    == distinct_strings_size(values) + if values.has(first) { 0 } else { string_size(first) }
+
+  if not values.is_empty() {
+    one_earlier_value(first, values[..values.size - 1])
+    one_more_value([first], values, values.size - 1)
+    one_more_value([], values, values.size - 1)
+  }
+}
+
 // Between entries.
 
 // The field at `at` ends by `limit`, and will have this value once the pool is finished.
