@@ -12,7 +12,7 @@ and the size that the next entry needs.
 Add it with `stet add DIR local/listing`, where DIR is this folder.
 
 ```stet
-import local/listing { Layout, Reader, Source, Value }
+import local/listing { Layout, Reader, Source, Token, Value }
 
 const user_layout = Layout.new([:uint32, :string, :string])
 
@@ -32,6 +32,12 @@ fn main() {
   var buffer = List.filled(4096, u8(0)), token = listing.start
   loop {
     reply = listing.fill(user_layout, users, token, edit buffer)
+      catch :wrong_fields(key) | :too_large(key) {
+        Log.line("user {key} can't be listed")
+        token = Token(key.checked_add(1) else break)
+        continue
+      }
+
     reader = Reader.new(user_layout, buffer, reply.count)
     for entry in 0..reply.count {
       if reader.string(entry, 1) is some(name) { Console.print(name.utf8_lossy()) }
@@ -54,7 +60,8 @@ fn main() {
 - **An entry is refused** if its values don't match the layout, or if it needs 4 GiB or more. A
   reply ends before it, with its key as the token and a record's size as `size_needed`. The call
   that starts with it fails with `:wrong_fields(key)` or `:too_large(key)`, whatever the buffer's
-  size. To go on, use `Token(key + 1)`. If the key is 2^64 - 1, the listing is complete.
+  size. To go on, use `Token(key + 1)`, as the example does. If the key is 2^64 - 1, the listing is
+  complete.
 - **`fill` also fails** if the source does, or if the keys that it sees don't rise, and no later
   token is then safe. The buffer holds no reply, though the entries that were already packed are
   still in it.

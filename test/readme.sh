@@ -20,3 +20,26 @@ awk '
 
 stet run > output
 printf 'call\nann\nbo\n' | diff - output
+
+# The same loop has to go on past each refused entry, and end after one with the highest key.
+sed 's/listing\.fill(user_layout, users,/listing.fill(user_layout, Flawed { users },/' \
+  src/main.stet > flawed
+cat flawed - > src/main.stet <<'END'
+
+data Flawed { users: Users }
+data Outage {}
+
+// It says that it can fail, so that the example's `catch` has to suit such a source too.
+Flawed is Source {
+  fn entries_from(self, first_key: u64, offer: fn(u64, [Value]) -> Bool) fails Outage {
+    _ = offer(3, [:uint32(3)])
+    @users.entries_from(first_key, offer)
+    _ = offer(u64.max_value(), [:uint32(0)])
+  }
+}
+END
+
+stet run > output 2> log
+printf 'call\ncall\nann\nbo\ncall\n' | diff - output
+grep -o 'user [0-9]*' log > refused
+printf 'user 3\nuser 18446744073709551615\n' | diff - refused
