@@ -1,6 +1,7 @@
 #!/bin/sh
 # Runs README.md's example, with a line added that shows each call of `fill`. Callers copy its loop,
-# so that has to list everyone, and mustn't spend a call on each entry.
+# so that has to list everyone, mustn't spend a call on each entry, and mustn't get a warning about
+# the package's code.
 set -e
 
 package=$PWD
@@ -20,6 +21,9 @@ awk '
 
 stet run > output
 printf 'call\nann\nbo\n' | diff - output
+
+stet check -v > checked 2>&1
+if grep '^deps/.*: warning:' checked; then exit 1; fi
 
 # The same loop has to go on past each refused entry, and end after one with the highest key.
 sed 's/listing\.fill(user_layout, users,/listing.fill(user_layout, Flawed { users },/' \
