@@ -47,3 +47,7 @@ END
 
 stet prove
 stet run
+
+# `fill` is checked anew for each source, and this one mustn't bring a warning about it either.
+stet check -v > checked 2>&1
+if grep '^deps/.*: warning:' checked; then exit 1; fi

@@ -13,6 +13,11 @@ cd example
 rm -f src/*.tests
 stet add "$package" local/listing
 
+expect_no_warning() {
+  stet check -v > checked 2>&1
+  if grep '^deps/.*: warning:' checked; then exit 1; fi
+}
+
 awk '
   /^```/ { is_code = /stet/; next }
   is_code && /listing\.fill/ { print "    Console.print(\"call\")" }
@@ -21,9 +26,7 @@ awk '
 
 stet run > output
 printf 'call\nann\nbo\n' | diff - output
-
-stet check -v > checked 2>&1
-if grep '^deps/.*: warning:' checked; then exit 1; fi
+expect_no_warning
 
 # The same loop has to go on past each refused entry, and end after one with the highest key.
 sed 's/listing\.fill(user_layout, users,/listing.fill(user_layout, Flawed { users },/' \
@@ -47,3 +50,4 @@ stet run > output 2> log
 printf 'call\ncall\nann\nbo\ncall\n' | diff - output
 grep -o 'user [0-9]*' log > refused
 printf 'user 3\nuser 18446744073709551615\n' | diff - refused
+expect_no_warning
