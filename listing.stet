@@ -112,6 +112,10 @@ pub fn fill<S: Source>(
 
     prove if all is some(entries) { entries.get(offer_count) == Entry { key, values } }
     offer_count += 1
+
+    // The first invariant rules this out. But `stet check` can't use that in a closure, and without
+    // this test it would warn each importer about `offer`'s `require`.
+    if not call.packer.goes_with(entry_layout, buffer) { corrupt() }
     call.offer(entry_layout, edit buffer, key, values)
   }) catch failure {
     // Until it's finished, the buffer holds the hash table, which could give the seed away.
