@@ -113,7 +113,9 @@ These are proved even if the keys don't rise, or the source fails partway:
 - The call doesn't panic.
 
 Also proved:
-- Reading never panics, whatever the buffer holds, and never allocates.
+- Reading never panics, whatever the buffer holds. test/reading.stet proves that of all of
+  reader.stet, so a function that's added there is covered too.
+- Reading never allocates.
 - Filling doesn't allocate. That's checked for this project's own sources.
 - A call whose source doesn't fail comes to an end, and makes its hasher from the whole seed.
 - A layout's fields are aligned, lie inside the record and don't overlap.

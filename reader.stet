@@ -1,8 +1,7 @@
 // Reads the entries of a filled buffer in place. The buffer may have come from another process, so
 // nothing in it is trusted.
 //
-// Each public function needs `claim never panics`. One `must not panic` would say the same, but
-// `stet add` would then try the whole package's proofs, for a source that they can't cover.
+// test/reading.stet proves that nothing here can panic.
 
 import ./format { has_value }
 import ./layout { Layout, Value }

@@ -1,6 +1,6 @@
 #!/bin/sh
 # A damaged reply can't crash its reader, so the gate has to reject a new reading function that
-# could panic. This adds one to a copy of the package.
+# could panic. This adds some to a copy of the package, which reading.stet then has to reject.
 set -e
 
 package=$PWD
@@ -12,7 +12,17 @@ cp -R "$package"/*.stet "$package/proofs" "$package/test" .
 cat >> reader.stet <<'END'
 
 pub fn Reader.planted_index(self) -> u8 { @buffer[0] }
+pub fn Reader.planted_panic(self) -> u8 { @buffer.first() else panic("it's empty") }
+pub fn Reader.planted_visit(self, visit: fn(u8)) { visit(@buffer[0]) }
+pub fn planted_function(buffer: [u8]) -> u8 { buffer[0] }
 END
 
 if stet prove > verdict 2>&1; then echo "a reader that can panic was accepted"; exit 1; fi
-grep 'rejects.*planted_index' verdict
+for name in index panic visit function; do
+  line=$(grep -n "planted_$name" reader.stet | cut -d: -f1)
+  if ! grep -q "^reader.stet:$line:.*unproved" verdict; then
+    echo "planted_$name wasn't rejected"
+    cat verdict
+    exit 1
+  fi
+done
