@@ -142,4 +142,6 @@ Only tested:
 - That the built code handles buffers of 4 GiB and more. test/huge_buffer.stet puts a few entries
   in one, and slow/largest.stet, which the gate doesn't run, fills one.
 - That a program with a recursive source can import the package, by test/importer.sh, and that the
-  example above works, by test/readme.sh.
+  example above works, by test/readme.sh. Neither gets a warning about the package's code.
+- That no public reading function gets around its proof, by having a `require` or by being in
+  listing.stet with no claim. test/reading_scope.sh looks for those in the text.

@@ -1,7 +1,8 @@
 // Reads the entries of a filled buffer in place. The buffer may have come from another process, so
 // nothing in it is trusted.
 //
-// test/reading.stet proves that nothing here can panic.
+// test/reading.stet proves that nothing here can panic. A public function can't have a `require`,
+// since a damaged reply needn't meet it.
 
 import ./format { has_value }
 import ./layout { Layout, Value }
