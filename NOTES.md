@@ -1,17 +1,7 @@
 # Notes
 
 ## Open questions
-- The spec doesn't say what a position is. An index can't survive a removal, so each entry has a
-  64-bit key that it keeps for life, and a source lists its entries by rising key. A list that has
-  only names needs a serial number for each. Should a token be able to hold a name instead?
-- "The size needed next" is taken as the smallest buffer that holds the next entry, and not one
-  that holds all the rest, which would make every call read the whole list.
-- Should `hash_seed` be required? It defaults to 0, so a caller who forgets it lets strangers slow a
-  call down: 58,000 names, found by 4 s of searching, take 3 s to pack into 1 MB, and not 3 ms.
-  Requiring it would break callers, and drawing one here would need the Random port.
-- Should a call check the order of the whole list? It only checks the keys that it's offered, so a
-  source that holds 1, 5, 3 and skips keys below the token can lose 3 with no error. To catch that,
-  every call would have to read the list from its start.
+None.
 
 ## Rules that must always hold
 1. I never get part of an entry: each one that's counted reads back just as the source gave it.

@@ -52,11 +52,14 @@ fn main() {
 
 - **A source** offers its entries by rising key, and an entry keeps its key for as long as it's in
   the list. Then an entry that's there throughout a listing comes exactly once. One that's added or
-  removed meanwhile may or may not come. If a source seeks but isn't in order, `fill` may never see
-  that, and entries can be left out with no error.
-- **`size_needed`** is the smallest buffer that holds the next entry, so it's only a minimum. Offer
-  room for many entries, above all if the source can't seek, since each call then walks past all
-  that came before.
+  removed meanwhile may or may not come.
+- **A position is a 64-bit key,** and never a name. A list that has only names needs a serial number
+  for each.
+- **A call checks the order only of the keys that it's offered.** If a source seeks but isn't in
+  order, `fill` may never see that, and entries can be left out with no error.
+- **`size_needed`** is the smallest buffer that holds the next entry alone, so it's only a minimum.
+  Offer room for many entries, above all if the source can't seek, since each call then walks past
+  all that came before.
 - **An entry is refused** if its values don't match the layout, or if it needs 4 GiB or more. A
   reply ends before it, with its key as the token and a record's size as `size_needed`. The call
   that starts with it fails with `:wrong_fields(key)` or `:too_large(key)`, whatever the buffer's
@@ -66,8 +69,8 @@ fn main() {
   token is then safe. The buffer holds no reply, though the entries that were already packed are
   still in it.
 - **If strangers choose the strings,** pass `fill` a random `hash_seed`, which makes it hard for
-  them to slow it down with collisions. With the default seed, chosen strings can make a 1 MB reply
-  take seconds.
+  them to slow it down with collisions. It's optional, but with the default seed, chosen strings can
+  make a 1 MB reply take seconds.
 
 demo/main.stet lists printers while they come and go. Build it with
 `stet build demo/main.stet -o tmp/demo`, and run `tmp/demo`.
