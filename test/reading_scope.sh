@@ -12,7 +12,7 @@ awk '
     name = FILENAME ": " $0
     if (FILENAME == "listing.stet") unclaimed[name] = 1
   }
-  name && /^ *(proved )?require / { reject(name " has a `require`") }
+  name && /(^|[{;]) *(proved )?require / { reject(name " has a `require`") }
   /^  claim never panics$/ { delete unclaimed[name] }
   END {
     for (name in unclaimed) reject(name " needs `claim never panics`")
