@@ -32,3 +32,8 @@ test "it refuses a string that's among the records, past the end or not terminat
   buffer.store_le32(8, u32(size))
   expect Reader.new(tagged, buffer, 2).string(0, 1) fails :damaged_string
 }
+
+test "a reply of no entries in an empty buffer has no first entry" {
+  buffer = List<u8>()
+  expect Reader.new(tagged, buffer, 0).value(0, 0) fails :no_such_entry
+}
