@@ -54,8 +54,6 @@ internal proof fn reply_size_rises(layout: Layout, entries: [[Value]], count: In
 internal proof fn fits_alone(layout: Layout, entries: [[Value]], values: [Value]) {
   claim reply_size(layout, [values]) <= reply_size(layout, entries + [values])
 
-  one_more_entry(layout, entries, values)
-  one_more_entry(layout, [], values)
   earlier_values_add(all_values(entries), values)
 }
 
@@ -65,7 +63,6 @@ proof fn earlier_values_add(earlier: [Value], values: [Value]) {
   if not earlier.is_empty() {
     earlier_values_add(earlier[1..], values)
     one_earlier_value(earlier[0], earlier[1..] + values)
-    prove earlier + values == [earlier[0]] + (earlier[1..] + values)
   }
 }
 
@@ -73,11 +70,7 @@ proof fn one_earlier_value(first: Value, values: [Value]) {
   claim distinct_strings_size([first] + values)
     == distinct_strings_size(values) + if values.has(first) { 0 } else { string_size(first) }
 
-  if not values.is_empty() {
-    one_earlier_value(first, values[..values.size - 1])
-    one_more_value([first], values, values.size - 1)
-    one_more_value([], values, values.size - 1)
-  }
+  if not values.is_empty() { one_earlier_value(first, values[..values.size - 1]) }
 }
 
 // Between entries.
