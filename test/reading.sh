@@ -17,7 +17,11 @@ pub fn Reader.planted_visit(self, visit: fn(u8)) { visit(@buffer[0]) }
 pub fn planted_function(buffer: [u8]) -> u8 { buffer[0] }
 END
 
-if stet prove > verdict 2>&1; then echo "a reader that can panic was accepted"; exit 1; fi
+if stet prove test/reading.stet > verdict 2>&1; then
+  echo "a reader that can panic was accepted"
+  exit 1
+fi
+
 for name in index panic visit function; do
   line=$(grep -n "planted_$name" reader.stet | cut -d: -f1)
   if ! grep -q "^reader.stet:$line:.*unproved" verdict; then
