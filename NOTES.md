@@ -10,10 +10,14 @@ None.
 3. If I go on past each refused key, a good entry that's there throughout my listing comes exactly
    once, and I'm told of each refused one that's there throughout, whatever else comes or goes and
    whatever my buffers' sizes.
-4. My buffer isn't wasted: a reply holds each string once, and ends only at an entry that can't fit
-   or is refused.
+4. My buffer isn't wasted: a reply holds each string once, whether it's a field or an item, and ends
+   only at an entry that can't fit or is refused.
 5. Filling or reading a buffer allocates no memory.
 6. A damaged reply can't crash the program that reads it.
+7. A string list reads back whole: the same items, in the same order, with their repeats. Its array
+   is aligned, and overlaps nothing else.
+8. If the next entry is good and unchanged, any buffer of at least the size that I was told gets it,
+   and no smaller one does.
 
 ## Other rules
 - A token is the key of the entry that didn't fit or was refused, so an entry that's added just
@@ -25,3 +29,5 @@ None.
   some of it may be zeroed.
 - A call that fails leaves the buffer as if the list had ended before the failure. So the entries
   that were packed are still there, and no byte depends on `hash_seed`.
+- A read of a string list gives the first error that applies, in this order: `no_such_entry`,
+  `no_such_field`, `wrong_kind`, `damaged_list`, `no_such_item`, `damaged_string`.
