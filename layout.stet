@@ -3,12 +3,15 @@
 part proofs/layout
 
 // A string's field is two 32-bit numbers: its offset from the start of the buffer, and its size.
+// So is a string list's: the offset of an array that has such a pair for each item, and their
+// count.
 pub table Kind | size: Size | alignment: Size {
   uint8        | 1          | 1
   uint16       | 2          | 2
   uint32       | 4          | 4
   uint64       | 8          | 8
   string       | 8          | 4
+  string_list  | 8          | 4
 }
 
 // What a field holds. A string is any bytes, and a string's field may be absent, as C's may be
@@ -94,7 +97,7 @@ spec fn Kind.is_aligned(self, offset: Int) -> Bool {
   match self {
     :uint8 => true
     :uint16 => offset % 2 == 0
-    :uint32 | :string => offset % 4 == 0
+    :uint32 | :string | :string_list => offset % 4 == 0
     :uint64 => offset % 8 == 0
   }
 }

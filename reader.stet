@@ -5,9 +5,16 @@
 // since a damaged reply needn't meet it.
 
 import ./format { has_value }
-import ./layout { Layout, Value }
+import ./layout { Kind, Layout, Value }
 
-pub type ReadError = too_short | damaged_string | no_such_entry | no_such_field | wrong_kind
+pub type ReadError =
+  | too_short
+  | damaged_string
+  | no_such_entry
+  | no_such_field
+  | wrong_kind
+  | damaged_list
+  | no_such_item
 
 ReadError is Shown {
   fn text(self) -> LogLine {
@@ -19,6 +26,8 @@ ReadError is Shown {
       :no_such_entry => "the reply has no such entry"
       :no_such_field => "the layout has no such field"
       :wrong_kind => "the field is of another kind"
+      :damaged_list => "a string list's array is empty, out of bounds or not aligned"
+      :no_such_item => "the string list has no such item"
     }
   }
 }
@@ -36,7 +45,8 @@ pub fn Reader.new(layout: Layout, buffer: [u8], count: Size) -> Reader fails Rea
   Reader { layout, buffer, count }
 }
 
-// Entries and fields are numbered from 0. A string borrows the buffer.
+// Entries and fields are numbered from 0. A string borrows the buffer. A string list is read by
+// `item_count` and `item` instead.
 pub fn Reader.value(self, entry: Int, field: Int) -> Value fails ReadError {
   claim if succeeds { 0 <= entry < @count }
   claim every value: Value {
@@ -46,15 +56,14 @@ pub fn Reader.value(self, entry: Int, field: Int) -> Value fails ReadError {
   claim never panics
   claim never allocates
 
-  if not (0 <= entry < @count) { fail :no_such_entry }
-  place = @layout.fields.get(field) else fail :no_such_field
-  at = entry * @layout.record_size + place.offset
-  match place.kind {
+  (kind, at) = @locate(entry, field)
+  match kind {
     :uint8 => :uint8(@buffer[at])
     :uint16 => :uint16(@buffer.load_le16(at))
     :uint32 => :uint32(@buffer.load_le32(at))
     :uint64 => :uint64(@buffer.load_le64(at))
     :string => @follow(@buffer.load_le32(at), @buffer.load_le32(at + 4))
+    :string_list => fail :wrong_kind
   }
 }
 
@@ -100,6 +109,51 @@ pub fn Reader.string(self, entry: Int, field: Int) -> [u8]? fails ReadError {
     :absent => none
     else => fail :wrong_kind
   }
+}
+
+// Reads how many items a string list has.
+pub fn Reader.item_count(self, entry: Int, field: Int) -> Size fails ReadError {
+  claim never panics
+  claim never allocates
+
+  @array(entry, field).count
+}
+
+// Reads an item of a string list, without the zero that follows it. Items are numbered from 0.
+pub fn Reader.item(self, entry: Int, field: Int, item: Int) -> [u8] fails ReadError {
+  claim never panics
+  claim never allocates
+
+  array = @array(entry, field)
+  if not (0 <= item < array.count) { fail :no_such_item }
+  at = array.offset + 8 * item
+  :string(bytes) =
+    @follow(@buffer.load_le32(at), @buffer.load_le32(at + 4)) else fail :damaged_string
+  bytes
+}
+
+// A field's kind, and its position in the buffer.
+inline fn Reader.locate(self, entry: Int, field: Int) -> (Kind, Int) fails ReadError {
+  if not (0 <= entry < @count) { fail :no_such_entry }
+  place = @layout.fields.get(field) else fail :no_such_field
+  (place.kind, entry * @layout.record_size + place.offset)
+}
+
+data ItemArray { offset: u32, count: u32 }
+
+inline fn Reader.array(self, entry: Int, field: Int) -> ItemArray fails ReadError {
+  (kind, at) = @locate(entry, field)
+  if kind != :string_list { fail :wrong_kind }
+
+  (offset, count) = (@buffer.load_le32(at), @buffer.load_le32(at + 4))
+  is_sound = if count == 0 {
+    offset == 0
+  } else {
+    offset % 4 == 0 and @count * @layout.record_size <= offset <= @buffer.size - 8 * Int(count)
+  }
+
+  if not is_sound { fail :damaged_list }
+  ItemArray { offset, count }
 }
 
 fn Reader.follow(self, offset: u32, size: u32) -> Value fails ReadError {

@@ -37,3 +37,69 @@ test "a reply of no entries in an empty buffer has no first entry" {
   buffer = List<u8>()
   expect Reader.new(tagged, buffer, 0).value(0, 0) fails :no_such_entry
 }
+
+const group_layout = Layout.new([:uint32, :string, :string_list])
+
+fn store_words(edit buffer: [u8], at: Int, words: [u32]) {
+  for i, number in words { buffer.store_le32(at + 4 * i, number) }
+}
+
+// The groups are "wheel" (ann, bo), "ann" (ann, cy, ann) and "none", which has no members.
+fn groups() -> List<u8> {
+  var buffer = List.filled(128, u8(0))
+  store_words(edit buffer, 0, [1, 122, 5, 104, 2, 2, 100, 3, 72, 3, 3, 64, 4, 0, 0])
+  store_words(edit buffer, 72, [100, 3, 69, 2, 100, 3])
+  store_words(edit buffer, 104, [100, 3, 97, 2])
+  for (at, text) in [(64, "none"), (69, "cy"), (97, "bo"), (100, "ann"), (122, "wheel")] {
+    buffer[at..at + text.size].copy_from(text)
+  }
+
+  buffer
+}
+
+test "it reads a string list's count, and any of its items" {
+  buffer = groups()
+  reader = Reader.new(group_layout, buffer, 3)
+  expect [0, 1, 2].map(entry => reader.item_count(entry, 2)) == [2, 3, 0]
+  expect reader.item(1, 2, 2) == "ann".bytes and reader.item(1, 2, 1) == "cy".bytes
+  expect reader.item(1, 2, each(-1, 3, Int.min_value(), Int.max_value())) fails :no_such_item
+  expect reader.item(2, 2, 0) fails :no_such_item
+  expect reader.item_count(3, 2) fails :no_such_entry
+  expect reader.item(0, 3, 0) fails :no_such_field
+}
+
+test "a string list isn't read as another kind, nor another kind as one, even if it's damaged" {
+  var buffer = groups()
+  if each(false, true) { store_words(edit buffer, 4, [1, 1, 1, 1]) }
+  reader = Reader.new(group_layout, buffer, 3)
+  expect reader.value(0, 2) fails :wrong_kind
+  expect reader.number(0, 2) fails :wrong_kind
+  expect reader.string(each(0, 2), 2) fails :wrong_kind
+  field = each(0, 1)
+  expect reader.item_count(0, field) fails :wrong_kind
+  expect reader.item(0, field, 0) fails :wrong_kind
+}
+
+test "it refuses an array that's past the end, empty, not aligned or among the records" {
+  (offset, count) = each((104, 4), (104, 1 << 29), (104, 0), (106, 2), (56, 2), (0, 2))
+  var buffer = groups()
+  store_words(edit buffer, 12, [u32(offset), u32(count)])
+  reader = Reader.new(group_layout, buffer, 3)
+  expect reader.item_count(0, 2) fails :damaged_list
+  expect reader.item(0, 2, each(-1, 0, 1, 9)) fails :damaged_list
+}
+
+test "an array may start at the records' end, or end with the buffer" {
+  var buffer = groups()
+  store_words(edit buffer, 12, [each(60, 104), 3])
+  expect Reader.new(group_layout, buffer, 3).item_count(0, 2) == 3
+}
+
+test "a damaged item leaves the count and the other items readable" {
+  (offset, size) = each((0, 0), (100, 2), (1, 1), (122, 6))
+  var buffer = groups()
+  store_words(edit buffer, 104, [u32(offset), u32(size)])
+  reader = Reader.new(group_layout, buffer, 3)
+  expect reader.item(0, 2, 0) fails :damaged_string
+  expect reader.item_count(0, 2) == 2 and reader.item(0, 2, 1) == "bo".bytes
+}

@@ -7,7 +7,7 @@ fn width(kind: Kind) -> Int {
   match kind {
     :uint8 => 1
     :uint16 => 2
-    :uint32 | :string => 4
+    :uint32 | :string | :string_list => 4
     :uint64 => 8
   }
 }
@@ -106,7 +106,7 @@ fn random_cell(edit rng: random.Rng) -> Cell {
   Cell { number, string }
 }
 
-type Kinds = List<Kind> where not it.is_empty()
+type Kinds = List<Kind> where not it.is_empty() and not it.has(:string_list)
 
 fn random_rows(kinds: Kinds, edit rng: random.Rng) -> Rows {
   var rows = Rows { kinds }

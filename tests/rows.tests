@@ -40,6 +40,7 @@ pub fn Row.values(self, kinds: [Kind]) -> List<Value> {
       :uint32 => :uint32(u32.wrap(number))
       :uint64 => :uint64(number)
       :string => if @cells[i].string is some(string) { :string(string) } else { :absent }
+      :string_list => panic("no value is a string list yet")
     })
   }
 
