@@ -14,6 +14,8 @@ pub table Kind | size: Size | alignment: Size {
   string_list  | 8          | 4
 }
 
+internal fn Kind.has_strings(self) -> Bool { self is :string | :string_list }
+
 // What a field holds. A string is any bytes, and a string's field may be absent, as C's may be
 // null.
 pub type Value = uint8(u8) | uint16(u16) | uint32(u32) | uint64(u64) | string([u8]) | absent
@@ -24,15 +26,20 @@ pub data Field { kind: Kind, offset: Size }
 pub type Layout {
   pub readonly fields: List<Field>,
   pub readonly record_size: Size,
+  // Where the strings' and the string lists' fields are, and which of those are lists.
   pub readonly string_offsets: List<Size>,
+  pub readonly is_list: List<Bool>,
+  pub readonly has_lists: Bool,
 }
   claim @record_size > 0
   claim every field in @fields { field.offset + field.kind.size <= @record_size }
   claim are_apart(@fields)
   claim not @fields.is_empty()
   claim @string_offsets == offsets_of_strings(@fields)
+  claim @is_list == lists_among_strings(@fields) and @is_list.size == @string_offsets.size
+  claim @has_lists == @is_list.has(true)
   claim every field in @fields {
-    if field.kind == :string { field.offset % 4 == 0 and @record_size % 4 == 0 }
+    if field.kind.has_strings() { field.offset % 4 == 0 and @record_size % 4 == 0 }
   }
 
 // Places the fields in the order given, with the padding that a 64-bit C compiler would add.
@@ -59,8 +66,11 @@ pub fn Layout.new(kinds: [Kind]) -> Layout {
     alignment = max(alignment, kind.alignment)
   }
 
-  string_offsets = fields.filter(field => field.kind == :string).map(field => field.offset)
-  Layout { fields, record_size: end.round_up(alignment), string_offsets }
+  string_fields = fields.filter(field => field.kind.has_strings())
+  string_offsets = string_fields.map(field => field.offset)
+  is_list = string_fields.map(field => field.kind == :string_list)
+  record_size = end.round_up(alignment)
+  Layout { fields, record_size, string_offsets, has_lists: is_list.has(true), is_list }
 }
 
 // Whether there's one value for each field, and each is of its field's kind.
@@ -107,7 +117,11 @@ pub spec fn Layout.matches(self, values: [Value]) -> Bool {
 }
 
 spec fn offsets_of_strings(fields: [Field]) -> [Size] {
-  fields.filter(field => field.kind == :string).map(field => field.offset)
+  fields.filter(field => field.kind.has_strings()).map(field => field.offset)
+}
+
+spec fn lists_among_strings(fields: [Field]) -> [Bool] {
+  fields.filter(field => field.kind.has_strings()).map(field => field.kind == :string_list)
 }
 
 // Where a string field is in a buffer, if those of all the records are numbered from 0.

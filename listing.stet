@@ -99,7 +99,11 @@ pub fn fill<S: Source>(
 
   claim never allocates
 
-  var call = Call { first_key: u64(token), packer: Packer.new(usable_size(buffer.size), hash_seed) }
+  var call = Call {
+    first_key: u64(token),
+    packer: Packer.new(entry_layout, usable_size(buffer.size), hash_seed),
+  }
+
   spec original = buffer
   spec all = source.offers(u64(token))
 

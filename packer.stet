@@ -19,17 +19,15 @@ internal type Packer {
   claim @entries.size == @count and @count <= @front <= @strings.end
   claim if @count == 0 { @front == 0 and @strings.back == @strings.end }
 
-internal fn Packer.new(buffer_size: u32, hash_seed: u64) -> Packer {
+internal fn Packer.new(layout: Layout, buffer_size: u32, hash_seed: u64) -> Packer {
   claim result.count == 0 and result.capacity() == buffer_size
-  claim every layout: Layout {
-    every buffer: List<u8> {
-      if buffer_size <= buffer.size {
-        result.is_sound(layout, buffer) and result.is_tidy(buffer, buffer)
-      }
+  claim every buffer: List<u8> {
+    if buffer_size <= buffer.size {
+      result.is_sound(layout, buffer) and result.is_tidy(buffer, buffer)
     }
   }
 
-  Packer { strings: StringPool.new(buffer_size, hash_seed) }
+  Packer { strings: StringPool.new(layout, buffer_size, hash_seed) }
 }
 
 // Adds an entry that the layout accepts. If it doesn't fit, this writes nothing and returns false.

@@ -10,6 +10,9 @@
 //
 // Here back is where the strings began just after the field was written. So a field is a first
 // user if its back is below the previous string field's, and its string lies between the two.
+//
+// A string list's field has its final words from the start, and the first of those is a back too.
+// Each of its items then counts as a string field. An empty list is kept as an absent string is.
 
 part proofs/string_pool
 
@@ -21,6 +24,7 @@ import ./regions { same_outside, same_within, word }
 
 // A link is the position of a field's second word, so it's never 0. The bits that a position
 // doesn't need hold part of the string's hash, which rules out most nodes without a comparison.
+// A link to a list's first item has 1 added, since nothing else shows where an array starts.
 type Link = u32
 
 // Each method must be given the same layout and buffer.
@@ -49,16 +53,15 @@ internal spec data Slot {
   link: u32 = 0,
 }
 
-internal fn StringPool.new(end: u32, hash_seed: u64) -> StringPool {
+internal fn StringPool.new(layout: Layout, end: u32, hash_seed: u64) -> StringPool {
   claim result.end == end and result.back == end and result.slots.is_empty()
   claim result.buckets.lie_within(0, 0)
-  claim every layout: Layout {
-    every buffer: List<u8> {
-      if end <= buffer.size { result.is_sound(layout, buffer) }
-    }
+  claim every buffer: List<u8> {
+    if end <= buffer.size { result.is_sound(layout, buffer) }
   }
 
-  position_mask = u32((1 << end.bit_width()) - 1) & ~3
+  unused_bits: u32 = if layout.has_lists { 2 } else { 3 }
+  position_mask = u32((1 << end.bit_width()) - 1) & ~unused_bits
   StringPool { end, back: end, hasher: Hasher.new(hash_seed), position_mask }
 }
 
@@ -133,36 +136,54 @@ internal fn StringPool.prepare(
 
       proof layout.string_is_among(record_count, record, i)
       at = record * layout.record_size + offset
-      back = buffer.load_le32(at)
-      spec (earlier, before) = (self, buffer)
-      prove if was_ready {
-        at == @slots[done + i].at
-          and back == @slots[done + i].back
-          and previous_back == @slots[done + i].end
-      }
-
-      if back < previous_back {
-        string = string_between(buffer, back, previous_back)
-        prove if was_ready { string == @slots[done + i].string }
-        @insert(edit buffer, at, @hasher.hash(string))
-        proof if was_ready { @rehashes_slot(layout, buffer, earlier, before, done + i) }
+      previous_back = if layout.is_list[i] and buffer.load_le32(at + 4) > 0 {
+        @rehash_items(edit buffer, at)
       } else {
-        proof if was_ready { @skips_slot(buffer, done + i) }
+        @rehash_field(edit buffer, at, false, previous_back)
       }
-
-      previous_back = back
     }
   }
 }
 
+// Rehashes the items of the list whose field is at `at`, and returns the last one's back.
+fn StringPool.rehash_items(edit self, edit buffer: [u8], at: Size) -> u32 {
+  require at + 8 <= @end <= buffer.size
+
+  (array, item_count) = @array_of(buffer, at)
+  var previous_back = array
+  for item in 0..item_count {
+    previous_back = @rehash_field(edit buffer, array + 8 * item, item == 0, previous_back)
+  }
+
+  previous_back
+}
+
+// Puts a field in its chain if it's a first user, and returns its back.
+inline fn StringPool.rehash_field(
+  edit self,
+  edit buffer: [u8],
+  at: Size,
+  is_first_item: Bool,
+  previous_back: u32,
+) -> u32 {
+  back = buffer.load_le32(at)
+  if back < previous_back {
+    string = string_between(buffer, back, previous_back)
+    @insert(edit buffer, at, is_first_item, @hasher.hash(string))
+  }
+
+  back
+}
+
 // Writes the field at `at`, and stores its string if that's new. The caller has checked that
-// there's room, and must write every string field, in order, by this or by `put_absent`.
+// there's room, and must write every string field, in order, by this, `put_absent` or `put_array`.
 internal inline fn StringPool.put(
   edit self,
   layout: Layout,
   edit buffer: [u8],
   at: Size,
   string: [u8],
+  is_first_item: Bool = false,
 ) {
   spec room = if (old self).holds(string) { 0 } else { string.size + 1 }
   spec was_ready = (old self).is_ready(layout, old buffer, at, room)
@@ -195,7 +216,7 @@ internal inline fn StringPool.put(
     }
 
     spec (earlier, before) = (self, buffer)
-    @insert(edit buffer, at, hash)
+    @insert(edit buffer, at, is_first_item, hash)
     proof if was_ready {
       @rehashes_slot(layout, buffer, earlier, before, @slots.size - 1)
     }
@@ -215,6 +236,19 @@ internal fn StringPool.put_absent(edit self, edit buffer: [u8], at: Size) {
 
   buffer.store_le64(at, @back)
   @slots = proof_only(@slots + [Slot { at, back: @back, end: @back }])
+}
+
+// Writes a string list's field at `at`, and sets its array aside, which then starts at `back`. The
+// caller must `put` each of its items next.
+internal fn StringPool.put_array(edit self, edit buffer: [u8], at: Size, item_count: Size) {
+  require at + 8 <= @end <= buffer.size
+  claim never panics except [corrupt]
+
+  top = @back - @back % 4
+  buffer[top..@back].fill(0)
+  @back = u32.of(top - 8 * item_count) else corrupt()
+  buffer.store_le32(at, @back)
+  buffer.store_le32(at + 4, u32(item_count))
 }
 
 // Gives each string field its final offset and size. The pool can't be used again.
@@ -245,21 +279,40 @@ internal fn StringPool.finish(self, layout: Layout, edit buffer: [u8], record_co
 
       proof layout.string_is_among(record_count, record, i)
       at = record * layout.record_size + offset
-      back = buffer.load_le32(at)
-      link = buffer.load_le32(at + 4)
-      spec before = buffer
-      proof if was_ready { @reads_slot(layout, buffer, done + i) }
-      if back < previous_back {
-        buffer.store_le32(at + 4, previous_back - back - 1)
-        previous_back = back
+      previous_back = if layout.is_list[i] and buffer.load_le32(at + 4) > 0 {
+        @finish_items(edit buffer, at)
       } else {
-        // A first user comes before the others, so it's already final.
-        buffer.store_le64(at, if link == 0 { 0 } else { buffer.load_le64(@field_of(link)) })
+        @finish_field(edit buffer, at, previous_back)
       }
-
-      proof if was_ready { finishes_slot(@slots, buffer, before, done + i) }
     }
   }
+}
+
+// Finishes the items of the list whose field is at `at`, and returns the last one's back.
+fn StringPool.finish_items(self, edit buffer: [u8], at: Size) -> u32 {
+  require at + 8 <= @end <= buffer.size
+
+  (array, item_count) = @array_of(buffer, at)
+  var previous_back = array
+  for item in 0..item_count {
+    previous_back = @finish_field(edit buffer, array + 8 * item, previous_back)
+  }
+
+  previous_back
+}
+
+// Returns the back that the field had.
+inline fn StringPool.finish_field(self, edit buffer: [u8], at: Size, previous_back: u32) -> u32 {
+  back = buffer.load_le32(at)
+  link = buffer.load_le32(at + 4)
+  if back < previous_back {
+    buffer.store_le32(at + 4, previous_back - back - 1)
+  } else {
+    // A first user comes before the others, so it's already final.
+    buffer.store_le64(at, if link == 0 { 0 } else { buffer.load_le64(@field_of(link)) })
+  }
+
+  back
 }
 
 // Returns a link to the string's first user.
@@ -275,21 +328,25 @@ inline fn StringPool.find(self, layout: Layout, buffer: [u8], string: [u8], hash
   }
 
   var link = @buckets.get(buffer, bucket_bits(hash))
+  var least_back = 0
   spec var passed = Int(@slots.size)
   while link != 0 {
     invariant if is_ready { @is_searching(string, passed, link) }
-    decreases link & @position_mask
+    decreases (1 << 32) - least_back
 
     spec node = node_before(@slots, passed, @buckets.count, bucket_bits(hash))
     proof if is_ready { @visits_node(layout, buffer, string, passed, link) }
     at = @field_of(link)
-    if (link & ~@position_mask) == @tag(hash) and @stored(layout, buffer, at) == string {
+    if (link & ~@position_mask) == @tag(hash)
+        and @stored(layout, buffer, at, @is_to_first_item(link)) == string {
       return link
     }
 
-    // A chain only leads to earlier fields, so it has an end.
+    // A chain only leads to earlier strings, so it has an end.
+    back = Int(buffer.load_le32(at))
+    if back < least_back { corrupt() }
+    least_back = back + 1
     link = buffer.load_le32(at + 4)
-    if (link & @position_mask) > at { corrupt() }
     spec passed = node
   }
 
@@ -298,18 +355,40 @@ inline fn StringPool.find(self, layout: Layout, buffer: [u8], string: [u8], hash
 }
 
 // The string whose first user is the field at `at`.
-fn StringPool.stored(self, layout: Layout, buffer: [u8], at: Size) -> [u8] {
+fn StringPool.stored(self, layout: Layout, buffer: [u8], at: Size, is_first_item: Bool) -> [u8] {
   spec number = @slots.find_where(slot => slot.at == at) else -1
   spec is_ready = @is_sound(layout, buffer) and number >= 0 and @slots[number].first == number
 
-  require at + 8 <= buffer.size
+  require at + 8 <= @end <= buffer.size
   claim never panics except [corrupt]
   claim if is_ready { corrupt never called }
   claim if is_ready { result == @slots[number].string }
 
   proof if is_ready { @has_bounds(layout, buffer, number) }
-  previous_back = string_field_before(layout, at).map(before => buffer.load_le32(before)) else @end
+  previous_back = if at < @back {
+    @back_before_field(layout, buffer, at)
+  } else if is_first_item {
+    u32(at)
+  } else {
+    buffer.le32(at - 8) else corrupt()
+  }
+
   string_between(buffer, buffer.load_le32(at), previous_back)
+}
+
+// Where the strings began just before a record's field was written.
+inline fn StringPool.back_before_field(self, layout: Layout, buffer: [u8], at: Size) -> u32 {
+  (before, is_list) = string_field_before(layout, at) else return @end
+  if not is_list or buffer.load_le32(before + 4) == 0 { return buffer.load_le32(before) }
+  (array, item_count) = @array_of(buffer, before)
+  buffer.load_le32(array + 8 * (item_count - 1))
+}
+
+// The offset and count in the field of a list that has items.
+inline fn StringPool.array_of(self, buffer: [u8], at: Size) -> (u32, Int) {
+  (array, item_count) = (buffer.load_le32(at), Int(buffer.load_le32(at + 4)))
+  if array + 8 * item_count > @end { corrupt() }
+  (array, item_count)
 }
 
 // The string that took the pool from `previous_back` down to `back`, without its zero.
@@ -318,7 +397,7 @@ inline fn string_between(buffer: [u8], back: u32, previous_back: u32) -> [u8] {
   buffer[back..previous_back - 1]
 }
 
-fn StringPool.insert(edit self, edit buffer: [u8], at: Size, hash: u64) {
+fn StringPool.insert(edit self, edit buffer: [u8], at: Size, is_first_item: Bool, hash: u64) {
   require at + 8 <= @end <= buffer.size
   claim never panics
   claim if (old @buckets).lie_within(at + 8, buffer.size) {
@@ -330,14 +409,17 @@ fn StringPool.insert(edit self, edit buffer: [u8], at: Size, hash: u64) {
   }
 
   buffer.store_le32(at + 4, @buckets.get(buffer, bucket_bits(hash)))
-  @buckets.set(edit buffer, bucket_bits(hash), u32(at + 4) | @tag(hash))
+  position = at + if is_first_item { 5 } else { 4 }
+  @buckets.set(edit buffer, bucket_bits(hash), u32(position) | @tag(hash))
 }
 
 inline fn StringPool.field_of(self, link: Link) -> Size {
-  at = Int(link & @position_mask) - 4
+  at = Int(link & @position_mask) / 4 * 4 - 4
   if at < 0 or at + 8 > @end { corrupt() }
   at
 }
+
+fn StringPool.is_to_first_item(self, link: Link) -> Bool { (link & @position_mask) % 2 == 1 }
 
 // The checks that depend on what's in the buffer end here. `never panics` can't have a condition,
 // but a claim that this isn't called can.
@@ -346,16 +428,17 @@ internal fn corrupt() -> never { panic("the string pool doesn't match its buffer
 fn StringPool.tag(self, hash: u64) -> u32 { u32.wrap(hash) & ~@position_mask }
 fn bucket_bits(hash: u64) -> u32 { u32(hash >> 32) }
 
-// Takes the position of a string field in a buffer, and returns that of the one before it.
-fn string_field_before(layout: Layout, at: Size) -> Size? {
+// Takes the position of a record's string field in a buffer. Returns that of the one before it, and
+// whether that's a list's.
+fn string_field_before(layout: Layout, at: Size) -> (Size, Bool)? {
   claim never panics
-  claim if result is some(before) { before < at }
+  claim if result is some((before, _)) { before < at }
   claim every number: Size {
     if not layout.string_offsets.is_empty() and at == layout.string_position(number) {
       if number == 0 {
         result is none
       } else {
-        result is some(before) and before == layout.string_position(number - 1)
+        result is some((before, _)) and before == layout.string_position(number - 1)
       }
     }
   } by {
@@ -364,20 +447,14 @@ fn string_field_before(layout: Layout, at: Size) -> Size? {
 
   proof layout.string_offsets_rise()
   offset = at % layout.record_size
-  var before = (try layout.string_offsets.last()) - layout.record_size
-  spec in_last_record = before
-  for i, other in layout.string_offsets {
-    invariant if i == 0 {
-      before == in_last_record
-    } else {
-      before == layout.string_offsets[i - 1] and before < offset
-    }
-
-    if other >= offset { break }
-    before = other
+  earlier_count = layout.string_offsets.partition_point(other => other < offset)
+  (start, i) = if earlier_count > 0 {
+    (at - offset, earlier_count - 1)
+  } else {
+    (at - offset - layout.record_size, layout.string_offsets.size - 1)
   }
 
-  Size.of(at - offset + before)
+  (try Size.of(start + try layout.string_offsets.get(i)), layout.is_list[i])
 }
 
 internal spec fn StringPool.holds(self, string: [u8]) -> Bool {
