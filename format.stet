@@ -1,6 +1,6 @@
 // What the bytes of a reply mean. The packer is proved to write this, and the reader to read it.
 
-import ./layout { Layout, Value }
+import ./layout { Items, Layout, Value }
 import ./regions { word }
 
 // The buffer starts with a record for each of these entries, and their strings lie in `from..to`.
@@ -28,10 +28,27 @@ internal spec fn has_value(buffer: [u8], at: Int, value: Value, from: Int, to: I
     :uint16(number) => buffer.load_le16(at) == number
     :uint32(number) => buffer.load_le32(at) == number
     :uint64(number) => buffer.load_le64(at) == number
-    :string(string) =>
-      word(buffer, at + 4) == string.size and has_string(buffer, word(buffer, at), string, from, to)
+    :string(string) => points_to(buffer, at, string, from, to)
     :absent => word(buffer, at) == 0 and word(buffer, at + 4) == 0
+    :string_list(items) =>
+      word(buffer, at + 4) == items.size() and has_array(buffer, word(buffer, at), items, from, to)
   }
+}
+
+// An array is aligned, and lies in `from..to`, as its items' strings do.
+internal spec fn has_array(buffer: [u8], offset: Int, items: Items, from: Int, to: Int) -> Bool {
+  if items.size() == 0 { return offset == 0 }
+  offset % 4 == 0
+    and from <= offset
+    and offset + 8 * items.size() <= to
+    and every item in 0..items.size() {
+      points_to(buffer, offset + 8 * item, items.at(item), from, to)
+    }
+}
+
+// The two words at `at` are this string's offset and size.
+internal spec fn points_to(buffer: [u8], at: Int, string: [u8], from: Int, to: Int) -> Bool {
+  word(buffer, at + 4) == string.size and has_string(buffer, word(buffer, at), string, from, to)
 }
 
 internal spec fn has_string(buffer: [u8], offset: Int, string: [u8], from: Int, to: Int) -> Bool {

@@ -18,7 +18,18 @@ internal fn Kind.has_strings(self) -> Bool { self is :string | :string_list }
 
 // What a field holds. A string is any bytes, and a string's field may be absent, as C's may be
 // null.
-pub type Value = uint8(u8) | uint16(u16) | uint32(u32) | uint64(u64) | string([u8]) | absent
+pub type Value =
+  | uint8(u8)
+  | uint16(u16)
+  | uint32(u32)
+  | uint64(u64)
+  | string([u8])
+  | absent
+  | string_list(Items)
+
+// A string list's items. There's a case for each way that a source may hold them, since turning
+// one into another would allocate. The case makes no difference to the reply.
+pub type Items = texts([Text]) | strs([Str]) | byte_lists([List<u8>]) | byte_slices([[u8]])
 
 // The offset is from the start of the record.
 pub data Field { kind: Kind, offset: Size }
@@ -92,6 +103,46 @@ pub fn Value.kind(self) -> Kind {
     :uint32(_) => :uint32
     :uint64(_) => :uint64
     :string(_) | :absent => :string
+    :string_list(_) => :string_list
+  }
+}
+
+// A string counts as a list of one here, and a number or an absent value as an empty one.
+internal fn Value.string_count(self) -> Size {
+  match self {
+    :string(_) => 1
+    :string_list(items) => items.size()
+    else => 0
+  }
+}
+
+internal fn Value.string_at(self, item: Int) -> [u8] {
+  require 0 <= item < @string_count()
+
+  match self {
+    :string(string) => string
+    :string_list(items) => items.at(item)
+    else => never
+  }
+}
+
+internal fn Items.size(self) -> Size {
+  match self {
+    :texts(all) => all.size
+    :strs(all) => all.size
+    :byte_lists(all) => all.size
+    :byte_slices(all) => all.size
+  }
+}
+
+internal fn Items.at(self, item: Int) -> [u8] {
+  require 0 <= item < @size()
+
+  match self {
+    :texts(all) => all[item].bytes
+    :strs(all) => all[item].bytes
+    :byte_lists(all) => all[item]
+    :byte_slices(all) => all[item]
   }
 }
 

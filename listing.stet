@@ -10,12 +10,14 @@ part proofs/listing
 import ./layout
 import ./packer { Packer, is_packed, reply_size, spares_the_rest }
 import ./reader
+import ./sizes
 import ./string_pool { corrupt }
 
 pub type Kind = layout.Kind
 pub type Field = layout.Field
 pub type Layout = layout.Layout
 pub type Value = layout.Value
+pub type Items = layout.Items
 pub type Reader = reader.Reader
 pub type ReadError = reader.ReadError
 
@@ -280,7 +282,7 @@ fn Call.offer(
   claim if old @state is :open and @state is :stopped(next) {
     was_due
       and if refusal(entry_layout, Entry { key, values }) is none {
-        next.size_needed == packer.size_alone(entry_layout, values)
+        next.size_needed == reply_size(entry_layout, [values])
           and next.size_needed <= max_reply_size
           and (if count == 0 { next.size_needed > @packer.capacity() })
       } else {
@@ -308,12 +310,10 @@ fn Call.offer(
   proof packer.fits_alone(entry_layout, @packer.entries, values)
   if @packer.add(entry_layout, edit buffer, values) { return true }
 
-  size_needed = packer.size_alone(entry_layout, values)
-  if size_needed > max_reply_size {
-    return @state.stop(@state_on_refusal(entry_layout, key, :too_large(key)))
-  }
+  size_needed = sizes.size_alone(entry_layout, values)
+    else return @state.stop(@state_on_refusal(entry_layout, key, :too_large(key)))
 
-  @state.stop(:stopped(Next { token: Token(key), size_needed: Int(size_needed) }))
+  @state.stop(:stopped(Next { token: Token(key), size_needed }))
 }
 
 // A failure would cost the caller the entries that are packed. So if there are any, the reply ends

@@ -1,12 +1,13 @@
-// Packs whole entries into a buffer: records upward from its start, and strings downward from its
-// end.
+// Packs whole entries into a buffer: records upward from its start, and strings and arrays downward
+// from its end.
 
 part proofs/packer
 
 import ./buckets { Gap }
 import ./format { has_entries, has_value }
-import ./layout { Layout, Value }
+import ./layout { Items, Layout, Value }
 import ./regions { same_outside, same_within }
+import ./sizes { shared_room, unshared_size }
 import ./string_pool { StringPool, are_final, corrupt, end_by, owns }
 
 // The records end at `front`. Each method must be given the same layout and buffer.
@@ -46,7 +47,7 @@ internal fn Packer.add(edit self, layout: Layout, edit buffer: [u8], values: [Va
 
   // An entry's size alone is exactly what it needs as the first of a reply.
   claim if old @count == 0 {
-    result == (size_alone(layout, values) <= (old self).capacity())
+    result == (reply_size(layout, [values]) <= (old self).capacity())
   }
 
   claim if was_ready { @is_sound(layout, buffer) }
@@ -55,23 +56,20 @@ internal fn Packer.add(edit self, layout: Layout, edit buffer: [u8], values: [Va
     result == (reply_size(layout, old @entries + [values]) <= @capacity())
   }
 
-  spec packed = all_values(@entries)
-  spec last_back = @strings.end - distinct_strings_size(packed + values)
   proof one_more_entry(layout, @entries, values)
 
+  start = @front + layout.record_size
+  free = u32.of(@strings.back - start) else return false
+
   // Most entries would fit without sharing, which saves looking their strings up twice.
-  fits_unshared = @gap_after(layout, unshared_size(layout, values)) is some(least_gap)
-    and @strings.is_prepared(least_gap)
+  fits_unshared = unshared_size(values, free) is some(size)
+    and @strings.is_prepared(Gap { start, end: @strings.back - size })
   if not fits_unshared {
-    size = shared_size(
-      layout,
-      values,
-      proof_only(packed),
-      string => @strings.has(layout, buffer, string),
-    )
-    prove if was_ready { size == layout.record_size + @strings.back - last_back }
-    gap = @gap_after(layout, size) else return false
-    @strings.prepare(layout, edit buffer, @count, gap)
+    room =
+      shared_room(values, free, string => @strings.has(layout, buffer, string)) else return false
+    end = room.taken_from(@strings.back)
+    if end < start { return false }
+    @strings.prepare(layout, edit buffer, @count, Gap { start, end })
     proof if was_ready { @survives_prepare(layout, buffer, old self, old buffer) }
   }
 
@@ -134,6 +132,7 @@ inline fn write_field(
     :uint64(number) => buffer.store_le64(at, number)
     :string(string) => strings.put(layout, edit buffer, at, string)
     :absent => strings.put_absent(edit buffer, at)
+    :string_list(items) => write_list(edit strings, layout, edit buffer, at, items)
   }
 
   proof if was_ready and value.kind() != :string {
@@ -141,14 +140,19 @@ inline fn write_field(
   }
 }
 
-internal fn Packer.goes_with(self, layout: Layout, buffer: [u8]) -> Bool {
-  @front == i128(@count) * layout.record_size and @strings.end <= buffer.size
+fn write_list(edit strings: StringPool, layout: Layout, edit buffer: [u8], at: Size, items: Items) {
+  require at + 8 <= strings.end <= buffer.size
+
+  if items.size() == 0 { return strings.put_absent(edit buffer, at) }
+  strings.put_array(edit buffer, at, items.size())
+  array = strings.back
+  for item in 0..items.size() {
+    strings.put(layout, edit buffer, array + 8 * item, items.at(item), is_first_item: item == 0)
+  }
 }
 
-// What an entry of this size would leave free, or none if it doesn't fit.
-fn Packer.gap_after(self, layout: Layout, size: i128) -> Gap? {
-  if size > @strings.back - @front { return none }
-  Gap { start: @front + layout.record_size, end: @strings.back - (Int(size) - layout.record_size) }
+internal fn Packer.goes_with(self, layout: Layout, buffer: [u8]) -> Bool {
+  @front == i128(@count) * layout.record_size and @strings.end <= buffer.size
 }
 
 // Makes the records readable, and returns their count. Nothing can be added afterward.
@@ -169,56 +173,6 @@ internal fn Packer.finish(self, layout: Layout, edit buffer: [u8]) -> Size {
   @strings.finish(layout, edit buffer, @count)
   proof if was_sound { @finishes(layout, buffer, old buffer) }
   @count
-}
-
-// The size of the smallest buffer that holds this entry. Its strings may overlap in memory, so
-// their total needn't fit in an Int.
-internal fn size_alone(layout: Layout, values: [Value]) -> i128 {
-  claim result == layout.record_size + distinct_strings_size(values)
-  claim result == reply_size(layout, [values])
-
-  shared_size(layout, values, proof_only([]), _ => false)
-}
-
-fn unshared_size(layout: Layout, values: [Value]) -> i128 {
-  claim result >= layout.record_size + distinct_strings_size(values)
-  claim result == layout.record_size + values.sum(string_size)
-
-  var size = i128(layout.record_size)
-  for i, value in values {
-    invariant size >= layout.record_size + distinct_strings_size(values[..i])
-
-    if value is :string(string) { size += string.size + 1 }
-  }
-
-  size
-}
-
-// Leaves out the strings that are already stored, and those that the entry itself repeats.
-fn shared_size(
-  layout: Layout,
-  values: [Value],
-  packed: ProofOnly<List<Value>>,
-  is_stored: fn([u8]) -> Bool,
-) -> i128 {
-  spec is_told_truly = every value in values {
-    if value is :string(string) and is_stored(string) returns answer { answer == packed.has(value) }
-  }
-
-  claim result >= layout.record_size
-  claim if is_told_truly { result == layout.record_size + added_size(packed, values) }
-
-  var size = i128(layout.record_size)
-  for i, value in values {
-    invariant if is_told_truly { size == layout.record_size + added_size(packed, values[..i]) }
-
-    proof one_more_value(packed, values, i)
-    if value is :string(string) and not is_stored(string) and not values[..i].has(value) {
-      size += string.size + 1
-    }
-  }
-
-  size
 }
 
 internal spec fn Packer.capacity(self) -> Int { @strings.end }

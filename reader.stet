@@ -75,7 +75,7 @@ pub fn Reader.number(self, entry: Int, field: Int) -> u64 fails ReadError {
       :uint16(number) => succeeds and result == number
       :uint32(number) => succeeds and result == number
       :uint64(number) => succeeds and result == number
-      :string(_) | :absent => fails :wrong_kind
+      :string(_) | :absent | :string_list(_) => fails :wrong_kind
     }
   }
 
@@ -87,7 +87,7 @@ pub fn Reader.number(self, entry: Int, field: Int) -> u64 fails ReadError {
     :uint16(number) => number
     :uint32(number) => number
     :uint64(number) => number
-    :string(_) | :absent => fail :wrong_kind
+    :string(_) | :absent | :string_list(_) => fail :wrong_kind
   }
 }
 

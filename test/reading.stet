@@ -15,5 +15,6 @@ pub type Kind = layout.Kind
 pub type Field = layout.Field
 pub type Layout = layout.Layout
 pub type Value = layout.Value
+pub type Items = layout.Items
 pub type Reader = reader.Reader
 pub type ReadError = reader.ReadError

@@ -49,3 +49,24 @@ test "a reply ends before an entry that's too large, and the next call names it"
   expect listing.fill(wide_layout, source, Token(2), edit buffer) fails :too_large(2)
   expect buffer[..2048].all(byte => byte == 0) and buffer[2048..].all(byte => byte == 0xee)
 }
+
+// The same strings, as the items of one list.
+data Long { wide: Wide }
+
+Long is Source {
+  fn entries_from(self, _first_key: u64, offer: fn(u64, [Value]) -> Bool) {
+    items = @wide.sizes.map(size => @wide.bytes[..size])
+    _ = offer(1, [:string_list(:byte_slices(items))])
+  }
+}
+
+test "a list is too large if aligning its array takes it to 2^32" {
+  layout = Layout.new([:string_list])
+  var buffer = [u8(0); 4096], source = Long { wide: entry_of_size((1 << 32) - 12) }
+  expect source.wide.sizes.sum(size => size + 1) == (1 << 32) - 2060
+  expect listing.fill(layout, source, listing.start, edit buffer)
+    == Reply { count: 0, next: Next { token: Token(1), size_needed: (1 << 32) - 4 } }
+
+  source.wide.sizes[field_count - 2] += 1
+  expect listing.fill(layout, source, listing.start, edit buffer) fails :too_large(1)
+}

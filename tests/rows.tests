@@ -1,8 +1,9 @@
 // A source whose entries can have any layout.
 import listing { Kind, Source, Value }
 
-// A number's field takes the low bits of `number`, and a string's field takes `string`.
-pub data Cell { number: u64 = 0, string: List<u8>? = none }
+// A number's field takes the low bits of `number`, a string's takes `string`, and a string list's
+// takes `items`.
+pub data Cell { number: u64 = 0, string: List<u8>? = none, items: List<List<u8>> = [] }
 
 // A row with too few cells lacks the layout's last fields.
 pub data Row { key: u64, cells: List<Cell> }
@@ -40,7 +41,7 @@ pub fn Row.values(self, kinds: [Kind]) -> List<Value> {
       :uint32 => :uint32(u32.wrap(number))
       :uint64 => :uint64(number)
       :string => if @cells[i].string is some(string) { :string(string) } else { :absent }
-      :string_list => panic("no value is a string list yet")
+      :string_list => :string_list(:byte_lists(@cells[i].items))
     })
   }
 

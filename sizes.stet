@@ -1,0 +1,74 @@
+// Works out how much room an entry takes, without writing anything.
+//
+// An entry's strings may overlap in memory, so their total needn't fit in any number. Each sum here
+// gives up once it's past a limit.
+
+import ./layout { Layout, Value }
+
+// The bytes that an entry takes at the back of a buffer, above and below the top of its first
+// array. What's skipped to align that array depends on where the back is, so it's in neither.
+internal data Room { above: Size = 0, below: Size = 0 }
+
+// Where the back is once this room is taken from it.
+internal fn Room.taken_from(self, back: u32) -> Int {
+  top = Int(back) - @above
+  if @below == 0 { top } else { top - top.floor_mod(4) - @below }
+}
+
+// The size of the smallest buffer that holds this entry, or none if that's 2^32 or more.
+internal fn size_alone(layout: Layout, values: [Value]) -> u32? {
+  room = try shared_room(values, u32.max_value(), _ => false)
+  rest = layout.record_size + room.below
+  u32.of(room.above + if room.below == 0 { rest } else { rest.round_up(4) })
+}
+
+// The most that these values can take at the back, or none if that's over `limit`.
+internal fn unshared_size(values: [Value], limit: u32) -> Size? {
+  var size = 0
+  for value in values {
+    if value is :string(string) { size += string.size + 1 }
+    if value is :string_list(items) and items.size() > 0 {
+      size += 8 * items.size() + 3
+      for item in 0..items.size() {
+        if size > limit { return none }
+        size += items.at(item).size + 1
+      }
+    }
+
+    if size > limit { return none }
+  }
+
+  size
+}
+
+// Leaves out the strings that are already stored, and those that the entry itself repeats. Returns
+// none if the rest is over `limit`.
+internal fn shared_room(values: [Value], limit: u32, is_stored: fn([u8]) -> Bool) -> Room? {
+  var room = Room {}
+  for field, value in values {
+    if value is :string_list(items) and items.size() > 0 {
+      room.below = room.below.round_up(4) + 8 * items.size()
+      if room.above + room.below > limit { return none }
+    }
+
+    for item in 0..value.string_count() {
+      string = value.string_at(item)
+      if is_stored(string) or comes_before(string, values, field, item) { continue }
+      if room.below == 0 { room.above += string.size + 1 } else { room.below += string.size + 1 }
+      if room.above + room.below > limit { return none }
+    }
+  }
+
+  room
+}
+
+// Whether the entry has this string before that item of that field.
+fn comes_before(string: [u8], values: [Value], field: Size, item: Size) -> Bool {
+  for i, value in values[..=field] {
+    for j in 0..(if i == field { item } else { value.string_count() }) {
+      if value.string_at(j) == string { return true }
+    }
+  }
+
+  false
+}
