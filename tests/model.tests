@@ -16,53 +16,105 @@ fn pad(edit bytes: List<u8>, alignment: Int) {
   while bytes.size % alignment != 0 { bytes.push(0) }
 }
 
+// A reply that's being built, whether or not it fits. `stored` has what's at the back, from the top
+// down.
+data Draft {
+  back: Int,
+  front: List<u8> = [],
+  stored: List<List<u8>> = [],
+  offsets: Map<List<u8>, Int> = Map(),
+}
+
+fn Draft.store(edit self, bytes: [u8]) {
+  @back -= bytes.size
+  @stored.push(bytes)
+}
+
+// The offset is negative only if the row can't fit, and then it's dropped.
+fn pair(offset: Int, size: Int) -> List<u8> {
+  concat([u32.wrap(offset).le_bytes(), u32(size).le_bytes()])
+}
+
+fn Draft.add_string(edit self, string: [u8]) -> List<u8> {
+  if not @offsets.has(string) { @store(string + [0]) }
+  pair(@offsets.get_or_insert(string, @back), string.size)
+}
+
+fn Draft.add_list(edit self, items: [List<u8>]) -> List<u8> {
+  if items.is_empty() { return pair(0, 0) }
+  while (@back - 8 * items.size) % 4 != 0 { @store([0]) }
+  @store(List.filled(8 * items.size, u8(0)))
+
+  (offset, index) = (@back, @stored.size - 1)
+  var array = List<u8>()
+  for item in items { array.append(@add_string(item)) }
+  @stored[index] = array
+  pair(offset, items.size)
+}
+
+// Returns whether the row fits.
+fn Draft.add(edit self, kinds: [Kind], row: Row) -> Bool {
+  for i, kind in kinds {
+    cell = row.cells[i]
+    field = match kind {
+      :string => if cell.string is some(string) { @add_string(string) } else { pair(0, 0) }
+      :string_list => @add_list(cell.items)
+      else => cell.number.le_bytes()[..width(kind)].list()
+    }
+
+    pad(edit @front, width(kind))
+    @front.append(field)
+  }
+
+  for kind in kinds { pad(edit @front, width(kind)) }
+  @front.size <= @back
+}
+
+// Tries each size in turn, from the one that the row would need if nothing were aligned.
+fn smallest_buffer(kinds: [Kind], row: Row) -> Size {
+  var strings = Set<List<u8>>(), size = 0
+  for i, kind in kinds {
+    cell = row.cells[i]
+    size += kind.size
+    if kind == :string and cell.string is some(string) { _ = strings.add(string) }
+    if kind == :string_list {
+      strings.extend(cell.items)
+      size += 8 * cell.items.size
+    }
+  }
+
+  size += strings.keys().sum(string => string.size + 1)
+  loop {
+    var draft = Draft { back: size }
+    if draft.add(kinds, row) { return size }
+    size += 1
+  }
+}
+
 data Expected { reply: Reply, front: List<u8>, back: List<u8> }
 
 fn plain_fill(rows: Rows, token: Token, size: Size) -> Expected {
-  var front = List<u8>(), strings = List<List<u8>>(), strings_size = 0
-  var offsets = Map<List<u8>, Int>()
-  var reply = Reply { count: 0, next: none }
+  var draft = Draft { back: size }, reply = Reply { count: 0, next: none }
   for row in rows.all {
     if row.key < u64(token) { continue }
     if row.cells.size < rows.kinds.size {
       if reply.count == 0 { fail FillError.wrong_fields(row.key) }
-      reply.next = Next { token: Token(row.key), size_needed: front.size / reply.count }
+      reply.next = Next { token: Token(row.key), size_needed: draft.front.size / reply.count }
       break
     }
 
-    var record = List<u8>(), added = List<List<u8>>(), used = Set<List<u8>>()
-    for i, kind in rows.kinds {
-      pad(edit record, width(kind))
-      if kind != :string {
-        record.extend(row.cells[i].number.le_bytes()[..width(kind)])
-      } else if row.cells[i].string is some(string) {
-        _ = used.add(string)
-        if not offsets.has(string) {
-          added.push(string + [0])
-          strings_size += string.size + 1
-        }
-
-        // The offset is negative only if the row can't fit, and then its record is dropped.
-        record.put_le32(u32.wrap(offsets.get_or_insert(string, size - strings_size)))
-        record.put_le32(u32(string.size))
-      } else {
-        record.put_le64(0)
-      }
-    }
-
-    for kind in rows.kinds { pad(edit record, width(kind)) }
-    if front.size + record.size + strings_size > size {
-      size_needed = record.size + used.keys().sum(string => string.size + 1)
-      reply.next = Next { token: Token(row.key), size_needed }
+    (front_size, stored_count) = (draft.front.size, draft.stored.size)
+    if not draft.add(rows.kinds, row) {
+      draft.front.truncate(front_size)
+      draft.stored.truncate(stored_count)
+      reply.next = Next { token: Token(row.key), size_needed: smallest_buffer(rows.kinds, row) }
       break
     }
 
-    front.append(record)
-    strings.append(added)
     reply.count += 1
   }
 
-  Expected { reply, front, back: strings.reversed().flatten() }
+  Expected { reply, front: draft.front, back: draft.stored.reversed().flatten() }
 }
 
 // The buffer was filled with 0xee before the call.
@@ -87,8 +139,15 @@ fn checked_fill(rows: Rows, token: Token, size: Size, hash_seed: u64 = 0) -> Rep
   reader = Reader.new(layout, buffer, reply.count)
   skipped = rows.all.count(row => row.key < u64(token))
   for entry in 0..reply.count {
-    for field, value in rows.all[skipped + entry].values(rows.kinds) {
-      expect reader.value(entry, field) == value
+    row = rows.all[skipped + entry]
+    for field, value in row.values(rows.kinds) {
+      if value is :string_list(_) {
+        items = row.cells[field].items
+        expect reader.item_count(entry, field) == items.size
+        for i, item in items { expect reader.item(entry, field, i) == item }
+      } else {
+        expect reader.value(entry, field) == value
+      }
     }
   }
 
@@ -97,20 +156,28 @@ fn checked_fill(rows: Rows, token: Token, size: Size, hash_seed: u64 = 0) -> Rep
 
 // Most strings are short and made of 'a' and zero, so many repeat, and many look like the start of
 // another one or like two that are stored side by side.
-fn random_cell(edit rng: random.Rng) -> Cell {
-  number = u64(rng.below(1 << 32)) << 32 | u64(rng.below(1 << 32))
-  if rng.below(6) == 0 { return Cell { number } }
+fn random_string(edit rng: random.Rng) -> List<u8> {
   size = rng.below(if rng.below(4) == 0 { 70 } else { 4 })
   var string = List.filled(size, u8('a'))
   for _ in 0..min(size, rng.below(3)) { string[rng.below(size)] = 0 }
-  Cell { number, string }
+  string
 }
 
-type Kinds = List<Kind> where not it.is_empty() and not it.has(:string_list)
+fn random_cell(edit rng: random.Rng) -> Cell {
+  var cell = Cell { number: u64(rng.below(1 << 32)) << 32 | u64(rng.below(1 << 32)) }
+  if rng.below(6) > 0 { cell.string = random_string(edit rng) }
+  for _ in 0..rng.below(5) { cell.items.push(random_string(edit rng)) }
+  cell
+}
+
+type Kinds = List<Kind> where not it.is_empty()
 
 fn random_rows(kinds: Kinds, edit rng: random.Rng) -> Rows {
   var rows = Rows { kinds }
-  for _ in 0..rng.below(3) { rows.kinds.insert(rng.below(rows.kinds.size + 1), :string) }
+  for kind in [Kind.string, :string_list] {
+    for _ in 0..rng.below(3) { rows.kinds.insert(rng.below(rows.kinds.size + 1), kind) }
+  }
+
   for _ in 0..rng.below(30) {
     cells = rows.kinds.map(_ => random_cell(edit rng))
     rows.put(Row { key: u64(rng.below(50)), cells })
@@ -238,4 +305,36 @@ test "a reply that ends at a refused entry leaves nothing of the hash table in t
   var rows = many_rows(5000, 1)
   _ = rows.all[4000].cells.pop()
   expect checked_fill(rows, listing.start, 1_000_000, 77).count == 4000
+}
+
+// Each list has up to `most_items` of the numbers below `name_count`, and may be empty.
+fn many_groups(count: Size, most_items: Size, name_count: Size) -> Rows {
+  var rng = random.new(1), rows = Rows { kinds: [:string_list, :string, :uint8, :string_list] }
+  for i in 0..count {
+    cells = rows.kinds.map(_ => Cell {
+      string: rng.below(name_count).zero_pad(1).into_bytes(),
+      items: List.filled_by(
+        rng.below(most_items + 1),
+        _ => rng.below(name_count).zero_pad(1).into_bytes(),
+      ),
+    })
+
+    rows.all.push(Row { key: u64(i), cells })
+  }
+
+  rows
+}
+
+test "items are still shared when the hash table grows into the buffer, moves and shrinks" {
+  set_time_limit(120s)
+  expect borrows_middle(many_groups(1000, 4, 20_000), 500_001)
+  expect checked_fill(many_groups(8000, 4, 20_000), listing.start, 500_001, 77).next is not none
+}
+
+test "a source that fails leaves its lists finished, and nothing of the hash table" {
+  rows = many_groups(1000, 4, 20_000)
+  var buffer = List.filled(each(4096, 500_001), u8(0xee))
+  layout = Layout.new(rows.kinds)
+  expect listing.fill(layout, Failing { rows }, listing.start, edit buffer, 77) fails Outage {}
+  expect_only(plain_fill(rows, listing.start, buffer.size), buffer)
 }
