@@ -56,7 +56,7 @@ internal fn Buckets.set(edit self, edit buffer: [u8], hash: u32, value: u32) {
 }
 
 // Whether the buckets are out of the next entry's way, and as many as they should be.
-internal fn Buckets.suit(self, gap: Gap, string_count: Size) -> Bool {
+internal fn Buckets.suit(self, gap: Gap, string_count: i128) -> Bool {
   require gap.is_real(), @end_by(1 << 32)
   claim never panics
   claim if result { @lie_within(gap.start, gap.end) }
@@ -67,7 +67,7 @@ internal fn Buckets.suit(self, gap: Gap, string_count: Size) -> Bool {
 
 // Moves the buckets to the middle of the gap, or to the stack. Returns true if their count changed,
 // which empties them. The bytes that they leave are zeroed, so the caller learns nothing of hashes.
-internal fn Buckets.refit(edit self, edit buffer: [u8], gap: Gap, string_count: Size) -> Bool {
+internal fn Buckets.refit(edit self, edit buffer: [u8], gap: Gap, string_count: i128) -> Bool {
   require gap.is_real(), gap.end <= buffer.size, @end_by(buffer.size)
   claim never panics
   claim terminates
@@ -143,7 +143,7 @@ fn Buckets.end_by(self, limit: Size) -> Bool {
 }
 
 // Growing only pays if there's so much room that the buckets won't soon have to shrink again.
-fn should_grow(count: Size, gap: Gap, string_count: Size) -> Bool {
+fn should_grow(count: Size, gap: Gap, string_count: i128) -> Bool {
   string_count > count / 2 and fits(4 * count * resize_factor, gap)
 }
 

@@ -10,7 +10,6 @@ part proofs/listing
 import ./layout
 import ./packer { Packer, is_packed, reply_size, spares_the_rest }
 import ./reader
-import ./sizes
 import ./string_pool { corrupt }
 
 pub type Kind = layout.Kind
@@ -310,7 +309,7 @@ fn Call.offer(
   proof packer.fits_alone(entry_layout, @packer.entries, values)
   if @packer.add(entry_layout, edit buffer, values) { return true }
 
-  size_needed = sizes.size_alone(entry_layout, values)
+  size_needed = @packer.size_alone(entry_layout, values)
     else return @state.stop(@state_on_refusal(entry_layout, key, :too_large(key)))
 
   @state.stop(:stopped(Next { token: Token(key), size_needed }))

@@ -60,16 +60,22 @@ internal fn Packer.add(edit self, layout: Layout, edit buffer: [u8], values: [Va
 
   start = @front + layout.record_size
   free = u32.of(@strings.back - start) else return false
+  item_count = sizes.item_count(layout, values)
 
   // Most entries would fit without sharing, which saves looking their strings up twice.
   fits_unshared = unshared_size(values, free) is some(size)
-    and @strings.is_prepared(Gap { start, end: @strings.back - size })
+    and @strings.is_prepared(Gap { start, end: @strings.back - size }, item_count)
   if not fits_unshared {
-    room =
-      shared_room(values, free, string => @strings.has(layout, buffer, string)) else return false
+    room = shared_room(
+      layout,
+      values,
+      free,
+      @strings.hasher,
+      string => @strings.has(layout, buffer, string),
+    ) else return false
     end = room.taken_from(@strings.back)
     if end < start { return false }
-    @strings.prepare(layout, edit buffer, @count, Gap { start, end })
+    @strings.prepare(layout, edit buffer, @count, Gap { start, end }, item_count)
     proof if was_ready { @survives_prepare(layout, buffer, old self, old buffer) }
   }
 
@@ -153,6 +159,11 @@ fn write_list(edit strings: StringPool, layout: Layout, edit buffer: [u8], at: S
 
 internal fn Packer.goes_with(self, layout: Layout, buffer: [u8]) -> Bool {
   @front == i128(@count) * layout.record_size and @strings.end <= buffer.size
+}
+
+// The size of the smallest buffer that holds this entry, or none if that's 2^32 or more.
+internal fn Packer.size_alone(self, layout: Layout, values: [Value]) -> u32? {
+  sizes.size_alone(layout, values, @strings.hasher)
 }
 
 // Makes the records readable, and returns their count. Nothing can be added afterward.

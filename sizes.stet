@@ -3,7 +3,9 @@
 // An entry's strings may overlap in memory, so their total needn't fit in any number. Each sum here
 // gives up once it's past a limit.
 
+import ./hasher { Hasher }
 import ./layout { Layout, Value }
+import ./repeats { Repeats, few_strings, window_size }
 
 // The bytes that an entry takes at the back of a buffer, above and below the top of its first
 // array. What's skipped to align that array depends on where the back is, so it's in neither.
@@ -16,8 +18,8 @@ internal fn Room.taken_from(self, back: u32) -> Int {
 }
 
 // The size of the smallest buffer that holds this entry, or none if that's 2^32 or more.
-internal fn size_alone(layout: Layout, values: [Value]) -> u32? {
-  room = try shared_room(values, u32.max_value(), _ => false)
+internal fn size_alone(layout: Layout, values: [Value], hasher: Hasher) -> u32? {
+  room = try shared_room(layout, values, u32.max_value(), hasher, _ => false)
   rest = layout.record_size + room.below
   u32.of(room.above + if room.below == 0 { rest } else { rest.round_up(4) })
 }
@@ -43,8 +45,27 @@ internal fn unshared_size(values: [Value], limit: u32) -> Size? {
 
 // Leaves out the strings that are already stored, and those that the entry itself repeats. Returns
 // none if the rest is over `limit`.
-internal fn shared_room(values: [Value], limit: u32, is_stored: fn([u8]) -> Bool) -> Room? {
-  var room = Room {}
+internal fn shared_room(
+  layout: Layout,
+  values: [Value],
+  limit: u32,
+  hasher: Hasher,
+  is_stored: fn([u8]) -> Bool,
+) -> Room? {
+  if layout.string_offsets.size + item_count(layout, values) <= few_strings {
+    measure<0>(values, limit, hasher, is_stored)
+  } else {
+    measure<window_size>(values, limit, hasher, is_stored)
+  }
+}
+
+fn measure<window>(
+  values: [Value],
+  limit: u32,
+  hasher: Hasher,
+  is_stored: fn([u8]) -> Bool,
+) -> Room? {
+  var room = Room {}, finder = Repeats<window>.new(hasher)
   for field, value in values {
     if value is :string_list(items) and items.size() > 0 {
       room.below = room.below.round_up(4) + 8 * items.size()
@@ -53,7 +74,7 @@ internal fn shared_room(values: [Value], limit: u32, is_stored: fn([u8]) -> Bool
 
     for item in 0..value.string_count() {
       string = value.string_at(item)
-      if is_stored(string) or comes_before(string, values, field, item) { continue }
+      if is_stored(string) or finder.is_repeat(values, field, item) { continue }
       if room.below == 0 { room.above += string.size + 1 } else { room.below += string.size + 1 }
       if room.above + room.below > limit { return none }
     }
@@ -62,13 +83,12 @@ internal fn shared_room(values: [Value], limit: u32, is_stored: fn([u8]) -> Bool
   room
 }
 
-// Whether the entry has this string before that item of that field.
-fn comes_before(string: [u8], values: [Value], field: Size, item: Size) -> Bool {
-  for i, value in values[..=field] {
-    for j in 0..(if i == field { item } else { value.string_count() }) {
-      if value.string_at(j) == string { return true }
-    }
+internal fn item_count(layout: Layout, values: [Value]) -> i128 {
+  var count = i128(0)
+  if not layout.has_lists { return count }
+  for value in values {
+    if value is :string_list(items) { count += items.size() }
   }
 
-  false
+  count
 }

@@ -31,7 +31,7 @@ type Link = u32
 internal type StringPool {
   pub readonly end: u32,
   pub readonly back: u32,
-  hasher: Hasher,
+  pub readonly hasher: Hasher,
   position_mask: u32,
   count: Size = 0,
   pub readonly buckets: Buckets = Buckets.new(),
@@ -80,19 +80,20 @@ internal fn StringPool.has(self, layout: Layout, buffer: [u8], string: [u8]) -> 
 }
 
 // Whether an entry that leaves this gap can be written without a call to `prepare`.
-internal fn StringPool.is_prepared(self, gap: Gap) -> Bool {
+internal fn StringPool.is_prepared(self, gap: Gap, item_count: i128) -> Bool {
   require gap.is_real()
 
-  @buckets.suit(gap, @count)
+  @buckets.suit(gap, @count + item_count)
 }
 
-// Gets the hash table ready for an entry that leaves this gap.
+// Gets the hash table ready for an entry that leaves this gap, and has this many items.
 internal fn StringPool.prepare(
   edit self,
   layout: Layout,
   edit buffer: [u8],
   record_count: Size,
   gap: Gap,
+  item_count: i128,
 ) {
   spec was_ready = (old self).is_sound(layout, old buffer)
     and old @slots.size == record_count * layout.string_offsets.size
@@ -113,8 +114,8 @@ internal fn StringPool.prepare(
     }
   }
 
-  if @is_prepared(gap) { return }
-  were_emptied = @buckets.refit(edit buffer, gap, @count)
+  if @is_prepared(gap, item_count) { return }
+  were_emptied = @buckets.refit(edit buffer, gap, @count + item_count)
   proof if was_ready { @survives_refit(layout, buffer, old self, old buffer) }
   if not were_emptied { return }
 

@@ -338,3 +338,29 @@ test "a source that fails leaves its lists finished, and nothing of the hash tab
   expect listing.fill(layout, Failing { rows }, listing.start, edit buffer, 77) fails Outage {}
   expect_only(plain_fill(rows, listing.start, buffer.size), buffer)
 }
+
+// The first has about as many strings as are compared in pairs, and the last fills several windows.
+test "a long entry's size is exact, wherever its repeats fall" {
+  set_time_limit(120s)
+  (most_items, name_count) = each((60, 50), (5000, 9), (5000, 9000))
+  rows = many_groups(3, most_items, name_count)
+  for row in rows.all {
+    token = Token(row.key)
+    size = (try checked_fill(rows, token, 0, row.key).next).size_needed
+    expect checked_fill(rows, token, size - 1).count == 0
+    expect checked_fill(rows, token, size).count == 1
+  }
+
+  // The last one comes as soon as it can, by sharing with the others.
+  whole = plain_fill(rows, listing.start, 1 << 20)
+  size = (whole.front.size + whole.back.size).round_up(4)
+  expect checked_fill(rows, listing.start, size - 1).count == 2
+  expect checked_fill(rows, listing.start, size).count == 3
+}
+
+test "long items that differ only in their last byte are told apart" {
+  items = List.filled_by(70, i => List.filled(66_000, u8('x')) + [u8(i % 3)])
+  rows = Rows { kinds: [:string_list], all: [Row { key: 1, cells: [Cell { items }] }] }
+  expect checked_fill(rows, listing.start, 0).next?.size_needed
+    == (8 + 8 * 70 + 3 * 66_002).round_up(4)
+}
