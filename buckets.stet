@@ -5,7 +5,13 @@
 
 import ./regions { same_within, word }
 
-const stack_count = 2048
+// How many buckets are on the stack.
+internal const few_buckets = 2048
+
+// One long list can take all of the buffer's middle at once, and its items are then looked up by
+// the stack's buckets alone. In a large reply, a few of those would have very long chains.
+internal const many_buckets = 32_768
+
 const bucket_size = 4
 
 // Each change of size means rehashing every string, so the steps are large.
@@ -17,14 +23,14 @@ internal data Gap { start: Int, end: Int }
 internal fn Gap.is_real(self) -> Bool { 0 <= @start <= @end < 1 << 32 }
 
 // The count is a power of two. If it's above stack_count, the buckets are in the buffer at `start`.
-internal type Buckets {
+internal type Buckets<stack_count> {
   pub readonly count: Size = stack_count,
   pub readonly start: Size = 0,
   on_stack: [u32; stack_count] = [0; stack_count],
 }
-  claim is_bucket_count(@count) and @count <= 1 << 30
+  claim is_bucket_count(@count, stack_count) and @count <= 1 << 30
 
-internal fn Buckets.new() -> Buckets {
+internal fn Buckets.new() -> Buckets<stack_count> {
   claim not result.is_in_buffer() and every head in result.on_stack { head == 0 }
 
   Buckets {}
@@ -82,14 +88,14 @@ internal fn Buckets.refit(edit self, edit buffer: [u8], gap: Gap, string_count: 
 
   var count = @count
   while should_grow(count, gap, string_count) {
-    invariant is_bucket_count(count) and (count == @count or gap.end > 128 * 1024)
+    invariant is_bucket_count(count, stack_count) and (count == @count or gap.end > 128 * 1024)
     decreases gap.end - gap.start - count
 
     count *= resize_factor
   }
 
   while count > stack_count and not fits(count, gap) {
-    invariant is_bucket_count(count)
+    invariant is_bucket_count(count, stack_count)
 
     count /= resize_factor
   }
@@ -150,19 +156,19 @@ fn should_grow(count: Size, gap: Gap, string_count: i128) -> Bool {
 // A quarter of the gap is kept spare, so that many entries are written between two moves.
 fn fits(count: Size, gap: Gap) -> Bool { count * bucket_size <= (gap.end - gap.start) / 4 * 3 }
 
-spec fn is_bucket_count(count: Int) -> Bool {
+spec fn is_bucket_count(count: Int, stack_count: Size) -> Bool {
   claim if result { count >= stack_count }
 
   if count <= stack_count { return count == stack_count }
-  count % resize_factor == 0 and is_bucket_count(count / resize_factor)
+  count % resize_factor == 0 and is_bucket_count(count / resize_factor, stack_count)
 }
 
 internal spec fn bucket_of(count: Int, hash: u32) -> Int {
   opaque
 
-  claim 0 <= result < max(count, stack_count)
+  claim 0 <= result < max(count, few_buckets)
 
-  if count > stack_count { Int(hash) & (count - 1) } else { hash % stack_count }
+  if count > few_buckets { Int(hash) & (count - 1) } else { hash % few_buckets }
 }
 
 // What's in this hash's bucket.
@@ -181,13 +187,24 @@ internal spec fn Buckets.lie_within(self, from: Int, to: Int) -> Bool {
 }
 
 // The bytes that they gave back are zero, and those that they never had are unchanged.
-internal spec fn Buckets.moved_cleanly(self, buffer: [u8], earlier: Buckets, before: [u8]) -> Bool {
+internal spec fn Buckets.moved_cleanly(
+  self,
+  buffer: [u8],
+  earlier: Buckets<stack_count>,
+  before: [u8],
+) -> Bool {
   buffer.size == before.size and every at in 0..buffer.size {
     @cover(at) or buffer[at] == if earlier.cover(at) { 0 } else { before[at] }
   }
 }
 
-internal proof fn same_heads(buckets: Buckets, a: [u8], b: [u8], from: Int, to: Int) {
+internal proof fn same_heads<stack_count>(
+  buckets: Buckets<stack_count>,
+  a: [u8],
+  b: [u8],
+  from: Int,
+  to: Int,
+) {
   require buckets.lie_within(from, to), same_within(a, b, from, to)
   claim every hash: u32 { buckets.head(a, hash) == buckets.head(b, hash) }
 }

@@ -1,5 +1,7 @@
 test "the buckets grow once they're half full, and shrink only as the gap closes on them" {
-  var buffer = List.filled(1_000_000, u8(0)), buckets = Buckets.new(), counts = List<Int>()
+  var buffer = List.filled(1_000_000, u8(0))
+  var buckets = Buckets<few_buckets>.new()
+  var counts = List<Int>()
   for string_count in 1..=buffer.size / 20 {
     gap = Gap { start: 8 * string_count, end: buffer.size - 12 * string_count }
     before = buckets.count

@@ -7,6 +7,8 @@ pub module
 
 part proofs/listing
 
+import hint
+import ./buckets { few_buckets, many_buckets }
 import ./layout
 import ./packer { Packer, is_packed, reply_size, spares_the_rest }
 import ./reader
@@ -100,7 +102,37 @@ pub fn fill<S: Source>(
 
   claim never allocates
 
-  var call = Call {
+  if entry_layout.has_lists and buffer.size > 1 << 20 {
+    fill_with<S, many_buckets>(entry_layout, source, token, edit buffer, hash_seed)
+  } else {
+    fill_with<S, few_buckets>(entry_layout, source, token, edit buffer, hash_seed)
+  }
+}
+
+// Does `fill`'s work, with `n` hash buckets on the stack.
+fn fill_with<S: Source, n>(
+  entry_layout: Layout,
+  source: S,
+  token: Token,
+  edit buffer: [u8],
+  hash_seed: u64 = 0,
+) -> Reply fails FillError | S.Failure {
+  claim if source.offers(u64(token)) is some(entries) and keys_rise(entries) {
+    rest = due(entries, u64(token))
+    (if fails FillError(error) { first_refusal(entry_layout, rest) == error })
+      and if succeeds { is_answer(result, buffer, entry_layout, rest) }
+  }
+
+  claim any packed: List<List<Value>> {
+    has_only(buffer, old buffer, entry_layout, packed)
+      and (if succeeds { packed.size == result.count })
+      and if source.offers(u64(token)) is some(entries) { come_first(packed, entries, u64(token)) }
+  }
+
+  // Inlined, this would give every call the stack that the most buckets need.
+  hint.no_inline()
+
+  var call = Call<n> {
     first_key: u64(token),
     packer: Packer.new(entry_layout, usable_size(buffer.size), hash_seed),
   }
@@ -225,9 +257,9 @@ fn usable_size(buffer_size: Size) -> u32 { u32(min(buffer_size, max_reply_size))
 
 type State = open | stopped(Next) | failed(FillError)
 
-type Call {
+type Call<n> {
   first_key: u64,
-  packer: Packer,
+  packer: Packer<n>,
   last_key: u64? = none,
   state: State = :open,
   offered: ProofOnly<List<Entry>> = proof_only([]),

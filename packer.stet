@@ -10,17 +10,18 @@ import ./regions { same_outside, same_within }
 import ./sizes { shared_room, unshared_size }
 import ./string_pool { StringPool, are_final, corrupt, end_by, owns }
 
-// The records end at `front`. Each method must be given the same layout and buffer.
-internal type Packer {
+// The records end at `front`. Each method must be given the same layout and buffer. `n` is the
+// number of hash buckets on the stack.
+internal type Packer<n> {
   pub readonly count: Size = 0,
   front: Size = 0,
-  strings: StringPool,
+  strings: StringPool<n>,
   pub readonly entries: ProofOnly<List<List<Value>>> = proof_only([]),
 }
   claim @entries.size == @count and @count <= @front <= @strings.end
   claim if @count == 0 { @front == 0 and @strings.back == @strings.end }
 
-internal fn Packer.new(layout: Layout, buffer_size: u32, hash_seed: u64) -> Packer {
+internal fn Packer.new(layout: Layout, buffer_size: u32, hash_seed: u64) -> Packer<n> {
   claim result.count == 0 and result.capacity() == buffer_size
   claim every buffer: List<u8> {
     if buffer_size <= buffer.size {
@@ -116,8 +117,8 @@ inline fn Packer.write_record(edit self, layout: Layout, edit buffer: [u8], valu
   proof if was_ready { @ends_record(layout, buffer, old self, values) }
 }
 
-inline fn write_field(
-  edit strings: StringPool,
+inline fn write_field<n>(
+  edit strings: StringPool<n>,
   layout: Layout,
   edit buffer: [u8],
   at: Size,
@@ -146,7 +147,13 @@ inline fn write_field(
   }
 }
 
-fn write_list(edit strings: StringPool, layout: Layout, edit buffer: [u8], at: Size, items: Items) {
+fn write_list<n>(
+  edit strings: StringPool<n>,
+  layout: Layout,
+  edit buffer: [u8],
+  at: Size,
+  items: Items,
+) {
   require at + 8 <= strings.end <= buffer.size
 
   if items.size() == 0 { return strings.put_absent(edit buffer, at) }

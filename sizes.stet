@@ -3,6 +3,7 @@
 // An entry's strings may overlap in memory, so their total needn't fit in any number. Each sum here
 // gives up once it's past a limit.
 
+import hint
 import ./hasher { Hasher }
 import ./layout { Layout, Value }
 import ./repeats { Repeats, few_strings, window_size }
@@ -65,6 +66,9 @@ fn measure<window>(
   hasher: Hasher,
   is_stored: fn([u8]) -> Bool,
 ) -> Room? {
+  // Inlined, this would give every call the stack that a window needs.
+  hint.no_inline()
+
   var room = Room {}, finder = Repeats<window>.new(hasher)
   for field, value in values {
     if value is :string_list(items) and items.size() > 0 {

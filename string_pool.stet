@@ -27,14 +27,14 @@ import ./regions { same_outside, same_within, word }
 // A link to a list's first item has 1 added, since nothing else shows where an array starts.
 type Link = u32
 
-// Each method must be given the same layout and buffer.
-internal type StringPool {
+// Each method must be given the same layout and buffer. `n` is the number of buckets on the stack.
+internal type StringPool<n> {
   pub readonly end: u32,
   pub readonly back: u32,
   pub readonly hasher: Hasher,
   position_mask: u32,
   count: Size = 0,
-  pub readonly buckets: Buckets = Buckets.new(),
+  pub readonly buckets: Buckets<n> = Buckets.new(),
   pub readonly slots: ProofOnly<List<Slot>> = proof_only([]),
 }
   claim @count <= @end - @back and @buckets.lie_within(0, @end)
@@ -53,7 +53,7 @@ internal spec data Slot {
   link: u32 = 0,
 }
 
-internal fn StringPool.new(layout: Layout, end: u32, hash_seed: u64) -> StringPool {
+internal fn StringPool.new(layout: Layout, end: u32, hash_seed: u64) -> StringPool<n> {
   claim result.end == end and result.back == end and result.slots.is_empty()
   claim result.buckets.lie_within(0, 0)
   claim every buffer: List<u8> {
@@ -498,7 +498,7 @@ internal spec fn StringPool.is_ready(
 internal spec fn StringPool.has_put(
   self,
   buffer: [u8],
-  earlier: StringPool,
+  earlier: StringPool<n>,
   before: [u8],
   at: Int,
 ) -> Bool {

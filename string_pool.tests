@@ -1,8 +1,13 @@
+import ./buckets { few_buckets }
+
 // This leaves the tag no bits, since tags seldom collide until a reply is very large.
 test "strings that share a bucket and a tag are still told apart" {
   layout = Layout.new([:string, :uint32, :string])
   var buffer = List.filled(100_000, u8(0))
-  var pool = StringPool { ..StringPool.new(layout, 100_000, 0), position_mask: 0xffff_ffff }
+  var pool = StringPool {
+    ..StringPool<few_buckets>.new(layout, 100_000, 0),
+    position_mask: 0xffff_ffff,
+  }
 
   // Each run of zeros looks like the start of every longer one, terminator and all.
   zeros = [u8(0); 400]
@@ -17,9 +22,9 @@ test "strings that share a bucket and a tag are still told apart" {
 
 test "each bit of the seed changes where a string is kept in the hash table" {
   layout = Layout.new([:string])
-  var tables = List<Buckets>()
+  var tables = List<Buckets<few_buckets>>()
   for seed in List.filled_by(64, bit => u64(1) << bit) + [0] {
-    var buffer = [u8(0); 16], pool = StringPool.new(layout, 16, seed)
+    var buffer = [u8(0); 16], pool = StringPool<few_buckets>.new(layout, 16, seed)
     pool.put(layout, edit buffer, 0, "ann")
     expect not tables.has(pool.buckets)
     tables.push(pool.buckets)
@@ -28,7 +33,7 @@ test "each bit of the seed changes where a string is kept in the hash table" {
 
 test "a string is found whether its first user is a first item, a later one or the next field" {
   layout = Layout.new([:string_list, :string, :string_list])
-  var buffer = [u8(0xee); 75], pool = StringPool.new(layout, 75, 0)
+  var buffer = [u8(0xee); 75], pool = StringPool<few_buckets>.new(layout, 75, 0)
   pool.put_array(edit buffer, 0, 2)
   for i, item in ["a", "b"] { pool.put(layout, edit buffer, 56 + 8 * i, item, i == 0) }
   pool.put(layout, edit buffer, 8, "c")

@@ -76,7 +76,7 @@ proof fn one_earlier_value(first: Value, values: [Value]) {
 // Between entries.
 
 // The field at `at` ends by `limit`, and will have this value once the pool is finished.
-spec fn awaits(pool: StringPool, buffer: [u8], at: Int, value: Value, limit: Int) -> Bool {
+spec fn awaits<n>(pool: StringPool<n>, buffer: [u8], at: Int, value: Value, limit: Int) -> Bool {
   opaque
 
   end = at + value.kind().size
@@ -90,8 +90,8 @@ spec fn awaits(pool: StringPool, buffer: [u8], at: Int, value: Value, limit: Int
   }
 }
 
-spec fn awaits_all(
-  pool: StringPool,
+spec fn awaits_all<n>(
+  pool: StringPool<n>,
   layout: Layout,
   buffer: [u8],
   entries: [[Value]],
@@ -105,7 +105,7 @@ spec fn awaits_all(
 }
 
 // The pool has one copy of each of these values' strings, and no others.
-spec fn stores_just(pool: StringPool, values: [Value]) -> Bool {
+spec fn stores_just<n>(pool: StringPool<n>, values: [Value]) -> Bool {
   pool.back == pool.end - distinct_strings_size(values) and every value: Value {
     if value is :string(string) { pool.holds(string) == values.has(value) }
   }
@@ -124,10 +124,10 @@ internal spec fn Packer.is_sound(self, layout: Layout, buffer: [u8]) -> Bool {
 }
 
 // Every field that ended by `limit` still awaits its value.
-spec fn keeps_fields(
-  pool: StringPool,
+spec fn keeps_fields<n>(
+  pool: StringPool<n>,
   buffer: [u8],
-  earlier: StringPool,
+  earlier: StringPool<n>,
   before: [u8],
   limit: Int,
   new_limit: Int,
@@ -141,10 +141,10 @@ spec fn keeps_fields(
     }
 }
 
-proof fn still_awaits_all(
-  pool: StringPool,
+proof fn still_awaits_all<n>(
+  pool: StringPool<n>,
   buffer: [u8],
-  earlier: StringPool,
+  earlier: StringPool<n>,
   before: [u8],
   limit: Int,
   new_limit: Int,
@@ -160,7 +160,7 @@ proof fn Packer.survives_prepare(
   self,
   layout: Layout,
   buffer: [u8],
-  earlier: Packer,
+  earlier: Packer<n>,
   before: [u8],
 ) {
   require earlier.is_sound(layout, before), @strings.is_sound(layout, buffer)
@@ -177,12 +177,12 @@ proof fn Packer.survives_prepare(
 
 // The bytes that aren't in use.
 
-spec fn is_spare(pool: StringPool, front: Int, at: Int) -> Bool {
+spec fn is_spare<n>(pool: StringPool<n>, front: Int, at: Int) -> Bool {
   front <= at and not (pool.back <= at < pool.end) and not pool.buckets.cover(at)
 }
 
 // Each spare byte is as it was, or is one that the buckets have given back.
-internal spec fn Packer.has_spared(self, buffer: [u8], earlier: Packer, before: [u8]) -> Bool {
+internal spec fn Packer.has_spared(self, buffer: [u8], earlier: Packer<n>, before: [u8]) -> Bool {
   buffer.size == before.size
     and @front >= earlier.front
     and @strings.back <= earlier.strings.back
@@ -207,7 +207,7 @@ internal spec fn Packer.is_tidy(self, buffer: [u8], original: [u8]) -> Bool {
 // Writing a record.
 
 // Nothing is in the way of this entry's record and new strings.
-spec fn Packer.leaves_room(self, layout: Layout, pool: StringPool, values: [Value]) -> Bool {
+spec fn Packer.leaves_room(self, layout: Layout, pool: StringPool<n>, values: [Value]) -> Bool {
   last_back = pool.end - distinct_strings_size(all_values(@entries) + values)
   layout.matches(values)
     and @front == @count * layout.record_size
@@ -230,7 +230,7 @@ spec fn Packer.is_writing(
   self,
   layout: Layout,
   buffer: [u8],
-  pool: StringPool,
+  pool: StringPool<n>,
   values: [Value],
   done: Int,
 ) -> Bool {
@@ -249,11 +249,17 @@ spec fn Packer.is_writing(
     }
 }
 
-spec fn room_for(pool: StringPool, value: Value) -> Int {
+spec fn room_for<n>(pool: StringPool<n>, value: Value) -> Int {
   if value is :string(string) and not pool.holds(string) { string.size + 1 } else { 0 }
 }
 
-spec fn can_write(pool: StringPool, layout: Layout, buffer: [u8], at: Int, value: Value) -> Bool {
+spec fn can_write<n>(
+  pool: StringPool<n>,
+  layout: Layout,
+  buffer: [u8],
+  at: Int,
+  value: Value,
+) -> Bool {
   if value.kind() == :string {
     return pool.is_ready(layout, buffer, at, room_for(pool, value))
   }
@@ -266,10 +272,10 @@ spec fn can_write(pool: StringPool, layout: Layout, buffer: [u8], at: Int, value
     and pool.buckets.lie_within(end, pool.back)
 }
 
-spec fn has_written(
-  pool: StringPool,
+spec fn has_written<n>(
+  pool: StringPool<n>,
   buffer: [u8],
-  earlier: StringPool,
+  earlier: StringPool<n>,
   before: [u8],
   at: Int,
   value: Value,
@@ -307,7 +313,7 @@ proof fn Packer.starts_field(
   self,
   layout: Layout,
   buffer: [u8],
-  pool: StringPool,
+  pool: StringPool<n>,
   values: [Value],
   i: Int,
 ) {
@@ -321,10 +327,10 @@ proof fn Packer.starts_field(
   if values[i].kind() == :string { layout.string_is_at(@count, layout.strings_among(i)) }
 }
 
-proof fn stores_one_more(
-  pool: StringPool,
+proof fn stores_one_more<n>(
+  pool: StringPool<n>,
   buffer: [u8],
-  earlier: StringPool,
+  earlier: StringPool<n>,
   before: [u8],
   at: Int,
   value: Value,
@@ -338,10 +344,10 @@ proof fn Packer.ends_field(
   self,
   layout: Layout,
   buffer: [u8],
-  pool: StringPool,
+  pool: StringPool<n>,
   values: [Value],
   i: Int,
-  earlier: StringPool,
+  earlier: StringPool<n>,
   before: [u8],
 ) {
   require @is_writing(layout, before, earlier, values, i),
@@ -362,7 +368,13 @@ proof fn Packer.ends_field(
   stores_one_more(pool, buffer, earlier, before, at, values[i], all_values(@entries) + values[..i])
 }
 
-proof fn Packer.ends_record(self, layout: Layout, buffer: [u8], earlier: Packer, values: [Value]) {
+proof fn Packer.ends_record(
+  self,
+  layout: Layout,
+  buffer: [u8],
+  earlier: Packer<n>,
+  values: [Value],
+) {
   require earlier.is_writing(layout, buffer, @strings, values, layout.fields.size)
   require @entries == earlier.entries + [values], @front == earlier.front + layout.record_size
   claim @is_sound(layout, buffer)

@@ -193,7 +193,7 @@ proof fn links_stay(slots: [Slot], slot: Slot, bucket_count: Int) {
 }
 
 // Each bucket's chain has its first users among the first `count` slots, from newest to oldest.
-spec fn are_chained(slots: [Slot], buckets: Buckets, buffer: [u8], count: Int) -> Bool {
+spec fn are_chained<n>(slots: [Slot], buckets: Buckets<n>, buffer: [u8], count: Int) -> Bool {
   (every bits: u32 {
     buckets.head(buffer, bits) == link_before(slots, count, buckets.count, bits)
   })
@@ -333,7 +333,7 @@ proof fn StringPool.adds_later_user(
   self,
   layout: Layout,
   buffer: [u8],
-  earlier: StringPool,
+  earlier: StringPool<n>,
   before: [u8],
   at: Int,
 ) {
@@ -358,7 +358,13 @@ proof fn StringPool.adds_later_user(
   chains_stay(earlier.slots, slot, @buckets, buffer, before)
 }
 
-proof fn chains_stay(slots: [Slot], slot: Slot, buckets: Buckets, buffer: [u8], before: [u8]) {
+proof fn chains_stay<n>(
+  slots: [Slot],
+  slot: Slot,
+  buckets: Buckets<n>,
+  buffer: [u8],
+  before: [u8],
+) {
   require are_chained(slots, buckets, before, slots.size), same_fields(slots, buffer, before, -1)
   require every bits: u32 { buckets.head(buffer, bits) == buckets.head(before, bits) }
   claim are_chained(slots + [slot], buckets, buffer, slots.size)
@@ -370,7 +376,7 @@ proof fn StringPool.adds_first_user(
   self,
   layout: Layout,
   buffer: [u8],
-  earlier: StringPool,
+  earlier: StringPool<n>,
   before: [u8],
   at: Int,
   string: [u8],
@@ -408,7 +414,7 @@ proof fn StringPool.adds_first_user(
 spec fn StringPool.has_inserted(
   self,
   buffer: [u8],
-  earlier: StringPool,
+  earlier: StringPool<n>,
   before: [u8],
   at: Int,
   hash: u64,
@@ -428,7 +434,7 @@ proof fn StringPool.rehashes_slot(
   self,
   layout: Layout,
   buffer: [u8],
-  earlier: StringPool,
+  earlier: StringPool<n>,
   before: [u8],
   number: Int,
 ) {
@@ -463,7 +469,7 @@ proof fn StringPool.survives_refit(
   self,
   layout: Layout,
   buffer: [u8],
-  earlier: StringPool,
+  earlier: StringPool<n>,
   before: [u8],
 ) {
   spec is_resized = @buckets.count != earlier.buckets.count

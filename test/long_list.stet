@@ -18,6 +18,13 @@ fn list_groups(group: Everyone, edit buffer: [u8]) -> Reply {
   listing.fill(group_layout, group, listing.start, edit buffer)
 }
 
+fn check_members(reader: Reader, entry: Int, members: [Text]) {
+  if reader.item_count(entry, 2) != members.size { panic("the count of members is wrong") }
+  for i, member in members {
+    if reader.item(entry, 2, i) != member.bytes { panic("a member didn't read back") }
+  }
+}
+
 fn check_group(name_count: Size, size_needed: Size) {
   group = Everyone {
     members: List.filled_by(member_count, i => "user{(i % name_count).zero_pad(5)}"),
@@ -35,16 +42,40 @@ fn check_group(name_count: Size, size_needed: Size) {
       if reply.count != 0 or reply.next?.size_needed != size_needed { panic("the size is wrong") }
       if buffer.any(byte => byte != 0xee) { panic("the group left a trace") }
     } else {
-      reader = Reader.new(group_layout, buffer, reply.count)
-      if reader.item_count(0, 2) != member_count { panic("the count of members is wrong") }
-      for i, member in group.members {
-        if reader.item(0, 2, i) != member.bytes { panic("a member didn't read back") }
-      }
+      check_members(Reader.new(group_layout, buffer, reply.count), 0, group.members)
     }
   }
 }
 
+// A thousand groups of a thousand different members, and then one that has the first 100,000 again.
+data Crowd { members: List<Text> }
+
+Crowd is Source {
+  fn entries_from(self, _first_key: u64, offer: fn(u64, [Value]) -> Bool) {
+    for key in 0..=1000 {
+      members = if key < 1000 {
+        @members[1000 * key..1000 * (key + 1)]
+      } else {
+        @members[..member_count]
+      }
+
+      started = Clock.monotonic()
+      _ = offer(u64(key), [:uint32(u32(key)), :absent, :string_list(:texts(members))])
+      if Clock.monotonic() - started >= 1s { panic("a group took a second or more") }
+    }
+  }
+}
+
+// The last group's array takes all the room that the hash table had borrowed.
+fn check_brim() {
+  crowd = Crowd { members: List.filled_by(1_000_000, i => "user{i.zero_pad(7)}") }
+  var buffer = List.filled(1001 * 20 + 1_000_000 * (8 + 12) + member_count * 8, u8(0xee))
+  reply = listing.fill(group_layout, crowd, listing.start, edit buffer)
+  check_members(Reader.new(group_layout, buffer, reply.count), 1000, crowd.members[..member_count])
+}
+
 fn main() {
+  check_brim()
   check_group(100_000, 1_800_024)
   check_group(50_000, 1_300_024)
 }

@@ -364,3 +364,10 @@ test "long items that differ only in their last byte are told apart" {
   expect checked_fill(rows, listing.start, 0).next?.size_needed
     == (8 + 8 * 70 + 3 * 66_002).round_up(4)
 }
+
+test "a reply is the same when its buffer is large enough to get more buckets on the stack" {
+  set_time_limit(120s)
+  rows = many_groups(400, 100, 60_000)
+  expect borrows_middle(rows, 4_000_001)
+  expect checked_fill(rows, listing.start, 4_000_001, 77).next is none
+}
