@@ -64,19 +64,16 @@ internal fn Packer.add(edit self, layout: Layout, edit buffer: [u8], values: [Va
   item_count = sizes.item_count(layout, values)
 
   // Most entries would fit without sharing, which saves looking their strings up twice.
-  fits_unshared = unshared_size(values, free) is some(size)
-    and @strings.is_prepared(Gap { start, end: @strings.back - size }, item_count)
-  if not fits_unshared {
-    room = shared_room(
-      layout,
-      values,
-      free,
-      @strings.hasher,
-      string => @strings.has(layout, buffer, string),
-    ) else return false
-    end = room.taken_from(@strings.back)
-    if end < start { return false }
-    @strings.prepare(layout, edit buffer, @count, Gap { start, end }, item_count)
+  least_gap = unshared_size(values, free).map(size => Gap { start, end: @strings.back - size })
+  if not (least_gap is some(least) and @strings.is_prepared(least, item_count)) {
+    // A long list's exact size is slow to find, and the buckets can do with half of the gap.
+    gap = if item_count > 0 and least_gap is some(most) and most.end - start >= free / 2 {
+      most
+    } else {
+      @gap_after(layout, buffer, values) else return false
+    }
+
+    @strings.prepare(layout, edit buffer, @count, gap, item_count)
     proof if was_ready { @survives_prepare(layout, buffer, old self, old buffer) }
   }
 
@@ -166,6 +163,23 @@ fn write_list<n>(
 
 internal fn Packer.goes_with(self, layout: Layout, buffer: [u8]) -> Bool {
   @front == i128(@count) * layout.record_size and @strings.end <= buffer.size
+}
+
+// What this entry would leave free, or none if it doesn't fit.
+fn Packer.gap_after(self, layout: Layout, buffer: [u8], values: [Value]) -> Gap? {
+  require @goes_with(layout, buffer)
+
+  start = @front + layout.record_size
+  free = try u32.of(@strings.back - start)
+  room = try shared_room(
+    layout,
+    values,
+    free,
+    @strings.hasher,
+    string => @strings.has(layout, buffer, string),
+  )
+  end = room.taken_from(@strings.back)
+  if start <= end { Gap { start, end } } else { none }
 }
 
 // The size of the smallest buffer that holds this entry, or none if that's 2^32 or more.

@@ -74,7 +74,18 @@ fn check_brim() {
   check_members(Reader.new(group_layout, buffer, reply.count), 1000, crowd.members[..member_count])
 }
 
+// With room to spare, a list isn't sized first, which at this length would take seconds.
+fn check_million() {
+  group = Everyone { members: List.filled_by(1_000_000, i => "user{i}") }
+  var buffer = List.filled(40_000_000, u8(0xee))
+  started = Clock.monotonic()
+  reply = list_groups(group, edit buffer)
+  if Clock.monotonic() - started >= 2s { panic("a million members took too long") }
+  check_members(Reader.new(group_layout, buffer, reply.count), 0, group.members)
+}
+
 fn main() {
+  check_million()
   check_brim()
   check_group(100_000, 1_800_024)
   check_group(50_000, 1_300_024)
