@@ -129,8 +129,8 @@ fn fill_with<S: Source, n>(
       and if source.offers(u64(token)) is some(entries) { come_first(packed, entries, u64(token)) }
   }
 
-  // Inlined, this would give every call the stack that the most buckets need.
-  hint.no_inline()
+  // Inlined, this would give every call the stack that many buckets need.
+  if n > few_buckets { hint.no_inline() }
 
   var call = Call<n> {
     first_key: u64(token),

@@ -3,6 +3,7 @@
 
 part proofs/packer
 
+import hint
 import ./buckets { Gap }
 import ./format { has_entries, has_value }
 import ./layout { Items, Layout, Value }
@@ -152,6 +153,9 @@ fn write_list<n>(
   items: Items,
 ) {
   require at + 8 <= strings.end <= buffer.size
+
+  // Inlined, this slows down the layouts that have no lists.
+  hint.no_inline()
 
   if items.size() == 0 { return strings.put_absent(edit buffer, at) }
   strings.put_array(edit buffer, at, items.size())

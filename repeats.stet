@@ -5,13 +5,10 @@
 // strings, and one pass over the earlier strings marks those in the window that have been met.
 
 import ./hasher { Hasher }
-import ./layout { Value }
+import ./layout { Items, Value }
 
 // A window takes 25 bytes of stack for each string.
 internal const window_size = 2048
-
-// Up to this many strings, comparing each pair is quicker than setting a window up.
-internal const few_strings = 64
 
 // Hashing no more of a string than this saves reading huge ones that are about to be turned away.
 const hashed_size = 64 * 1024
@@ -47,10 +44,22 @@ internal fn Repeats.is_repeat(edit self, values: [Value], field: Size, item: Siz
 fn comes_before(string: [u8], values: [Value], field: Size, item: Size) -> Bool {
   require field < values.size, item <= values[field].string_count()
 
-  for i in 0..field + 1 {
-    for j in 0..(if i == field { item } else { values[i].string_count() }) {
-      if values[i].string_at(j) == string { return true }
+  for value in values[..field] {
+    match value {
+      :string(other) => if other == string { return true }
+      :string_list(items) => if is_among(string, items, items.size()) { return true }
+      else => {}
     }
+  }
+
+  values[field] is :string_list(items) and is_among(string, items, item)
+}
+
+fn is_among(string: [u8], items: Items, count: Size) -> Bool {
+  require count <= items.size()
+
+  for item in 0..count {
+    if items.at(item) == string { return true }
   }
 
   false

@@ -5,8 +5,8 @@
 
 import hint
 import ./hasher { Hasher }
-import ./layout { Layout, Value }
-import ./repeats { Repeats, few_strings, window_size }
+import ./layout { Items, Layout, Value }
+import ./repeats { Repeats, window_size }
 
 // The bytes that an entry takes at the back of a buffer, above and below the top of its first
 // array. What's skipped to align that array depends on where the back is, so it's in neither.
@@ -29,19 +29,29 @@ internal fn size_alone(layout: Layout, values: [Value], hasher: Hasher) -> u32? 
 internal fn unshared_size(values: [Value], limit: u32) -> Size? {
   var size = 0
   for value in values {
-    if value is :string(string) { size += string.size + 1 }
-    if value is :string_list(items) and items.size() > 0 {
-      size += 8 * items.size() + 3
-      for item in 0..items.size() {
-        if size > limit { return none }
-        size += items.at(item).size + 1
-      }
+    match value {
+      :string(string) => size += string.size + 1
+      :string_list(items) => size += try unshared_list_size(items, limit)
+      else => continue
     }
 
     if size > limit { return none }
   }
 
   size
+}
+
+fn unshared_list_size(items: Items, limit: u32) -> u32? {
+  hint.no_inline()
+
+  if items.size() == 0 { return 0 }
+  var size = 8 * items.size() + 3
+  for item in 0..items.size() {
+    size += items.at(item).size + 1
+    if size > limit { return none }
+  }
+
+  u32(size)
 }
 
 // Leaves out the strings that are already stored, and those that the entry itself repeats. Returns
@@ -53,7 +63,8 @@ internal fn shared_room(
   hasher: Hasher,
   is_stored: fn([u8]) -> Bool,
 ) -> Room? {
-  if layout.string_offsets.size + item_count(layout, values) <= few_strings {
+  // Comparing each pair reads few bytes and needs no setting up, so it's quicker for most entries.
+  if item_count(layout, values) <= 64 and values.size <= 1024 {
     measure<0>(values, limit, hasher, is_stored)
   } else {
     measure<window_size>(values, limit, hasher, is_stored)
@@ -67,7 +78,7 @@ fn measure<window>(
   is_stored: fn([u8]) -> Bool,
 ) -> Room? {
   // Inlined, this would give every call the stack that a window needs.
-  hint.no_inline()
+  if window > 0 { hint.no_inline() }
 
   var room = Room {}, finder = Repeats<window>.new(hasher)
   for field, value in values {

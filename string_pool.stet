@@ -137,7 +137,7 @@ internal fn StringPool.prepare(
 
       proof layout.string_is_among(record_count, record, i)
       at = record * layout.record_size + offset
-      previous_back = if layout.is_list[i] and buffer.load_le32(at + 4) > 0 {
+      previous_back = if has_items(layout, buffer, i, at) {
         @rehash_items(edit buffer, at)
       } else {
         @rehash_field(edit buffer, at, false, previous_back)
@@ -280,7 +280,7 @@ internal fn StringPool.finish(self, layout: Layout, edit buffer: [u8], record_co
 
       proof layout.string_is_among(record_count, record, i)
       at = record * layout.record_size + offset
-      previous_back = if layout.is_list[i] and buffer.load_le32(at + 4) > 0 {
+      previous_back = if has_items(layout, buffer, i, at) {
         @finish_items(edit buffer, at)
       } else {
         @finish_field(edit buffer, at, previous_back)
@@ -329,11 +329,11 @@ inline fn StringPool.find(self, layout: Layout, buffer: [u8], string: [u8], hash
   }
 
   var link = @buckets.get(buffer, bucket_bits(hash))
-  var least_back = 0
+  var steps_left = @end
   spec var passed = Int(@slots.size)
   while link != 0 {
     invariant if is_ready { @is_searching(string, passed, link) }
-    decreases (1 << 32) - least_back
+    decreases steps_left
 
     spec node = node_before(@slots, passed, @buckets.count, bucket_bits(hash))
     proof if is_ready { @visits_node(layout, buffer, string, passed, link) }
@@ -343,10 +343,9 @@ inline fn StringPool.find(self, layout: Layout, buffer: [u8], string: [u8], hash
       return link
     }
 
-    // A chain only leads to earlier strings, so it has an end.
-    back = Int(buffer.load_le32(at))
-    if back < least_back { corrupt() }
-    least_back = back + 1
+    // Each node has a string of its own, so a chain has no more of them than the buffer has bytes.
+    if steps_left == 0 { corrupt() }
+    steps_left -= 1
     link = buffer.load_le32(at + 4)
     spec passed = node
   }
@@ -379,10 +378,15 @@ fn StringPool.stored(self, layout: Layout, buffer: [u8], at: Size, is_first_item
 
 // Where the strings began just before a record's field was written.
 inline fn StringPool.back_before_field(self, layout: Layout, buffer: [u8], at: Size) -> u32 {
-  (before, is_list) = string_field_before(layout, at) else return @end
-  if not is_list or buffer.load_le32(before + 4) == 0 { return buffer.load_le32(before) }
+  (before, i) = string_field_before(layout, at) else return @end
+  if not has_items(layout, buffer, i, before) { return buffer.load_le32(before) }
   (array, item_count) = @array_of(buffer, before)
   buffer.load_le32(array + 8 * (item_count - 1))
+}
+
+// Whether the field at `at`, which is a record's string field `i`, is a list that isn't empty.
+inline fn has_items(layout: Layout, buffer: [u8], i: Size, at: Size) -> Bool {
+  layout.has_lists and layout.is_list[i] and buffer.load_le32(at + 4) > 0
 }
 
 // The offset and count in the field of a list that has items.
@@ -415,7 +419,7 @@ fn StringPool.insert(edit self, edit buffer: [u8], at: Size, is_first_item: Bool
 }
 
 inline fn StringPool.field_of(self, link: Link) -> Size {
-  at = Int(link & @position_mask) / 4 * 4 - 4
+  at = Int(link & @position_mask & ~3) - 4
   if at < 0 or at + 8 > @end { corrupt() }
   at
 }
@@ -430,10 +434,10 @@ fn StringPool.tag(self, hash: u64) -> u32 { u32.wrap(hash) & ~@position_mask }
 fn bucket_bits(hash: u64) -> u32 { u32(hash >> 32) }
 
 // Takes the position of a record's string field in a buffer. Returns that of the one before it, and
-// whether that's a list's.
-fn string_field_before(layout: Layout, at: Size) -> (Size, Bool)? {
+// which of a record's string fields it is.
+fn string_field_before(layout: Layout, at: Size) -> (Size, Size)? {
   claim never panics
-  claim if result is some((before, _)) { before < at }
+  claim if result is some((before, i)) { before < at and i < layout.string_offsets.size }
   claim every number: Size {
     if not layout.string_offsets.is_empty() and at == layout.string_position(number) {
       if number == 0 {
@@ -449,13 +453,12 @@ fn string_field_before(layout: Layout, at: Size) -> (Size, Bool)? {
   proof layout.string_offsets_rise()
   offset = at % layout.record_size
   earlier_count = layout.string_offsets.partition_point(other => other < offset)
-  (start, i) = if earlier_count > 0 {
-    (at - offset, earlier_count - 1)
-  } else {
-    (at - offset - layout.record_size, layout.string_offsets.size - 1)
+  if earlier_count > 0 {
+    return (at - offset + layout.string_offsets[earlier_count - 1], earlier_count - 1)
   }
 
-  (try Size.of(start + try layout.string_offsets.get(i)), layout.is_list[i])
+  last = try layout.string_offsets.last()
+  (try Size.of(at - offset - layout.record_size + last), layout.string_offsets.size - 1)
 }
 
 internal spec fn StringPool.holds(self, string: [u8]) -> Bool {

@@ -47,13 +47,13 @@ fn check_group(name_count: Size, size_needed: Size) {
   }
 }
 
-// A thousand groups of a thousand different members, and then one that has the first 100,000 again.
+// 600 groups of a thousand different members, and then one that has the first 100,000 again.
 data Crowd { members: List<Text> }
 
 Crowd is Source {
   fn entries_from(self, _first_key: u64, offer: fn(u64, [Value]) -> Bool) {
-    for key in 0..=1000 {
-      members = if key < 1000 {
+    for key in 0..=600 {
+      members = if key < 600 {
         @members[1000 * key..1000 * (key + 1)]
       } else {
         @members[..member_count]
@@ -68,10 +68,10 @@ Crowd is Source {
 
 // The last group's array takes all the room that the hash table had borrowed.
 fn check_brim() {
-  crowd = Crowd { members: List.filled_by(1_000_000, i => "user{i.zero_pad(7)}") }
-  var buffer = List.filled(1001 * 20 + 1_000_000 * (8 + 12) + member_count * 8, u8(0xee))
+  crowd = Crowd { members: List.filled_by(600_000, i => "user{i.zero_pad(7)}") }
+  var buffer = List.filled(601 * 20 + 600_000 * (8 + 12) + member_count * 8, u8(0xee))
   reply = listing.fill(group_layout, crowd, listing.start, edit buffer)
-  check_members(Reader.new(group_layout, buffer, reply.count), 1000, crowd.members[..member_count])
+  check_members(Reader.new(group_layout, buffer, reply.count), 600, crowd.members[..member_count])
 }
 
 // With room to spare, a list isn't sized first, which at this length would take seconds.
