@@ -186,6 +186,10 @@ internal spec fn Buckets.lie_within(self, from: Int, to: Int) -> Bool {
   if @is_in_buffer() { from <= @start and @start + @count * bucket_size <= to }
 }
 
+internal spec fn Buckets.avoid(self, from: Int, to: Int) -> Bool {
+  if @is_in_buffer() { to <= @start or @start + @count * bucket_size <= from }
+}
+
 // The bytes that they gave back are zero, and those that they never had are unchanged.
 internal spec fn Buckets.moved_cleanly(
   self,

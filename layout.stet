@@ -192,3 +192,12 @@ internal spec fn Layout.strings_among(self, field_count: Int) -> Int {
 
   if 0 <= field_count <= @fields.size { offsets_of_strings(@fields[..field_count]).size } else { 0 }
 }
+
+// Whether a string field is a list's, if those of all the records are numbered from 0.
+internal spec fn Layout.string_is_list(self, number: Int) -> Bool {
+  opaque
+
+  claim if result { @has_lists }
+
+  number >= 0 and not @is_list.is_empty() and @is_list[number % @is_list.size]
+}

@@ -98,7 +98,12 @@ fn measure<window>(
   room
 }
 
-internal fn item_count(layout: Layout, values: [Value]) -> i128 {
+// Lists may overlap in memory too, so this is a Size of lists that each have a Size of items.
+internal type ItemCount = i128 where 0 <= it <= 1 << 112
+
+internal fn item_count(layout: Layout, values: [Value]) -> ItemCount {
+  claim never panics
+
   var count = i128(0)
   if not layout.has_lists { return count }
   for value in values {

@@ -21,6 +21,7 @@ import ./format { has_string }
 import ./hasher { Hasher }
 import ./layout { Layout }
 import ./regions { same_outside, same_within, word }
+import ./sizes { ItemCount }
 
 // A link is the position of a field's second word, so it's never 0. The bits that a position
 // doesn't need hold part of the string's hash, which rules out most nodes without a comparison.
@@ -41,8 +42,9 @@ internal type StringPool<n> {
   claim if @buckets.is_in_buffer() { @end > 128 * 1024 }
 
 // What the proofs remember of a string field. `first` is the number of the slot that first used its
-// string, or -1 if it's absent. The strings began at `end` before it was written, and `back` after.
+// string, or -1 if it has none. The strings began at `end` before it was written, and `back` after.
 internal spec data Slot {
+  place: Place,
   at: Int,
   back: Int,
   end: Int,
@@ -51,6 +53,16 @@ internal spec data Slot {
   offset: Int = 0,
   hash: u64 = 0,
   link: u32 = 0,
+}
+
+// Which of the records' string fields a slot belongs to, and which of its items it is, or -1 for
+// the field itself. The rest describe a list that has items.
+internal spec data Place {
+  field: Int,
+  item: Int = -1,
+  list_at: Int = 0,
+  array: Int = 0,
+  item_count: Int = 0,
 }
 
 internal fn StringPool.new(layout: Layout, end: u32, hash_seed: u64) -> StringPool<n> {
@@ -80,7 +92,7 @@ internal fn StringPool.has(self, layout: Layout, buffer: [u8], string: [u8]) -> 
 }
 
 // Whether an entry that leaves this gap can be written without a call to `prepare`.
-internal fn StringPool.is_prepared(self, gap: Gap, item_count: i128) -> Bool {
+internal fn StringPool.is_prepared(self, gap: Gap, item_count: ItemCount) -> Bool {
   require gap.is_real()
 
   @buckets.suit(gap, @count + item_count)
@@ -93,10 +105,10 @@ internal fn StringPool.prepare(
   edit buffer: [u8],
   record_count: Size,
   gap: Gap,
-  item_count: i128,
+  item_count: ItemCount,
 ) {
   spec was_ready = (old self).is_sound(layout, old buffer)
-    and old @slots.size == record_count * layout.string_offsets.size
+    and (old self).has_fields(record_count * layout.string_offsets.size)
     and end_by(old @slots, gap.start)
 
   require record_count * layout.record_size <= gap.start <= gap.end <= @back, @end <= buffer.size
@@ -120,40 +132,67 @@ internal fn StringPool.prepare(
   if not were_emptied { return }
 
   spec emptied = buffer
+  spec var done = 0
   var previous_back = @end
   for record in 0..record_count {
-    spec done = record * layout.string_offsets.size
+    spec first_field = record * layout.string_offsets.size
 
     invariant identical(self, StringPool { ..old self, buckets: @buckets })
+    invariant if was_ready { place_after(@slots, done) == Place { field: first_field } }
     invariant if was_ready {
       @is_rehashing(layout, buffer, done, previous_back) and @only_links_differ(buffer, emptied)
     }
 
     for i, offset in layout.string_offsets {
       invariant if was_ready {
-        @is_rehashing(layout, buffer, done + i, previous_back)
-          and @only_links_differ(buffer, emptied)
+        place_after(@slots, done) == Place { field: first_field + i }
+      }
+
+      invariant if was_ready {
+        @is_rehashing(layout, buffer, done, previous_back) and @only_links_differ(buffer, emptied)
       }
 
       proof layout.string_is_among(record_count, record, i)
+      proof if was_ready { @reaches_field(layout, buffer, done) }
       at = record * layout.record_size + offset
       previous_back = if has_items(layout, buffer, i, at) {
-        @rehash_items(edit buffer, at)
+        @rehash_items(layout, edit buffer, at)
       } else {
-        @rehash_field(edit buffer, at, false, previous_back)
+        @rehash_field(layout, edit buffer, at, false, previous_back)
       }
+
+      spec done = number_after_field(@slots, done)
     }
   }
+
+  proof if was_ready { @reaches_end(layout, done) }
 }
 
 // Rehashes the items of the list whose field is at `at`, and returns the last one's back.
-fn StringPool.rehash_items(edit self, edit buffer: [u8], at: Size) -> u32 {
-  require at + 8 <= @end <= buffer.size
+fn StringPool.rehash_items(edit self, layout: Layout, edit buffer: [u8], at: Size) -> u32 {
+  spec number = number_at(old @slots, at)
+  spec was_ready = (old self).is_whole_list(number)
+    and (old self).is_rehashing(layout, old buffer, number, (old self).back_after(number))
 
+  require at + 8 <= @end <= buffer.size
+  claim never panics except [corrupt]
+  claim if was_ready { corrupt never called }
+  claim if was_ready {
+    @is_rehashing(layout, buffer, number_after_field(@slots, number), result)
+      and @only_links_differ(buffer, old buffer)
+  }
+
+  proof if was_ready { @skips_slot(buffer, number) }
   (array, item_count) = @array_of(buffer, at)
   var previous_back = array
   for item in 0..item_count {
-    previous_back = @rehash_field(edit buffer, array + 8 * item, item == 0, previous_back)
+    invariant if was_ready {
+      @is_rehashing(layout, buffer, number + 1 + item, previous_back)
+        and @only_links_differ(buffer, old buffer)
+    }
+
+    proof if was_ready { @has_item(layout, number, item) }
+    previous_back = @rehash_field(layout, edit buffer, array + 8 * item, item == 0, previous_back)
   }
 
   previous_back
@@ -162,15 +201,42 @@ fn StringPool.rehash_items(edit self, edit buffer: [u8], at: Size) -> u32 {
 // Puts a field in its chain if it's a first user, and returns its back.
 inline fn StringPool.rehash_field(
   edit self,
+  layout: Layout,
   edit buffer: [u8],
   at: Size,
   is_first_item: Bool,
   previous_back: u32,
 ) -> u32 {
+  spec number = number_at(old @slots, at)
+  spec was_ready = is_string(old @slots, number)
+    and is_first_item == ((old @slots)[number].place.item == 0)
+    and (old self).is_rehashing(layout, old buffer, number, previous_back)
+
+  require at + 8 <= @end <= buffer.size
+  claim never panics except [corrupt]
+  claim if was_ready { corrupt never called }
+  claim if was_ready {
+    @is_rehashing(layout, buffer, number + 1, result) and @only_links_differ(buffer, old buffer)
+  }
+
   back = buffer.load_le32(at)
+  prove if was_ready {
+    back == @slots[number].back and previous_back == @slots[number].end
+  }
+
   if back < previous_back {
     string = string_between(buffer, back, previous_back)
-    @insert(edit buffer, at, is_first_item, @hasher.hash(string))
+    prove if was_ready { string == @slots[number].string }
+    hash = @hasher.hash(string)
+    prove if was_ready { hash == @slots[number].hash }
+    prove if was_ready {
+      @buckets.avoid(at, at + 8) and @buckets.lie_within(0, buffer.size)
+    }
+
+    @insert(edit buffer, at, is_first_item, hash)
+    proof if was_ready { @rehashes_slot(layout, buffer, old self, old buffer, number) }
+  } else {
+    proof if was_ready { @skips_slot(buffer, number) }
   }
 
   back
@@ -188,13 +254,17 @@ internal inline fn StringPool.put(
 ) {
   spec room = if (old self).holds(string) { 0 } else { string.size + 1 }
   spec was_ready = (old self).is_ready(layout, old buffer, at, room)
+    and (old self).wants_string(layout, is_first_item)
 
   require at + 8 <= @end <= buffer.size
   claim never panics except [corrupt]
   claim if was_ready { corrupt never called }
   claim if was_ready { @is_sound(layout, buffer) and @back == old @back - room }
   claim if was_ready {
-    @slots.last() is some(slot) and slot.first >= 0 and slot.string == string
+    @slots.last() is some(slot)
+      and slot.first >= 0
+      and slot.string == string
+      and slot.place == (old self).next_place()
   }
 
   claim @has_put(buffer, old self, old buffer, at)
@@ -203,7 +273,7 @@ internal inline fn StringPool.put(
   if @find(layout, buffer, string, hash) is some(first_user) {
     buffer.store_le32(at + 4, first_user)
     buffer.store_le32(at, @back)
-    @slots = proof_only(@slots + [Slot { ..@first_user(string), at, back: @back, end: @back }])
+    @slots = proof_only(@slots + [@later_slot(at, string)])
     proof if was_ready { @adds_later_user(layout, buffer, old self, old buffer, at) }
   } else {
     @slots = proof_only(@slots + [@new_slot(at, string, hash)])
@@ -227,24 +297,41 @@ internal inline fn StringPool.put(
 internal fn StringPool.put_absent(edit self, edit buffer: [u8], at: Size) {
   require at + 8 <= buffer.size
   claim never panics
-  claim @slots == old @slots + [Slot { at, back: @back, end: @back }]
+  claim @slots == old @slots + [(old self).absent_slot(at)]
   claim @has_put(buffer, old self, old buffer, at)
   claim every layout: Layout {
-    if (old self).is_ready(layout, old buffer, at, 0) { @is_sound(layout, buffer) }
+    if (old self).is_ready(layout, old buffer, at, 0) and (old self).next_place().item < 0 {
+      @is_sound(layout, buffer)
+    }
   } by {
     @adds_later_user(layout, buffer, old self, old buffer, at)
   }
 
   buffer.store_le64(at, @back)
-  @slots = proof_only(@slots + [Slot { at, back: @back, end: @back }])
+  @slots = proof_only(@slots + [@absent_slot(at)])
 }
 
 // Writes a string list's field at `at`, and sets its array aside, which then starts at `back`. The
 // caller must `put` each of its items next.
 internal fn StringPool.put_array(edit self, edit buffer: [u8], at: Size, item_count: Size) {
+  spec room = old @back % 4 + 8 * item_count
+
   require at + 8 <= @end <= buffer.size
   claim never panics except [corrupt]
+  claim if room <= old @back { corrupt never called }
+  claim @back == old @back - room and @slots == old @slots + [(old self).list_slot(at, item_count)]
+  claim @has_put(buffer, old self, old buffer, at)
+  claim every layout: Layout {
+    if (old self).is_ready(layout, old buffer, at, room)
+        and (old self).wants_list(layout)
+        and item_count > 0 {
+      @is_sound(layout, buffer)
+    }
+  } by {
+    @adds_list(layout, buffer, old self, old buffer, at, item_count)
+  }
 
+  @slots = proof_only(@slots + [@list_slot(at, item_count)])
   top = @back - @back % 4
   buffer[top..@back].fill(0)
   @back = u32.of(top - 8 * item_count) else corrupt()
@@ -255,7 +342,7 @@ internal fn StringPool.put_array(edit self, edit buffer: [u8], at: Size, item_co
 // Gives each string field its final offset and size. The pool can't be used again.
 internal fn StringPool.finish(self, layout: Layout, edit buffer: [u8], record_count: Size) {
   spec was_ready =
-    @is_sound(layout, old buffer) and @slots.size == record_count * layout.string_offsets.size
+    @is_sound(layout, old buffer) and @has_fields(record_count * layout.string_offsets.size)
 
   require record_count * layout.record_size <= @end <= buffer.size
   claim never panics except [corrupt]
@@ -269,41 +356,93 @@ internal fn StringPool.finish(self, layout: Layout, edit buffer: [u8], record_co
 
   @buckets.release(edit buffer)
   spec released = buffer
+  spec var done = 0
   var previous_back = @end
   for record in 0..record_count {
-    spec done = record * layout.string_offsets.size
+    spec first_field = record * layout.string_offsets.size
 
-    invariant if was_ready { @is_finishing(buffer, released, done, previous_back) }
+    invariant if was_ready { place_after(@slots, done) == Place { field: first_field } }
+    invariant if was_ready {
+      @is_finishing(layout, buffer, done, previous_back)
+        and only_fields_differ(@slots, buffer, released)
+    }
 
     for i, offset in layout.string_offsets {
-      invariant if was_ready { @is_finishing(buffer, released, done + i, previous_back) }
+      invariant if was_ready {
+        place_after(@slots, done) == Place { field: first_field + i }
+      }
+
+      invariant if was_ready {
+        @is_finishing(layout, buffer, done, previous_back)
+          and only_fields_differ(@slots, buffer, released)
+      }
 
       proof layout.string_is_among(record_count, record, i)
+      proof if was_ready { @reaches_field(layout, buffer, done) }
       at = record * layout.record_size + offset
       previous_back = if has_items(layout, buffer, i, at) {
-        @finish_items(edit buffer, at)
+        @finish_items(layout, edit buffer, at)
       } else {
-        @finish_field(edit buffer, at, previous_back)
+        @finish_field(layout, edit buffer, at, previous_back)
       }
+
+      spec done = number_after_field(@slots, done)
     }
   }
+
+  proof if was_ready { @reaches_end(layout, done) }
 }
 
 // Finishes the items of the list whose field is at `at`, and returns the last one's back.
-fn StringPool.finish_items(self, edit buffer: [u8], at: Size) -> u32 {
+fn StringPool.finish_items(self, layout: Layout, edit buffer: [u8], at: Size) -> u32 {
+  spec number = number_at(@slots, at)
+  spec was_ready =
+    @is_whole_list(number) and @is_finishing(layout, old buffer, number, @back_after(number))
+
   require at + 8 <= @end <= buffer.size
+  claim never panics except [corrupt]
+  claim if was_ready { corrupt never called }
+  claim if was_ready {
+    @is_finishing(layout, buffer, number_after_field(@slots, number), result)
+      and only_fields_differ(@slots, buffer, old buffer)
+  }
 
   (array, item_count) = @array_of(buffer, at)
   var previous_back = array
   for item in 0..item_count {
-    previous_back = @finish_field(edit buffer, array + 8 * item, previous_back)
+    invariant if was_ready {
+      @is_finishing(layout, buffer, number + 1 + item, previous_back)
+        and only_fields_differ(@slots, buffer, old buffer)
+    }
+
+    proof if was_ready { @has_item(layout, number, item) }
+    previous_back = @finish_field(layout, edit buffer, array + 8 * item, previous_back)
   }
 
   previous_back
 }
 
 // Returns the back that the field had.
-inline fn StringPool.finish_field(self, edit buffer: [u8], at: Size, previous_back: u32) -> u32 {
+inline fn StringPool.finish_field(
+  self,
+  layout: Layout,
+  edit buffer: [u8],
+  at: Size,
+  previous_back: u32,
+) -> u32 {
+  spec number = number_at(@slots, at)
+  spec was_ready =
+    is_string(@slots, number) and @is_finishing(layout, old buffer, number, previous_back)
+
+  require at + 8 <= @end <= buffer.size
+  claim never panics except [corrupt]
+  claim if was_ready { corrupt never called }
+  claim if was_ready {
+    @is_finishing(layout, buffer, number + 1, result)
+      and only_fields_differ(@slots, buffer, old buffer)
+  }
+
+  proof if was_ready { @reads_slot(layout, buffer, number) }
   back = buffer.load_le32(at)
   link = buffer.load_le32(at + 4)
   if back < previous_back {
@@ -313,6 +452,7 @@ inline fn StringPool.finish_field(self, edit buffer: [u8], at: Size, previous_ba
     buffer.store_le64(at, if link == 0 { 0 } else { buffer.load_le64(@field_of(link)) })
   }
 
+  proof if was_ready { finishes_slot(@slots, buffer, old buffer, number) }
   back
 }
 
@@ -333,6 +473,7 @@ inline fn StringPool.find(self, layout: Layout, buffer: [u8], string: [u8], hash
   spec var passed = Int(@slots.size)
   while link != 0 {
     invariant if is_ready { @is_searching(string, passed, link) }
+    invariant if is_ready { steps_left >= @end - @back_after(passed) }
     decreases steps_left
 
     spec node = node_before(@slots, passed, @buckets.count, bucket_bits(hash))
@@ -356,8 +497,11 @@ inline fn StringPool.find(self, layout: Layout, buffer: [u8], string: [u8], hash
 
 // The string whose first user is the field at `at`.
 fn StringPool.stored(self, layout: Layout, buffer: [u8], at: Size, is_first_item: Bool) -> [u8] {
-  spec number = @slots.find_where(slot => slot.at == at) else -1
-  spec is_ready = @is_sound(layout, buffer) and number >= 0 and @slots[number].first == number
+  spec number = number_at(@slots, at)
+  spec is_ready = @is_sound(layout, buffer)
+    and number >= 0
+    and @slots[number].first == number
+    and is_first_item == (@slots[number].place.item == 0)
 
   require at + 8 <= @end <= buffer.size
   claim never panics except [corrupt]
@@ -378,6 +522,15 @@ fn StringPool.stored(self, layout: Layout, buffer: [u8], at: Size, is_first_item
 
 // Where the strings began just before a record's field was written.
 inline fn StringPool.back_before_field(self, layout: Layout, buffer: [u8], at: Size) -> u32 {
+  spec number = number_at(@slots, at)
+  spec is_ready = @is_intact(layout, buffer) and number >= 0 and @slots[number].place.item < 0
+
+  require at + 8 <= @end <= buffer.size
+  claim never panics except [corrupt]
+  claim if is_ready { corrupt never called }
+  claim if is_ready { result == @slots[number].end }
+
+  proof if is_ready { @has_field_before(layout, buffer, number) }
   (before, i) = string_field_before(layout, at) else return @end
   if not has_items(layout, buffer, i, before) { return buffer.load_le32(before) }
   (array, item_count) = @array_of(buffer, before)
@@ -405,8 +558,8 @@ inline fn string_between(buffer: [u8], back: u32, previous_back: u32) -> [u8] {
 fn StringPool.insert(edit self, edit buffer: [u8], at: Size, is_first_item: Bool, hash: u64) {
   require at + 8 <= @end <= buffer.size
   claim never panics
-  claim if (old @buckets).lie_within(at + 8, buffer.size) {
-    @has_inserted(buffer, old self, old buffer, at, hash)
+  claim if (old @buckets).avoid(at, at + 8) {
+    @has_inserted(buffer, old self, old buffer, at, is_first_item, hash)
   }
 
   claim every other in 0..buffer.size {
@@ -443,7 +596,9 @@ fn string_field_before(layout: Layout, at: Size) -> (Size, Size)? {
       if number == 0 {
         result is none
       } else {
-        result is some((before, _)) and before == layout.string_position(number - 1)
+        result is some((before, i))
+          and before == layout.string_position(number - 1)
+          and layout.is_list[i] == layout.string_is_list(number - 1)
       }
     }
   } by {
@@ -470,8 +625,24 @@ internal spec fn owns(slots: [Slot], at: Int) -> Bool {
   any slot in slots { slot.at <= at < slot.at + 8 }
 }
 
+// The records' own fields end by this limit.
 internal spec fn end_by(slots: [Slot], limit: Int) -> Bool {
-  every slot in slots { slot.at + 8 <= limit }
+  every slot in slots { slot.place.item >= 0 or slot.at + 8 <= limit }
+}
+
+internal spec fn StringPool.next_place(self) -> Place { place_after(@slots, @slots.size) }
+
+// This many of the records' string fields are written, with all of their items.
+internal spec fn StringPool.has_fields(self, count: Int) -> Bool {
+  @next_place() == Place { field: count }
+}
+
+internal spec fn StringPool.wants_list(self, layout: Layout) -> Bool {
+  @next_place().item < 0 and layout.string_is_list(@next_place().field)
+}
+
+internal spec fn StringPool.wants_string(self, layout: Layout, is_first_item: Bool) -> Bool {
+  not @wants_list(layout) and is_first_item == (@next_place().item == 0)
 }
 
 // The buffer is as the top of this file describes it.
@@ -488,13 +659,21 @@ internal spec fn StringPool.is_ready(
   at: Int,
   room: Int,
 ) -> Bool {
-  @is_sound(layout, buffer)
-    and not layout.string_offsets.is_empty()
-    and at == layout.string_position(@slots.size)
-    and end_by(@slots, at)
+  @is_sound(layout, buffer) and @has_room(layout, at, room)
+}
+
+internal spec fn StringPool.has_room(self, layout: Layout, at: Int, room: Int) -> Bool {
+  next = @next_place()
+  front = 8 + if next.item < 0 { at } else { next.list_at }
+  not layout.string_offsets.is_empty()
     and 0 <= at
-    and at + 8 <= @back - room
-    and @buckets.lie_within(at + 8, @back - room)
+    and 8 <= front <= @back - room
+    and @buckets.lie_within(front, @back - room)
+    and if next.item < 0 {
+      at == layout.string_position(next.field) and end_by(@slots, at)
+    } else {
+      at == next.array + 8 * next.item and end_by(@slots, front)
+    }
 }
 
 // One slot was added, and nothing was written outside its field, its string and the buckets.
@@ -517,11 +696,15 @@ internal spec fn StringPool.has_put(
     }
 }
 
-// The first `count` fields have their string's offset and size.
+// The first `count` fields have their string's offset and size, or their array's offset and count.
 internal spec fn are_final(slots: [Slot], buffer: [u8], count: Int) -> Bool {
   every number, slot in slots {
     if number < count {
-      word(buffer, slot.at) == slot.offset and word(buffer, slot.at + 4) == slot.string.size
+      word(buffer, slot.at) == slot.offset and word(buffer, slot.at + 4) == slot.size()
     }
   }
+}
+
+internal spec fn Slot.size(self) -> Int {
+  if @first < 0 { @place.item_count } else { @string.size }
 }

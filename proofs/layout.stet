@@ -5,6 +5,7 @@ internal proof fn Layout.string_is_at(self, record: Int, i: Int) {
   require record >= 0, 0 <= i < @string_offsets.size
   claim @string_position(record * @string_offsets.size + i)
     == record * @record_size + @string_offsets[i]
+  claim @string_is_list(record * @string_offsets.size + i) == @is_list[i]
 }
 
 internal proof fn Layout.string_offsets_rise(self) {
@@ -25,6 +26,11 @@ internal proof fn Layout.string_follows(self, number: Int) {
   spec start = @string_position(number) - @string_offsets[i]
   claim @string_position(number) % @record_size == @string_offsets[i]
   claim if number == 0 { start == 0 and i == 0 } else { @string_position(number - 1) >= 0 }
+  claim @string_position(number) % 4 == 0 and number <= @string_position(number)
+  claim if number > 0 {
+    @string_is_list(number - 1) == @is_list[if i > 0 { i - 1 } else { @is_list.size - 1 }]
+  }
+
   claim if number > 0 {
     @string_position(number - 1)
       == start
@@ -43,5 +49,6 @@ internal proof fn Layout.string_is_among(self, record_count: Int, record: Int, i
 
   claim number < record_count * @string_offsets.size
   claim @string_position(number) == record * @record_size + @string_offsets[i]
+  claim @string_is_list(number) == @is_list[i]
   claim @string_position(number) + 8 <= record_count * @record_size
 }
