@@ -184,6 +184,12 @@ internal spec fn Layout.string_position(self, number: Int) -> Int {
   number / per_record * @record_size + @string_offsets[number % per_record]
 }
 
+// Where a record's first `count` fields end.
+internal spec fn Layout.end_of_fields(self, count: Int) -> Int {
+  field = @fields.get(count - 1) else return 0
+  field.offset + field.kind.size
+}
+
 // How many of a record's first fields are strings.
 internal spec fn Layout.strings_among(self, field_count: Int) -> Int {
   opaque

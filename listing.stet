@@ -10,7 +10,8 @@ part proofs/listing
 import hint
 import ./buckets { few_buckets, many_buckets }
 import ./layout
-import ./packer { Packer, is_packed, reply_size, spares_the_rest }
+import ./packer { Packer, is_packed, spares_the_rest }
+import ./pieces { reply_size }
 import ./reader
 import ./string_pool { corrupt }
 
@@ -338,7 +339,7 @@ fn Call.offer(
     return @state.stop(@state_on_refusal(entry_layout, key, :wrong_fields(key)))
   }
 
-  proof packer.fits_alone(entry_layout, @packer.entries, values)
+  proof pieces.fits_alone(entry_layout, @packer.entries, values)
   if @packer.add(entry_layout, edit buffer, values) { return true }
 
   size_needed = @packer.size_alone(entry_layout, values)

@@ -7,9 +7,10 @@ import hint
 import ./buckets { Gap }
 import ./format { has_entries, has_value }
 import ./layout { Items, Layout, Value }
-import ./regions { same_outside, same_within }
+import ./pieces { Piece, all_pieces, back_of, entry_pieces, first_pieces, reply_size, value_pieces }
+import ./regions { same_outside }
 import ./sizes { shared_room, unshared_size }
-import ./string_pool { StringPool, are_final, corrupt, end_by, owns }
+import ./string_pool { Place, Slot, StringPool, are_final, corrupt, end_by, owns }
 
 // The records end at `front`. Each method must be given the same layout and buffer. `n` is the
 // number of hash buckets on the stack.
@@ -41,6 +42,7 @@ internal fn Packer.add(edit self, layout: Layout, edit buffer: [u8], values: [Va
   require layout.accepts(values)
   claim never panics except [corrupt]
   claim if was_ready { corrupt never called }
+  claim terminates
   claim if result {
     @count == old @count + 1 and @entries == old @entries + [values]
   } else {
@@ -58,7 +60,7 @@ internal fn Packer.add(edit self, layout: Layout, edit buffer: [u8], values: [Va
     result == (reply_size(layout, old @entries + [values]) <= @capacity())
   }
 
-  proof one_more_entry(layout, @entries, values)
+  proof @sizes_entry(layout, values)
 
   start = @front + layout.record_size
   free = u32.of(@strings.back - start) else return false
@@ -103,7 +105,14 @@ inline fn Packer.write_record(edit self, layout: Layout, edit buffer: [u8], valu
     at = @front + field.offset
     spec (earlier, before) = (@strings, buffer)
     proof if was_ready { (old self).starts_field(layout, buffer, @strings, values, i) }
-    write_field(edit @strings, layout, edit buffer, at, values[i])
+    write_field(
+      edit @strings,
+      layout,
+      edit buffer,
+      at,
+      values[i],
+      proof_only((old self).pieces_with(values, i)),
+    )
     proof if was_ready {
       (old self).ends_field(layout, buffer, @strings, values, i, earlier, before)
     }
@@ -121,14 +130,17 @@ inline fn write_field<n>(
   edit buffer: [u8],
   at: Size,
   value: Value,
+  packed: ProofOnly<List<Piece>>,
 ) {
-  spec was_ready = can_write(old strings, layout, old buffer, at, value)
+  spec was_ready = can_write(old strings, layout, old buffer, at, value, packed)
 
   claim if was_ready { corrupt never called }
   claim if was_ready { strings.is_sound(layout, buffer) }
   claim if was_ready {
     has_written(strings, buffer, old strings, old buffer, at, value)
   }
+
+  claim if was_ready { stores_just(strings, packed + value_pieces(value)) }
 
   match value {
     :uint8(number) => buffer[at] = number
@@ -137,11 +149,21 @@ inline fn write_field<n>(
     :uint64(number) => buffer.store_le64(at, number)
     :string(string) => strings.put(layout, edit buffer, at, string)
     :absent => strings.put_absent(edit buffer, at)
-    :string_list(items) => write_list(edit strings, layout, edit buffer, at, items)
+    :string_list(items) if items.size() == 0 => strings.put_absent(edit buffer, at)
+    :string_list(items) => write_list(edit strings, layout, edit buffer, at, items, packed)
   }
 
-  proof if was_ready and value.kind() != :string {
+  proof if was_ready and not value.kind().has_strings() {
     strings.survives_write(layout, buffer, old buffer, at, at + value.kind().size)
+    strings.has_items_at_back(layout, buffer)
+  }
+
+  proof if was_ready and value is :string(string) {
+    stores_one_more(strings, old strings, packed, :string(string))
+  }
+
+  proof if was_ready and value is :string_list(items) and items.size() == 0 {
+    stores_one_more(strings, old strings, packed, :array(0))
   }
 }
 
@@ -151,17 +173,57 @@ fn write_list<n>(
   edit buffer: [u8],
   at: Size,
   items: Items,
+  packed: ProofOnly<List<Piece>>,
 ) {
-  require at + 8 <= strings.end <= buffer.size
+  spec list = Value.string_list(items)
+  spec was_ready = can_write(old strings, layout, old buffer, at, list, packed)
+
+  require at + 8 <= strings.end <= buffer.size, items.size() > 0
+  claim never panics except [corrupt]
+  claim if was_ready { corrupt never called }
+  claim if was_ready { strings.is_sound(layout, buffer) }
+  claim if was_ready {
+    has_written(strings, buffer, old strings, old buffer, at, list)
+  }
+
+  claim if was_ready { stores_just(strings, packed + value_pieces(list)) }
 
   // Inlined, this slows down the layouts that have no lists.
   hint.no_inline()
 
-  if items.size() == 0 { return strings.put_absent(edit buffer, at) }
+  proof if was_ready { starts_list(strings, layout, buffer, at, items, packed) }
   strings.put_array(edit buffer, at, items.size())
+  proof if was_ready {
+    stores_one_more(strings, old strings, packed, :array(items.size()))
+  }
+
   array = strings.back
+  spec place = Place {
+    field: (old strings).next_place().field,
+    list_at: at,
+    array,
+    item_count: items.size(),
+  }
+
   for item in 0..items.size() {
+    invariant if was_ready { strings.is_sound(layout, buffer) }
+    invariant if was_ready { stores_just(strings, packed + first_pieces(list, item)) }
+    invariant if was_ready {
+      has_grown(strings, buffer, old strings, old buffer, at, at + 8)
+    }
+
+    invariant if was_ready { has_list(strings.slots, place, items, item) }
+    invariant if was_ready {
+      strings.next_place() == Place { ..place, item: item - 1 }.next()
+    }
+
+    spec (earlier, before) = (strings, buffer)
+    proof if was_ready { starts_item(strings, items, item, packed) }
     strings.put(layout, edit buffer, array + 8 * item, items.at(item), is_first_item: item == 0)
+    proof if was_ready {
+      stores_one_more(strings, earlier, packed + first_pieces(list, item), :string(items.at(item)))
+      ends_item(strings.slots, earlier.slots, place, items, item)
+    }
   }
 }
 
@@ -171,8 +233,20 @@ internal fn Packer.goes_with(self, layout: Layout, buffer: [u8]) -> Bool {
 
 // What this entry would leave free, or none if it doesn't fit.
 fn Packer.gap_after(self, layout: Layout, buffer: [u8], values: [Value]) -> Gap? {
-  require @goes_with(layout, buffer)
+  spec last_back = @back_with(values)
 
+  require @goes_with(layout, buffer)
+  claim never panics except [corrupt]
+  claim if @is_sound(layout, buffer) { corrupt never called }
+  claim if result is some(gap) {
+    @front + layout.record_size == gap.start and gap.start <= gap.end <= @strings.back
+  }
+
+  claim if @count == 0 or @is_sound(layout, buffer) {
+    if result is some(gap) { gap.end == last_back } else { last_back < @front + layout.record_size }
+  }
+
+  proof sizes.lowers_back(all_pieces(@entries), entry_pieces(values), @strings.end)
   start = @front + layout.record_size
   free = try u32.of(@strings.back - start)
   room = try shared_room(
@@ -180,6 +254,7 @@ fn Packer.gap_after(self, layout: Layout, buffer: [u8], values: [Value]) -> Gap?
     values,
     free,
     @strings.hasher,
+    proof_only(all_pieces(@entries)),
     string => @strings.has(layout, buffer, string),
   )
   end = room.taken_from(@strings.back)
@@ -213,10 +288,10 @@ internal fn Packer.finish(self, layout: Layout, edit buffer: [u8]) -> Size {
 
 internal spec fn Packer.capacity(self) -> Int { @strings.end }
 
-// The buffer holds these entries, and its strings end at `end` and take only the room that one copy
-// of each does.
+// The buffer holds these entries, and what they have at the back ends at `end`. That takes only the
+// room of their arrays and one copy of each string.
 internal spec fn is_packed(buffer: [u8], layout: Layout, entries: [[Value]], end: Int) -> Bool {
-  has_entries(buffer, layout, entries, end - distinct_strings_size(all_values(entries)), end)
+  has_entries(buffer, layout, entries, back_of(all_pieces(entries), end), end)
 }
 
 // Apart from these entries, the buffer is as it was, though a large one's middle may be zeroed.
@@ -227,29 +302,11 @@ internal spec fn spares_the_rest(
   entries: [[Value]],
   end: Int,
 ) -> Bool {
-  back = end - distinct_strings_size(all_values(entries))
+  back = back_of(all_pieces(entries), end)
   buffer.size == original.size and every at in 0..buffer.size {
     at < entries.size * layout.record_size
       or back <= at < end
       or buffer[at] == original[at]
       or (buffer[at] == 0 and at < end and end > 128 * 1024)
   }
-}
-
-// The size of the smallest buffer that holds all of these entries.
-internal spec fn reply_size(layout: Layout, entries: [[Value]]) -> Int {
-  entries.size * layout.record_size + distinct_strings_size(all_values(entries))
-}
-
-spec fn all_values(entries: [[Value]]) -> [Value] {
-  last = entries.last() else return []
-  all_values(entries[..entries.size - 1]) + last
-}
-
-// The bytes that these values' different strings take, with a zero after each.
-spec fn distinct_strings_size(values: [Value]) -> Int {
-  last = values.last() else return 0
-  earlier = values[..values.size - 1]
-  added = if last is :string(string) and not earlier.has(last) { string.size + 1 } else { 0 }
-  distinct_strings_size(earlier) + added
 }

@@ -7,7 +7,7 @@ import ./listing {
   Entry, FillError, Layout, Reader, Reply, Source, Token, Value, can_list, due, first_refusal,
   is_answer, keys_rise, refusal,
 }
-import ./packer
+import ./pieces
 import ./string_pool { corrupt }
 
 // Any list at all. As a source, it seeks past `skips` rows if they're below the first key, and it
@@ -102,7 +102,13 @@ pub fn read_back(
   proved require keys_rise(table.entries()), first_refusal(layout, entries) is none
   claim succeeds and every number, entry in entries[..result.count] {
     every field, value in entry.values {
-      Reader.new(layout, buffer, result.count).value(number, field) == value
+      reader = Reader.new(layout, buffer, result.count)
+      if value is :string_list(items) {
+        reader.item_count(number, field) == items.size()
+          and every item in 0..items.size() { reader.item(number, field, item) == items.at(item) }
+      } else {
+        reader.value(number, field) == value
+      }
     }
   }
 

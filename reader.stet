@@ -5,7 +5,7 @@
 // since a damaged reply needn't meet it.
 
 import ./format { has_value }
-import ./layout { Kind, Layout, Value }
+import ./layout { Items, Kind, Layout, Value }
 
 pub type ReadError =
   | too_short
@@ -50,7 +50,9 @@ pub fn Reader.new(layout: Layout, buffer: [u8], count: Size) -> Reader fails Rea
 pub fn Reader.value(self, entry: Int, field: Int) -> Value fails ReadError {
   claim if succeeds { 0 <= entry < @count }
   claim every value: Value {
-    if @shows(entry, field, value) { succeeds and result == value }
+    if @shows(entry, field, value) {
+      if value is :string_list(_) { fails :wrong_kind } else { succeeds and result == value }
+    }
   }
 
   claim never panics
@@ -113,6 +115,10 @@ pub fn Reader.string(self, entry: Int, field: Int) -> [u8]? fails ReadError {
 
 // Reads how many items a string list has.
 pub fn Reader.item_count(self, entry: Int, field: Int) -> Size fails ReadError {
+  claim every items: Items {
+    if @shows(entry, field, :string_list(items)) { succeeds and result == items.size() }
+  }
+
   claim never panics
   claim never allocates
 
@@ -121,6 +127,16 @@ pub fn Reader.item_count(self, entry: Int, field: Int) -> Size fails ReadError {
 
 // Reads an item of a string list, without the zero that follows it. Items are numbered from 0.
 pub fn Reader.item(self, entry: Int, field: Int, item: Int) -> [u8] fails ReadError {
+  claim every items: Items {
+    if @shows(entry, field, :string_list(items)) {
+      if 0 <= item < items.size() {
+        succeeds and result == items.at(item)
+      } else {
+        fails :no_such_item
+      }
+    }
+  }
+
   claim never panics
   claim never allocates
 

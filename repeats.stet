@@ -6,6 +6,7 @@
 
 import ./hasher { Hasher }
 import ./layout { Items, Value }
+import ./pieces { occurs_before, occurs_in }
 
 // A window takes 25 bytes of stack for each string.
 internal const window_size = 2048
@@ -17,6 +18,8 @@ const hashed_size = 64 * 1024
 internal type Repeats<size> { window: Window<size>, is_met: [Bool; size] }
 
 internal fn Repeats.new(hasher: Hasher) -> Repeats<size> {
+  claim every string: List<u8> { result.knows(string, false) }
+
   Repeats {
     window: Window { hasher, strings: ["".bytes; size], cells: [0; 4 * size] },
     is_met: [false; size],
@@ -28,6 +31,15 @@ internal fn Repeats.new(hasher: Hasher) -> Repeats<size> {
 internal fn Repeats.is_repeat(edit self, values: [Value], field: Size, item: Size) -> Bool {
   from values
   require field < values.size, item < values[field].string_count()
+
+  spec asked = values[field].string_at(item)
+  spec answer = occurs_before(asked, values, field, item)
+  claim never panics
+  claim if (old self).knows(asked, answer) { result == answer }
+  claim every other: List<u8> {
+    was_met = occurs_before(other, values, field, item)
+    if (old self).knows(other, was_met) { @knows(other, was_met or other == asked) }
+  }
 
   string = values[field].string_at(item)
   if size == 0 { return comes_before(string, values, field, item) }
@@ -42,9 +54,13 @@ internal fn Repeats.is_repeat(edit self, values: [Value], field: Size, item: Siz
 }
 
 fn comes_before(string: [u8], values: [Value], field: Size, item: Size) -> Bool {
-  require field < values.size, item <= values[field].string_count()
+  require field < values.size, item < values[field].string_count()
+  claim result == occurs_before(string, values, field, item)
 
-  for value in values[..field] {
+  for i, value in values[..field] {
+    invariant every j in 0..i { not occurs_in(string, values[j], values[j].string_count()) }
+
+    prove if value is :string(other) { value.string_at(0) == other }
     match value {
       :string(other) => if other == string { return true }
       :string_list(items) => if is_among(string, items, items.size()) { return true }
@@ -57,6 +73,7 @@ fn comes_before(string: [u8], values: [Value], field: Size, item: Size) -> Bool 
 
 fn is_among(string: [u8], items: Items, count: Size) -> Bool {
   require count <= items.size()
+  claim result == occurs_in(string, :string_list(items), count)
 
   for item in 0..count {
     if items.at(item) == string { return true }
@@ -67,13 +84,34 @@ fn is_among(string: [u8], items: Items, count: Size) -> Bool {
 
 fn Repeats.mark_before(edit self, values: [Value], field: Size, item: Size) {
   require field < values.size, item <= values[field].string_count()
+  claim every string: List<u8> { @knows(string, occurs_before(string, values, field, item)) }
 
   @is_met.fill(false)
   for i in 0..field + 1 {
+    invariant every string: List<u8> {
+      @knows(
+        string,
+        if i > field {
+          occurs_before(string, values, field, item)
+        } else {
+          occurs_before(string, values, i, 0)
+        },
+      )
+    }
+
+    proof pieces.passes_field(values, i)
     for j in 0..(if i == field { item } else { values[i].string_count() }) {
+      invariant every string: List<u8> { @knows(string, occurs_before(string, values, i, j)) }
+
+      proof pieces.passes_item(values, i, j)
       if @window.find(values[i].string_at(j)) is some(number) { @is_met[number] = true }
     }
   }
+}
+
+// If the window has this string, this is its mark.
+internal spec fn Repeats.knows(self, string: [u8], is_met: Bool) -> Bool {
+  if string.size <= 1 << 48 and @window.find(string) is some(number) { @is_met[number] == is_met }
 }
 
 // A hash table with open addressing. A cell has a string's number plus one, or 0 if it's empty.
@@ -83,10 +121,21 @@ type Window<size> { hasher: Hasher, strings: [[u8]; size], cells: [u16; 4 * size
 fn Window.start_at(edit self, values: [Value], field: Size, item: Size) {
   from values
 
+  require field < values.size, item < values[field].string_count()
+
+  spec first = values[field].string_at(item)
+  claim if size > 0 { @find(first) == 0 }
+
   @cells.fill(0)
   var count = 0
   for i in field..values.size {
+    invariant count >= 0 and (count == 0) == (i == field) and @has_started(first, count)
+
     for j in (if i == field { item } else { 0 })..values[i].string_count() {
+      invariant count >= 0
+        and (count == 0) == (i == field and j == item)
+        and @has_started(first, count)
+
       if count >= size { return }
       string = values[i].string_at(j)
       if @probe(string) is :empty(cell) {
@@ -99,14 +148,28 @@ fn Window.start_at(edit self, values: [Value], field: Size, item: Size) {
 }
 
 fn Window.find(self, string: [u8]) -> Size? {
+  claim never panics
+  claim if result is some(number) { number < size and @strings[number] == string }
+
   if @probe(string) is :found(number) { number } else { none }
 }
 
 type Probe = found(Size) | empty(Size) | full
 
 fn Window.probe(self, string: [u8]) -> Probe {
+  claim never panics
+  claim if result is :found(number) { number < size and @strings[number] == string }
+  claim if result is :empty(cell) { cell < @cells.size and @cells[cell] == 0 }
+  claim if size > 0 and @has_started(string, 0) {
+    result is :empty(cell) and cell == @home(string) % @cells.size
+  }
+
+  claim if size > 0 and @has_started(string, 1) { result == :found(0) }
+
   home = @home(string)
   for step in 0..@cells.size {
+    invariant step == 0 or not (@has_started(string, 0) or @has_started(string, 1))
+
     cell = (home + step) % @cells.size
     if @cells[cell] == 0 { return :empty(cell) }
     number = @cells[cell] - 1
@@ -116,6 +179,21 @@ fn Window.probe(self, string: [u8]) -> Probe {
   :full
 }
 
-fn Window.home(self, string: [u8]) -> Size {
+fn Window.home(self, string: [u8]) -> Int {
+  claim never panics
+  claim 0 <= result < 1 << 60
+
   Int(@hasher.hash(string.first_items(hashed_size)) >> 32) + string.size
+}
+
+// It's empty, or else this string came first, and so is in the first cell that a search tries.
+spec fn Window.has_started(self, first: [u8], count: Int) -> Bool {
+  if count == 0 {
+    return every cell in @cells { cell == 0 }
+  }
+
+  size > 0
+    and first.size <= 1 << 48
+    and @cells[@home(first) % @cells.size] == 1
+    and @strings[0] == first
 }

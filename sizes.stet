@@ -3,9 +3,15 @@
 // An entry's strings may overlap in memory, so their total needn't fit in any number. Each sum here
 // gives up once it's past a limit.
 
+part proofs/sizes
+
 import hint
 import ./hasher { Hasher }
 import ./layout { Items, Layout, Value }
+import ./pieces {
+  Piece, align_down, align_up, back_of, entry_pieces, first_pieces, most_size, occurs_before,
+  pieces_before, reply_size, value_pieces,
+}
 import ./repeats { Repeats, window_size }
 
 // The bytes that an entry takes at the back of a buffer, above and below the top of its first
@@ -20,15 +26,33 @@ internal fn Room.taken_from(self, back: u32) -> Int {
 
 // The size of the smallest buffer that holds this entry, or none if that's 2^32 or more.
 internal fn size_alone(layout: Layout, values: [Value], hasher: Hasher) -> u32? {
-  room = try shared_room(layout, values, u32.max_value(), hasher, _ => false)
+  claim if result is some(size) {
+    size == reply_size(layout, [values])
+  } else {
+    reply_size(layout, [values]) >= 1 << 32
+  }
+
+  claim never panics
+
+  proof gives_size_alone(layout, values)
+  room = try shared_room(layout, values, u32.max_value(), hasher, proof_only([]), _ => false)
   rest = layout.record_size + room.below
   u32.of(room.above + if room.below == 0 { rest } else { rest.round_up(4) })
 }
 
 // The most that these values can take at the back, or none if that's over `limit`.
 internal fn unshared_size(values: [Value], limit: u32) -> Size? {
+  claim if result is some(size) {
+    size == entry_pieces(values).sum(most_size) and size <= limit
+  }
+
+  claim never panics
+
   var size = 0
-  for value in values {
+  for field, value in values {
+    invariant size == entry_pieces(values[..field]).sum(most_size) and 0 <= size <= limit
+
+    proof pieces.one_more_field(values, field)
     match value {
       :string(string) => size += string.size + 1
       :string_list(items) => size += try unshared_list_size(items, limit)
@@ -42,11 +66,16 @@ internal fn unshared_size(values: [Value], limit: u32) -> Size? {
 }
 
 fn unshared_list_size(items: Items, limit: u32) -> u32? {
-  hint.no_inline()
+  claim if result is some(size) { size == value_pieces(:string_list(items)).sum(most_size) }
+  claim never panics
 
+  hint.no_inline()
   if items.size() == 0 { return 0 }
   var size = 8 * items.size() + 3
   for item in 0..items.size() {
+    invariant size == first_pieces(:string_list(items), item).sum(most_size)
+    invariant size >= 0 and if item == 0 { size == 8 * items.size() + 3 } else { size <= limit }
+
     size += items.at(item).size + 1
     if size > limit { return none }
   }
@@ -61,13 +90,21 @@ internal fn shared_room(
   values: [Value],
   limit: u32,
   hasher: Hasher,
+  packed: ProofOnly<List<Piece>>,
   is_stored: fn([u8]) -> Bool,
 ) -> Room? {
+  spec is_told_truly = every string: List<u8> {
+    if is_stored(string) returns answer { answer == packed.has(:string(string)) }
+  }
+
+  claim if is_told_truly { is_room_of(result, packed, values, limit) }
+  claim if result is some(room) { room.above + room.below <= limit }
+
   // Comparing each pair reads few bytes and needs no setting up, so it's quicker for most entries.
   if item_count(layout, values) <= 64 and values.size <= 1024 {
-    measure<0>(values, limit, hasher, is_stored)
+    measure<0>(values, limit, hasher, packed, is_stored)
   } else {
-    measure<window_size>(values, limit, hasher, is_stored)
+    measure<window_size>(values, limit, hasher, packed, is_stored)
   }
 }
 
@@ -75,24 +112,51 @@ fn measure<window>(
   values: [Value],
   limit: u32,
   hasher: Hasher,
+  packed: ProofOnly<List<Piece>>,
   is_stored: fn([u8]) -> Bool,
 ) -> Room? {
+  spec is_told_truly = every string: List<u8> {
+    if is_stored(string) returns answer { answer == packed.has(:string(string)) }
+  }
+
+  claim if is_told_truly { is_room_of(result, packed, values, limit) }
+  claim if result is some(room) { room.above + room.below <= limit }
+
   // Inlined, this would give every call the stack that a window needs.
   if window > 0 { hint.no_inline() }
 
   var room = Room {}, finder = Repeats<window>.new(hasher)
   for field, value in values {
+    invariant room.above + room.below <= limit
+    invariant if is_told_truly {
+      room.extent() == added(packed, entry_pieces(values[..field]))
+    }
+
+    invariant if is_told_truly { is_up_to_date(finder, packed, values, field, 0) }
+
+    proof adds_array(packed, values, field)
     if value is :string_list(items) and items.size() > 0 {
       room.below = room.below.round_up(4) + 8 * items.size()
       if room.above + room.below > limit { return none }
     }
 
     for item in 0..value.string_count() {
+      invariant room.above + room.below <= limit
+      invariant if is_told_truly {
+        room.extent() == added(packed, pieces_before(values, field, item))
+      }
+
+      invariant if is_told_truly { is_up_to_date(finder, packed, values, field, item) }
+
+      proof adds_string(packed, values, field, item)
+      proof pieces.passes_item(values, field, item)
       string = value.string_at(item)
       if is_stored(string) or finder.is_repeat(values, field, item) { continue }
       if room.below == 0 { room.above += string.size + 1 } else { room.below += string.size + 1 }
       if room.above + room.below > limit { return none }
     }
+
+    proof pieces.passes_field(values, field)
   }
 
   room
@@ -111,4 +175,9 @@ internal fn item_count(layout: Layout, values: [Value]) -> ItemCount {
   }
 
   count
+}
+
+internal spec fn is_room_of(room: Room?, packed: [Piece], values: [Value], limit: Int) -> Bool {
+  extent = added(packed, entry_pieces(values))
+  if room is some(known) { known.extent() == extent } else { extent.total() > limit }
 }

@@ -26,7 +26,7 @@ internal proof fn Layout.string_follows(self, number: Int) {
   spec start = @string_position(number) - @string_offsets[i]
   claim @string_position(number) % @record_size == @string_offsets[i]
   claim if number == 0 { start == 0 and i == 0 } else { @string_position(number - 1) >= 0 }
-  claim @string_position(number) % 4 == 0 and number <= @string_position(number)
+  claim @string_position(number) % 4 == 0
   claim if number > 0 {
     @string_is_list(number - 1) == @is_list[if i > 0 { i - 1 } else { @is_list.size - 1 }]
   }
@@ -42,6 +42,17 @@ internal proof fn Layout.string_follows(self, number: Int) {
   }
 }
 
+internal proof fn Layout.string_positions_rise(self, number: Int) {
+  require number >= 0, not @string_offsets.is_empty()
+  claim number <= @string_position(number)
+
+  if number > 0 {
+    @string_positions_rise(number - 1)
+    @string_follows(number)
+    @string_offsets_rise()
+  }
+}
+
 internal proof fn Layout.string_is_among(self, record_count: Int, record: Int, i: Int) {
   spec number = record * @string_offsets.size + i
 
@@ -51,4 +62,15 @@ internal proof fn Layout.string_is_among(self, record_count: Int, record: Int, i
   claim @string_position(number) == record * @record_size + @string_offsets[i]
   claim @string_is_list(number) == @is_list[i]
   claim @string_position(number) + 8 <= record_count * @record_size
+}
+
+internal proof fn Layout.one_more_field(self, i: Int) {
+  require 0 <= i < @fields.size
+
+  spec (field, number) = (@fields[i], @strings_among(i))
+  claim @strings_among(i + 1) == number + if field.kind.has_strings() { 1 } else { 0 }
+  claim if field.kind.has_strings() {
+    @string_offsets.get(number) == field.offset
+      and @is_list.get(number) == (field.kind == :string_list)
+  }
 }

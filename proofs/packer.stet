@@ -3,74 +3,30 @@ part of packer
 
 // Sizes.
 
-spec fn string_size(value: Value) -> Int {
-  if value is :string(string) { string.size + 1 } else { 0 }
+spec fn Packer.pieces_with(self, values: [Value], count: Int) -> [Piece] {
+  all_pieces(@entries)
+    + entry_pieces(if 0 <= count <= values.size { values[..count] } else { values })
 }
 
-// The bytes of strings that these values add to those of the values that are packed already.
-spec fn added_size(packed: [Value], values: [Value]) -> Int {
-  distinct_strings_size(packed + values) - distinct_strings_size(packed)
+// Where the back will be if this entry is added.
+spec fn Packer.back_with(self, values: [Value]) -> Int {
+  back_of(all_pieces(@entries) + entry_pieces(values), @strings.end)
 }
 
-proof fn one_more_value(packed: [Value], values: [Value], i: Int) {
-  require 0 <= i < values.size
+proof fn Packer.sizes_entry(self, layout: Layout, values: [Value]) {
+  spec packed = all_pieces(@entries)
+  spec back = back_of(packed, @strings.end)
 
-  spec is_new = not packed.has(values[i]) and not values[..i].has(values[i])
-  claim packed + values[..i + 1] == packed + values[..i] + [values[i]]
-  claim added_size(packed, values[..i + 1])
-    == added_size(packed, values[..i]) + if is_new { string_size(values[i]) } else { 0 }
-}
+  require @front == @count * layout.record_size
 
-proof fn added_size_rises(packed: [Value], values: [Value], from: Int, to: Int) {
-  require 0 <= from <= to <= values.size
-  decreases to
-  claim added_size(packed, values[..from])
-    <= added_size(packed, values[..to])
-    <= values[..to].sum(string_size)
+  claim back - entry_pieces(values).sum(pieces.most_size) <= @back_with(values) <= back
+  claim (@front + layout.record_size <= @back_with(values))
+    == (reply_size(layout, @entries + [values]) <= @strings.end)
 
-  if to > 0 { added_size_rises(packed, values, min(from, to - 1), to - 1) }
-}
-
-proof fn one_more_entry(layout: Layout, entries: [[Value]], values: [Value]) {
-  spec added = added_size(all_values(entries), values)
-  claim all_values(entries + [values]) == all_values(entries) + values
-  claim 0 <= added <= values.sum(string_size)
-  claim reply_size(layout, entries + [values])
-    == reply_size(layout, entries) + layout.record_size + added
-}
-
-internal proof fn reply_size_rises(layout: Layout, entries: [[Value]], count: Int) {
-  require 0 <= count <= entries.size
-  claim reply_size(layout, entries[..count]) <= reply_size(layout, entries)
-
-  if count < entries.size {
-    (earlier, last) = (entries[..entries.size - 1], entries[entries.size - 1])
-    reply_size_rises(layout, earlier, count)
-    one_more_entry(layout, earlier, last)
-  }
-}
-
-// An entry that fits after others would fit alone, however much it shares with them.
-internal proof fn fits_alone(layout: Layout, entries: [[Value]], values: [Value]) {
-  claim reply_size(layout, [values]) <= reply_size(layout, entries + [values])
-
-  earlier_values_add(all_values(entries), values)
-}
-
-proof fn earlier_values_add(earlier: [Value], values: [Value]) {
-  claim distinct_strings_size(values) <= distinct_strings_size(earlier + values)
-
-  if not earlier.is_empty() {
-    earlier_values_add(earlier[1..], values)
-    one_earlier_value(earlier[0], earlier[1..] + values)
-  }
-}
-
-proof fn one_earlier_value(first: Value, values: [Value]) {
-  claim distinct_strings_size([first] + values)
-    == distinct_strings_size(values) + if values.has(first) { 0 } else { string_size(first) }
-
-  if not values.is_empty() { one_earlier_value(first, values[..values.size - 1]) }
+  pieces.one_more_entry(@entries, values)
+  pieces.takes_at_most(packed, entry_pieces(values), @strings.end)
+  pieces.back_falls(packed, packed + entry_pieces(values), @strings.end)
+  pieces.fits_exactly(layout, @entries + [values], @strings.end)
 }
 
 // Between entries.
@@ -84,10 +40,36 @@ spec fn awaits<n>(pool: StringPool<n>, buffer: [u8], at: Int, value: Value, limi
     :string(string) => any slot in pool.slots {
       slot.at == at and slot.first >= 0 and slot.string == string
     }
-    :absent => any slot in pool.slots { slot.at == at and slot.first < 0 }
+    :string_list(items) if items.size() > 0 => any slot in pool.slots {
+      slot.place.list_at == at and has_list(pool.slots, slot.place, items, items.size())
+    }
+    :absent | :string_list(_) => any slot in pool.slots {
+      slot.at == at and slot.first < 0 and slot.place.item_count == 0
+    }
     else => has_value(buffer, at, value, 0, 0)
       and every slot in pool.slots { slot.at + 8 <= at or end <= slot.at }
   }
+}
+
+// There are slots for the list whose field has this place, and for the first `count` of its items.
+spec fn has_list(slots: [Slot], place: Place, items: Items, count: Int) -> Bool {
+  place.item == -1
+    and place.item_count == items.size()
+    and (any slot in slots { slot.place == place and slot.at == place.list_at })
+    and every item in 0..items.size() {
+      item >= count or has_item(slots, place, item, items.at(item))
+    }
+}
+
+spec fn has_item(slots: [Slot], list: Place, item: Int, string: [u8]) -> Bool {
+  any slot in slots {
+    slot.place == Place { ..list, item } and slot.string == string
+  }
+}
+
+proof fn lists_stay(slots: [Slot], earlier: [Slot], place: Place, items: Items, count: Int) {
+  require earlier.is_prefix_of(slots), has_list(earlier, place, items, count)
+  claim has_list(slots, place, items, count)
 }
 
 spec fn awaits_all<n>(
@@ -104,11 +86,10 @@ spec fn awaits_all<n>(
   }
 }
 
-// The pool has one copy of each of these values' strings, and no others.
-spec fn stores_just<n>(pool: StringPool<n>, values: [Value]) -> Bool {
-  pool.back == pool.end - distinct_strings_size(values) and every value: Value {
-    if value is :string(string) { pool.holds(string) == values.has(value) }
-  }
+// The pool has these arrays and one copy of each of these strings, and nothing else.
+spec fn stores_just<n>(pool: StringPool<n>, packed: [Piece]) -> Bool {
+  pool.back == back_of(packed, pool.end)
+    and every string: List<u8> { pool.holds(string) == packed.has(:string(string)) }
 }
 
 // The records, the buckets and the strings are in that order, and no entry has been damaged.
@@ -116,10 +97,10 @@ internal spec fn Packer.is_sound(self, layout: Layout, buffer: [u8]) -> Bool {
   @front == @count * layout.record_size
     and @front <= @strings.back <= @strings.end <= buffer.size
     and @strings.buckets.lie_within(@front, @strings.back)
-    and @strings.slots.size == @count * layout.string_offsets.size
+    and @strings.has_fields(@count * layout.string_offsets.size)
     and end_by(@strings.slots, @front)
     and @strings.is_sound(layout, buffer)
-    and stores_just(@strings, all_values(@entries))
+    and stores_just(@strings, all_pieces(@entries))
     and awaits_all(@strings, layout, buffer, @entries, @front)
 }
 
@@ -141,6 +122,31 @@ spec fn keeps_fields<n>(
     }
 }
 
+proof fn still_awaits<n>(
+  pool: StringPool<n>,
+  buffer: [u8],
+  earlier: StringPool<n>,
+  before: [u8],
+  limit: Int,
+  new_limit: Int,
+  at: Int,
+  value: Value,
+) {
+  require keeps_fields(pool, buffer, earlier, before, limit, new_limit),
+    awaits(earlier, before, at, value, limit)
+  claim awaits(pool, buffer, at, value, new_limit)
+
+  if value is :string_list(items) {
+    prove every slot in earlier.slots {
+      if has_list(earlier.slots, slot.place, items, items.size()) {
+        has_list(pool.slots, slot.place, items, items.size())
+      }
+    } by {
+      lists_stay(pool.slots, earlier.slots, slot.place, items, items.size())
+    }
+  }
+}
+
 proof fn still_awaits_all<n>(
   pool: StringPool<n>,
   buffer: [u8],
@@ -154,6 +160,23 @@ proof fn still_awaits_all<n>(
   require keeps_fields(pool, buffer, earlier, before, limit, new_limit),
     awaits_all(earlier, layout, before, entries, limit)
   claim awaits_all(pool, layout, buffer, entries, new_limit)
+
+  prove every entry, values in entries {
+    every i, field in layout.fields {
+      awaits(pool, buffer, entry * layout.record_size + field.offset, values[i], new_limit)
+    }
+  } by {
+    still_awaits(
+      pool,
+      buffer,
+      earlier,
+      before,
+      limit,
+      new_limit,
+      entry * layout.record_size + field.offset,
+      values[i],
+    )
+  }
 }
 
 proof fn Packer.survives_prepare(
@@ -208,8 +231,9 @@ internal spec fn Packer.is_tidy(self, buffer: [u8], original: [u8]) -> Bool {
 
 // Nothing is in the way of this entry's record and new strings.
 spec fn Packer.leaves_room(self, layout: Layout, pool: StringPool<n>, values: [Value]) -> Bool {
-  last_back = pool.end - distinct_strings_size(all_values(@entries) + values)
+  last_back = @back_with(values)
   layout.matches(values)
+    and pool.end == @strings.end
     and @front == @count * layout.record_size
     and @front + layout.record_size <= last_back
     and pool.buckets.lie_within(@front + layout.record_size, last_back)
@@ -217,12 +241,6 @@ spec fn Packer.leaves_room(self, layout: Layout, pool: StringPool<n>, values: [V
 
 spec fn Packer.has_room(self, layout: Layout, buffer: [u8], values: [Value]) -> Bool {
   @is_sound(layout, buffer) and @leaves_room(layout, @strings, values)
-}
-
-// Where a record's first `count` fields end.
-spec fn end_of_fields(layout: Layout, count: Int) -> Int {
-  field = layout.fields.get(count - 1) else return 0
-  field.offset + field.kind.size
 }
 
 // This packer has since written `done` of the values, and its pool has become `pool`.
@@ -236,21 +254,17 @@ spec fn Packer.is_writing(
 ) -> Bool {
   opaque
 
-  limit = @front + end_of_fields(layout, done)
+  limit = @front + layout.end_of_fields(done)
   0 <= done <= values.size
     and @leaves_room(layout, pool, values)
-    and pool.slots.size == @count * layout.string_offsets.size + layout.strings_among(done)
+    and pool.has_fields(@count * layout.string_offsets.size + layout.strings_among(done))
     and end_by(pool.slots, limit)
     and pool.is_sound(layout, buffer)
-    and stores_just(pool, all_values(@entries) + values[..done])
+    and stores_just(pool, @pieces_with(values, done))
     and awaits_all(pool, layout, buffer, @entries, limit)
     and every i in 0..done {
       awaits(pool, buffer, @front + layout.fields[i].offset, values[i], limit)
     }
-}
-
-spec fn room_for<n>(pool: StringPool<n>, value: Value) -> Int {
-  if value is :string(string) and not pool.holds(string) { string.size + 1 } else { 0 }
 }
 
 spec fn can_write<n>(
@@ -259,17 +273,48 @@ spec fn can_write<n>(
   buffer: [u8],
   at: Int,
   value: Value,
+  packed: [Piece],
 ) -> Bool {
-  if value.kind() == :string {
-    return pool.is_ready(layout, buffer, at, room_for(pool, value))
-  }
-
   end = at + value.kind().size
+  last_back = back_of(packed + value_pieces(value), pool.end)
+  field = pool.next_place().field
   pool.is_sound(layout, buffer)
+    and stores_just(pool, packed)
+    and pool.has_fields(field)
     and end_by(pool.slots, at)
     and 0 <= at
-    and end <= pool.back
-    and pool.buckets.lie_within(end, pool.back)
+    and end <= last_back <= pool.back
+    and pool.buckets.lie_within(end, last_back)
+    and if value.kind().has_strings() {
+      not layout.string_offsets.is_empty()
+        and at == layout.string_position(field)
+        and layout.string_is_list(field) == (value is :string_list(_))
+    }
+}
+
+// Nothing was written outside the field in `at..end`, the buckets and what's new at the back.
+spec fn has_grown<n>(
+  pool: StringPool<n>,
+  buffer: [u8],
+  earlier: StringPool<n>,
+  before: [u8],
+  at: Int,
+  end: Int,
+) -> Bool {
+  pool.end == earlier.end
+    and pool.back <= earlier.back
+    and pool.buckets.count == earlier.buckets.count
+    and pool.buckets.start == earlier.buckets.start
+    and earlier.slots.is_prefix_of(pool.slots)
+    and (every number, slot in pool.slots { number < earlier.slots.size or at <= slot.at })
+    and end_by(pool.slots, end)
+    and buffer.size == before.size
+    and every other in 0..buffer.size {
+      at <= other < end
+        or pool.back <= other < earlier.back
+        or pool.buckets.cover(other)
+        or buffer[other] == before[other]
+    }
 }
 
 spec fn has_written<n>(
@@ -280,23 +325,56 @@ spec fn has_written<n>(
   at: Int,
   value: Value,
 ) -> Bool {
-  pool.end == earlier.end
-    and pool.back == earlier.back - room_for(earlier, value)
-    and pool.buckets.count == earlier.buckets.count
-    and pool.buckets.start == earlier.buckets.start
-    and if value.kind() == :string {
-      pool.has_put(buffer, earlier, before, at)
-        and pool.slots.last() is some(slot)
-        and if value is :string(string) {
-          slot.first >= 0 and slot.string == string
-        } else {
-          slot.first < 0
-        }
-    } else {
-      pool.slots == earlier.slots
-        and has_value(buffer, at, value, 0, 0)
-        and same_outside(buffer, before, at, at + value.kind().size)
-    }
+  end = at + value.kind().size
+  has_grown(pool, buffer, earlier, before, at, end)
+    and awaits(pool, buffer, at, value, end)
+    and pool.has_fields(earlier.next_place().field + if value.kind().has_strings() { 1 } else { 0 })
+}
+
+proof fn starts_list<n>(
+  pool: StringPool<n>,
+  layout: Layout,
+  buffer: [u8],
+  at: Int,
+  items: Items,
+  packed: [Piece],
+) {
+  spec list = Value.string_list(items)
+
+  require can_write(pool, layout, buffer, at, list, packed), items.size() > 0
+
+  claim pool.has_room(layout, at, pool.back % 4 + 8 * items.size())
+  claim first_pieces(list, 0) == [Piece.array(items.size())]
+
+  pieces.items_come_first(list, 0, items.size())
+  pieces.back_falls(packed + first_pieces(list, 0), packed + value_pieces(list), pool.end)
+  pieces.one_more_piece(packed, :array(items.size()), pool.end)
+}
+
+proof fn starts_item<n>(pool: StringPool<n>, items: Items, item: Int, packed: [Piece]) {
+  spec list = Value.string_list(items)
+  spec done = packed + first_pieces(list, item)
+
+  require stores_just(pool, done), 0 <= item < items.size()
+
+  spec piece = Piece.string(items.at(item))
+  claim packed + first_pieces(list, item + 1) == done + [piece]
+  claim back_of(packed + value_pieces(list), pool.end) <= pool.back - room_for(pool, piece)
+
+  pieces.items_come_first(list, item + 1, items.size())
+  pieces.back_falls(packed + first_pieces(list, item + 1), packed + value_pieces(list), pool.end)
+  pieces.one_more_piece(done, piece, pool.end)
+}
+
+proof fn ends_item(slots: [Slot], earlier: [Slot], place: Place, items: Items, item: Int) {
+  require has_list(earlier, place, items, item), 0 <= item < items.size()
+  require slots.last() is some(slot)
+    and slots == earlier + [slot]
+    and slot.place == Place { ..place, item }
+    and slot.string == items.at(item)
+  claim has_list(slots, place, items, item + 1)
+
+  lists_stay(slots, earlier, place, items, item)
 }
 
 proof fn Packer.starts_record(self, layout: Layout, buffer: [u8], before: [u8], values: [Value]) {
@@ -304,9 +382,22 @@ proof fn Packer.starts_record(self, layout: Layout, buffer: [u8], before: [u8], 
     same_outside(buffer, before, @front, @front + layout.record_size)
   claim @is_writing(layout, buffer, @strings, values, 0)
 
-  one_more_entry(layout, @entries, values)
+  @sizes_entry(layout, values)
   @strings.survives_write(layout, buffer, before, @front, @front + layout.record_size)
   still_awaits_all(@strings, buffer, @strings, before, @front, @front, layout, @entries)
+}
+
+proof fn Packer.one_more_value(self, values: [Value], i: Int) {
+  require 0 <= i < values.size
+
+  spec (before, after) = (@pieces_with(values, i), @pieces_with(values, i + 1))
+  claim after == before + value_pieces(values[i])
+  claim @back_with(values) <= back_of(after, @strings.end) <= back_of(before, @strings.end)
+
+  pieces.one_more_field(values, i)
+  pieces.fields_come_first(values, i + 1)
+  pieces.back_falls(before, after, @strings.end)
+  pieces.back_falls(after, all_pieces(@entries) + entry_pieces(values), @strings.end)
 }
 
 proof fn Packer.starts_field(
@@ -318,26 +409,47 @@ proof fn Packer.starts_field(
   i: Int,
 ) {
   require @is_writing(layout, buffer, pool, values, i), 0 <= i < layout.fields.size, i < values.size
-  claim can_write(pool, layout, buffer, @front + layout.fields[i].offset, values[i])
-  claim @front + layout.record_size <= pool.back - room_for(pool, values[i])
+  claim can_write(
+    pool,
+    layout,
+    buffer,
+    @front + layout.fields[i].offset,
+    values[i],
+    @pieces_with(values, i),
+  )
 
   unfold @is_writing(layout, buffer, pool, values, i)
-  one_more_value(all_values(@entries), values, i)
-  added_size_rises(all_values(@entries), values, i + 1, values.size)
-  if values[i].kind() == :string { layout.string_is_at(@count, layout.strings_among(i)) }
+  @one_more_value(values, i)
+  layout.one_more_field(i)
+  if values[i].kind().has_strings() { layout.string_is_at(@count, layout.strings_among(i)) }
+}
+
+spec fn room_for<n>(pool: StringPool<n>, piece: Piece) -> Int {
+  match piece {
+    :string(string) => if pool.holds(string) { 0 } else { string.size + 1 }
+    :array(count) => if count == 0 { 0 } else { pool.back % 4 + 8 * count }
+  }
 }
 
 proof fn stores_one_more<n>(
   pool: StringPool<n>,
-  buffer: [u8],
   earlier: StringPool<n>,
-  before: [u8],
-  at: Int,
-  value: Value,
-  packed: [Value],
+  packed: [Piece],
+  piece: Piece,
 ) {
-  require has_written(pool, buffer, earlier, before, at, value), stores_just(earlier, packed)
-  claim stores_just(pool, packed + [value])
+  require stores_just(earlier, packed), pool.end == earlier.end
+  require pool.back == earlier.back - room_for(earlier, piece)
+  require pool.slots.last() is some(slot)
+    and pool.slots == earlier.slots + [slot]
+    and if piece is :string(string) {
+      slot.first >= 0 and slot.string == string and string.size <= 1 << 48
+    } else {
+      slot.first < 0
+    }
+
+  claim stores_just(pool, packed + [piece])
+
+  pieces.one_more_piece(packed, piece, pool.end)
 }
 
 proof fn Packer.ends_field(
@@ -354,18 +466,31 @@ proof fn Packer.ends_field(
     0 <= i < layout.fields.size,
     i < values.size
   require has_written(pool, buffer, earlier, before, @front + layout.fields[i].offset, values[i])
-  require pool.is_sound(layout, buffer)
+  require pool.is_sound(layout, buffer),
+    stores_just(pool, @pieces_with(values, i) + value_pieces(values[i]))
   claim @is_writing(layout, buffer, pool, values, i + 1)
 
+  unfold @is_writing(layout, before, earlier, values, i)
+  @one_more_value(values, i)
+  layout.one_more_field(i)
   at = @front + layout.fields[i].offset
-  (limit, new_limit) = (@front + end_of_fields(layout, i), @front + end_of_fields(layout, i + 1))
+  (limit, new_limit) = (@front + layout.end_of_fields(i), @front + layout.end_of_fields(i + 1))
   prove limit <= at and new_limit == at + values[i].kind().size
   still_awaits_all(pool, buffer, earlier, before, limit, new_limit, layout, @entries)
   prove every j in 0..i {
     awaits(pool, buffer, @front + layout.fields[j].offset, values[j], new_limit)
+  } by {
+    still_awaits(
+      pool,
+      buffer,
+      earlier,
+      before,
+      limit,
+      new_limit,
+      @front + layout.fields[j].offset,
+      values[j],
+    )
   }
-
-  stores_one_more(pool, buffer, earlier, before, at, values[i], all_values(@entries) + values[..i])
 }
 
 proof fn Packer.ends_record(
@@ -379,7 +504,8 @@ proof fn Packer.ends_record(
   require @entries == earlier.entries + [values], @front == earlier.front + layout.record_size
   claim @is_sound(layout, buffer)
 
-  limit = earlier.front + end_of_fields(layout, layout.fields.size)
+  pieces.one_more_entry(earlier.entries, values)
+  limit = earlier.front + layout.end_of_fields(layout.fields.size)
   unfold earlier.is_writing(layout, buffer, @strings, values, layout.fields.size)
   still_awaits_all(@strings, buffer, @strings, buffer, limit, @front, layout, @entries)
 }
@@ -389,7 +515,7 @@ proof fn Packer.ends_record(
 spec fn Packer.has_finished(self, buffer: [u8], before: [u8]) -> Bool {
   are_final(@strings.slots, buffer, @strings.slots.size)
     and keeps_fields(@strings, buffer, @strings, before, @front, @front)
-    and same_within(buffer, before, @strings.back, @strings.end)
+    and @strings.keeps_strings(buffer, before)
 }
 
 proof fn Packer.finishes_field(

@@ -22,10 +22,11 @@ proof fn shows_values(reply: Reply, buffer: [u8], layout: Layout, entries: [Entr
 proof fn first_fits(reply: Reply, buffer: [u8], layout: Layout, entries: [Entry]) {
   require is_answer(reply, buffer, layout, entries), not entries.is_empty()
   claim (reply.count > 0)
-    == (packer.reply_size(layout, [entries[0].values]) <= min(buffer.size, (1 << 32) - 1))
+    == (pieces.reply_size(layout, [entries[0].values]) <= min(buffer.size, (1 << 32) - 1))
 
   packed = listing.values_of(entries[..reply.count])
-  if reply.count > 0 { packer.reply_size_rises(layout, packed, 1) }
+  pieces.fits_exactly(layout, packed, min(buffer.size, (1 << 32) - 1))
+  if reply.count > 0 { pieces.reply_size_rises(layout, packed, 1) }
 }
 
 spec fn are_in_order(met: [Met]) -> Bool {

@@ -72,7 +72,7 @@ spec fn StringPool.back_after(self, count: Int) -> Int {
   if 0 < count <= @slots.size { @slots[count - 1].back } else { @end }
 }
 
-spec fn Place.next(self) -> Place {
+internal spec fn Place.next(self) -> Place {
   if @item + 1 < @item_count {
     Place { ..self, item: @item + 1 }
   } else {
@@ -526,6 +526,7 @@ proof fn StringPool.has_field_before(self, layout: Layout, buffer: [u8], number:
   }
 
   layout.string_follows(field)
+  layout.string_positions_rise(field)
   if number > 0 {
     prove @allows(layout, number - 1, @slots[number - 1])
     @has_list(layout, number - 1)
@@ -854,4 +855,11 @@ internal proof fn StringPool.has_string_of(
 
   first = @slots[@slots[number].first]
   prove has_string(buffer, first.offset, first.string, @back, @end)
+}
+
+internal proof fn StringPool.has_items_at_back(self, layout: Layout, buffer: [u8]) {
+  require @is_sound(layout, buffer)
+  claim every slot in @slots {
+    slot.at + 8 <= @end and (slot.place.item >= 0) == (slot.at >= @back)
+  }
 }
