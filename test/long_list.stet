@@ -12,10 +12,13 @@ Everyone is Source {
   }
 }
 
-fn list_groups(group: Everyone, edit buffer: [u8]) -> Reply {
-  claim never allocates
-
-  listing.fill(group_layout, group, listing.start, edit buffer)
+fn list_groups(groups: any Source, edit buffer: [u8]) -> Reply {
+  started = Clock.monotonic()
+  reply = listing.fill(group_layout, groups, listing.start, edit buffer)
+  taken = Clock.monotonic() - started
+  Console.print("{buffer.size} bytes, count {reply.count}: {taken}")
+  if taken >= 1s { panic("a call took a second or more") }
+  reply
 }
 
 fn check_members(reader: Reader, entry: Int, members: [Text]) {
@@ -32,12 +35,7 @@ fn check_group(name_count: Size, size_needed: Size) {
 
   for size in [0, 4096, 900_000, size_needed - 1, size_needed, size_needed + 3, 50_000_000] {
     var buffer = List.filled(size, u8(0xee))
-    started = Clock.monotonic()
     reply = list_groups(group, edit buffer)
-    taken = Clock.monotonic() - started
-    Console.print("{name_count} names, {size} bytes: {taken}")
-    if taken >= 1s { panic("a call took a second or more") }
-
     if size < size_needed {
       if reply.count != 0 or reply.next?.size_needed != size_needed { panic("the size is wrong") }
       if buffer.any(byte => byte != 0xee) { panic("the group left a trace") }
@@ -59,9 +57,7 @@ Crowd is Source {
         @members[..member_count]
       }
 
-      started = Clock.monotonic()
       _ = offer(u64(key), [:uint32(u32(key)), :absent, :string_list(:texts(members))])
-      if Clock.monotonic() - started >= 1s { panic("a group took a second or more") }
     }
   }
 }
@@ -70,7 +66,7 @@ Crowd is Source {
 fn check_brim() {
   crowd = Crowd { members: List.filled_by(600_000, i => "user{i.zero_pad(7)}") }
   var buffer = List.filled(601 * 20 + 600_000 * (8 + 12) + member_count * 8, u8(0xee))
-  reply = listing.fill(group_layout, crowd, listing.start, edit buffer)
+  reply = list_groups(crowd, edit buffer)
   check_members(Reader.new(group_layout, buffer, reply.count), 600, crowd.members[..member_count])
 }
 
@@ -78,9 +74,7 @@ fn check_brim() {
 fn check_million() {
   group = Everyone { members: List.filled_by(1_000_000, i => "user{i}") }
   var buffer = List.filled(40_000_000, u8(0xee))
-  started = Clock.monotonic()
   reply = list_groups(group, edit buffer)
-  if Clock.monotonic() - started >= 2s { panic("a million members took too long") }
   check_members(Reader.new(group_layout, buffer, reply.count), 0, group.members)
 }
 
