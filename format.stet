@@ -57,3 +57,64 @@ internal spec fn has_string(buffer: [u8], offset: Int, string: [u8], from: Int, 
     and appears_at(buffer, string, offset)
     and buffer.get(offset + string.size) == 0
 }
+
+// No array of these entries overlaps another array, or any string or its zero.
+internal spec fn arrays_overlap_nothing(buffer: [u8], layout: Layout, entries: [[Value]]) -> Bool {
+  opaque
+
+  every entry, values in entries {
+    layout.matches(values) and every i, field in layout.fields {
+      clears_entries(buffer, entry * layout.record_size + field.offset, values[i], layout, entries)
+    }
+  }
+}
+
+internal spec fn clears_entries(
+  buffer: [u8],
+  at: Int,
+  value: Value,
+  layout: Layout,
+  entries: [[Value]],
+) -> Bool {
+  every entry, values in entries {
+    layout.matches(values) and every i, field in layout.fields {
+      clears_field(buffer, at, value, entry * layout.record_size + field.offset, values[i])
+    }
+  }
+}
+
+// If the field at `at` has an array, that's clear of the other field's strings, and of the pairs of
+// words that point to them.
+internal spec fn clears_field(
+  buffer: [u8],
+  at: Int,
+  value: Value,
+  other_at: Int,
+  other: Value,
+) -> Bool {
+  opaque
+
+  value is not :string_list(_) or every item in 0..value.string_count() {
+    every other_item in 0..other.string_count() {
+      pair = pair_position(buffer, at, value, item)
+      other_pair = pair_position(buffer, other_at, other, other_item)
+      clears_string(buffer, pair, other_pair, at == other_at and item == other_item)
+    }
+  }
+}
+
+internal spec fn clears_string(
+  buffer: [u8],
+  pair: Int,
+  other_pair: Int,
+  is_same_item: Bool,
+) -> Bool {
+  (offset, size) = (word(buffer, other_pair), word(buffer, other_pair + 4))
+  (pair + 8 <= offset or offset + size < pair)
+    and (is_same_item or pair + 8 <= other_pair or other_pair + 8 <= pair)
+}
+
+// Where the offset and size of one of a value's strings are.
+internal spec fn pair_position(buffer: [u8], at: Int, value: Value, item: Int) -> Int {
+  if value is :string_list(_) { word(buffer, at) + 8 * item } else { at }
+}

@@ -5,7 +5,7 @@ part proofs/packer
 
 import hint
 import ./buckets { Gap }
-import ./format { has_entries, has_value }
+import ./format { arrays_overlap_nothing, has_entries, has_value }
 import ./layout { Items, Layout, Value }
 import ./pieces { Piece, all_pieces, back_of, entry_pieces, first_pieces, reply_size, value_pieces }
 import ./regions { same_outside }
@@ -283,6 +283,7 @@ internal fn Packer.finish(self, layout: Layout, edit buffer: [u8]) -> Size {
 
   @strings.finish(layout, edit buffer, @count)
   proof if was_sound { @finishes(layout, buffer, old buffer) }
+  proof if was_sound { @keeps_arrays_clear(layout, buffer, old buffer) }
   @count
 }
 
@@ -292,6 +293,7 @@ internal spec fn Packer.capacity(self) -> Int { @strings.end }
 // room of their arrays and one copy of each string.
 internal spec fn is_packed(buffer: [u8], layout: Layout, entries: [[Value]], end: Int) -> Bool {
   has_entries(buffer, layout, entries, back_of(all_pieces(entries), end), end)
+    and arrays_overlap_nothing(buffer, layout, entries)
 }
 
 // Apart from these entries, the buffer is as it was, though a large one's middle may be zeroed.

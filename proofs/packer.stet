@@ -558,3 +558,116 @@ proof fn Packer.finishes(self, layout: Layout, buffer: [u8], before: [u8]) {
     @finishes_field(layout, buffer, before, entry * layout.record_size + field.offset, values[i])
   }
 }
+
+proof fn Packer.has_slot_for(
+  self,
+  layout: Layout,
+  buffer: [u8],
+  before: [u8],
+  at: Int,
+  value: Value,
+  item: Int,
+) {
+  require @is_sound(layout, before), @has_finished(buffer, before)
+  require awaits(@strings, before, at, value, @front), 0 <= item < value.string_count()
+  claim any slot in @strings.slots {
+    slot.at == format.pair_position(buffer, at, value, item)
+      and slot.first >= 0
+      and if value is :string_list(_) {
+        slot.place.list_at == at and slot.place.item == item
+      } else {
+        slot.place.item < 0
+      }
+  }
+
+  @strings.has_items_at_back(layout, before)
+  unfold awaits(@strings, before, at, value, @front)
+  if value is :string_list(items) {
+    prove any slot in @strings.slots {
+      slot.place.list_at == at
+        and slot.place.array == regions.word(buffer, at)
+        and has_item(@strings.slots, slot.place, item, items.at(item))
+    }
+  }
+}
+
+proof fn Packer.keeps_array_clear(
+  self,
+  layout: Layout,
+  buffer: [u8],
+  before: [u8],
+  at: Int,
+  value: Value,
+  other_at: Int,
+  other: Value,
+) {
+  require @is_sound(layout, before), @has_finished(buffer, before)
+  require awaits(@strings, before, at, value, @front),
+    awaits(@strings, before, other_at, other, @front)
+  claim format.clears_field(buffer, at, value, other_at, other)
+
+  @strings.keeps_apart(layout, before)
+  if value is :string_list(_) {
+    prove every item in 0..value.string_count() {
+      every other_item in 0..other.string_count() {
+        format.clears_string(
+          buffer,
+          format.pair_position(buffer, at, value, item),
+          format.pair_position(buffer, other_at, other, other_item),
+          at == other_at and item == other_item,
+        )
+      }
+    } by {
+      @has_slot_for(layout, buffer, before, at, value, item)
+      @has_slot_for(layout, buffer, before, other_at, other, other_item)
+    }
+  }
+}
+
+proof fn Packer.keeps_arrays_clear(self, layout: Layout, buffer: [u8], before: [u8]) {
+  require @is_sound(layout, before), @has_finished(buffer, before)
+  claim arrays_overlap_nothing(buffer, layout, @entries)
+
+  prove every entry, values in @entries {
+    every i, field in layout.fields {
+      format.clears_entries(
+        buffer,
+        entry * layout.record_size + field.offset,
+        values[i],
+        layout,
+        @entries,
+      )
+    }
+  } by {
+    @clears_each_field(layout, buffer, before, entry * layout.record_size + field.offset, values[i])
+  }
+}
+
+proof fn Packer.clears_each_field(
+  self,
+  layout: Layout,
+  buffer: [u8],
+  before: [u8],
+  at: Int,
+  value: Value,
+) {
+  require @is_sound(layout, before), @has_finished(buffer, before)
+  require awaits(@strings, before, at, value, @front)
+  claim format.clears_entries(buffer, at, value, layout, @entries)
+
+  prove every entry, values in @entries {
+    every i, field in layout.fields {
+      format.clears_field(buffer, at, value, entry * layout.record_size + field.offset, values[i])
+    }
+  } by {
+    @keeps_array_clear(
+      layout,
+      buffer,
+      before,
+      at,
+      value,
+      entry * layout.record_size + field.offset,
+      values[i],
+    )
+  }
+}

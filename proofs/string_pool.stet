@@ -863,3 +863,13 @@ internal proof fn StringPool.has_items_at_back(self, layout: Layout, buffer: [u8
     slot.at + 8 <= @end and (slot.place.item >= 0) == (slot.at >= @back)
   }
 }
+
+internal proof fn StringPool.keeps_apart(self, layout: Layout, buffer: [u8]) {
+  require @is_sound(layout, buffer)
+  claim every slot in @slots {
+    every other in @slots {
+      other.string_avoids(slot.at, slot.at + 8)
+        and (slot.place == other.place or other.field_avoids(slot.at, slot.at + 8))
+    }
+  }
+}
