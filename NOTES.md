@@ -1,7 +1,11 @@
 # Notes
 
 ## Open questions
-None.
+- Does "under a second, whatever the buffer's size" cover a group that comes last in a huge, full
+  reply? A group of 100,000 that starts a reply takes about 0.1 s at any size. One that takes the
+  last of the room is over a second if the reply already has some 1.5 million different strings,
+  and so is one that just fails to fit after some 8 million. I've taken that as allowed. More
+  buckets on the stack would raise the first limit, but they already take 128 KB.
 
 ## Rules that must always hold
 1. I never get part of an entry: each one that's counted reads back just as the source gave it.

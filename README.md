@@ -70,10 +70,87 @@ fn main() {
   still in it.
 - **If strangers choose the strings,** pass `fill` a random `hash_seed`, which makes it hard for
   them to slow it down with collisions. It's optional, but with the default seed, chosen strings can
-  make a 1 MB reply take seconds.
+  make a 1 MB reply take seconds. No seed helps with sizing an entry whose strings have the same size
+  and the same first 64 KiB, since each pair of those is compared.
 
 demo/main.stet lists printers while they come and go. Build it with
 `stet build demo/main.stet -o tmp/demo`, and run `tmp/demo`.
+
+## String lists
+
+A `:string_list` field holds any number of strings, such as a group's members. Its items may be
+empty or repeat, but are never absent. Each is shared with any equal item or string in the reply.
+
+```stet
+import local/listing { Layout, Reader, Source, Token, Value }
+
+const group_layout = Layout.new([:uint32, :string, :string_list])
+
+data Group { id: u32, name: Text, members: List<Text> = [] }
+data Groups { by_id: List<Group> }
+
+Groups is Source {
+  fn entries_from(self, first_key: u64, offer: fn(u64, [Value]) -> Bool) {
+    for group in @by_id[@by_id.partition_point(group => group.id < first_key)..] {
+      members = Value.string_list(:texts(group.members))
+      if not offer(group.id, [:uint32(group.id), :string(group.name), members]) { return }
+    }
+  }
+}
+
+fn main() {
+  groups = Groups {
+    by_id: [
+      Group { id: 1, name: "wheel", members: ["ann", "bo"] },
+      Group { id: 2, name: "staff", members: ["ann", "cy"] },
+      Group { id: 3, name: "none" },
+    ],
+  }
+
+  var buffer = List.filled(4096, u8(0)), token = listing.start
+  loop {
+    reply = listing.fill(group_layout, groups, token, edit buffer)
+      catch :wrong_fields(key) | :too_large(key) {
+        Log.line("group {key} can't be listed")
+        token = Token(key.checked_add(1) else break)
+        continue
+      }
+
+    reader = Reader.new(group_layout, buffer, reply.count)
+    for entry in 0..reply.count {
+      if reader.string(entry, 1) is some(name) { Console.print(name.utf8_lossy()) }
+      for item in 0..reader.item_count(entry, 2) {
+        Console.print("- {reader.item(entry, 2, item).utf8_lossy()}")
+      }
+    }
+
+    next = reply.next else break
+    token = next.token
+    if buffer.size < next.size_needed { buffer.grow_to(next.size_needed, 0) }
+  }
+}
+```
+
+It prints:
+
+```text
+wheel
+- ann
+- bo
+staff
+- ann
+- cy
+none
+```
+
+- **Offer the items as you hold them,** which allocates nothing: `:texts` for a `[Text]`, `:strs`
+  for a `[Str]`, `:byte_lists` for a `[List<u8>]`, or `:byte_slices` for a `[[u8]]`.
+- **`item_count` and `item`** take no longer for a longer list. Both fail with `:damaged_list` if
+  the field is neither two zeros nor an aligned array of one item or more, wholly between the
+  records and the buffer's end. `item` fails with `:no_such_item` for a number outside the count,
+  and with `:damaged_string` if that item is damaged or is two zeros.
+- **`:wrong_kind`** is what those two give on any other field, and what `value`, `number` and
+  `string` give on a string list.
 
 ## The bytes
 
@@ -84,14 +161,39 @@ be copied anywhere. A string is any bytes. It isn't aligned, and is followed by 
 leaves out. The value `:absent` has offset 0, as a null pointer would, and an empty string doesn't.
 Only the first 2^32 - 1 bytes of a buffer are used.
 
+A `:string_list` field is `struct { uint32_t offset, count; }`. Its offset is that of an array,
+which has a string's offset and size for each item. An empty list is two zeros, and has no array.
+Fields take room at the back in their order. An array goes at the highest multiple of 4 that keeps
+it below all that's there, the bytes that this skips are zeroed, and its items' new strings go below
+it. Arrays are never shared.
+
 ## Speed
 
 Repeats are found by a hash table that takes no room from the entries. Its links are kept in the
-records until the reply is finished, and its buckets in 8 KB of stack or the buffer's unused middle.
-In bench/main.stet, an entry with three strings takes about 35 ns through a 4 KB buffer, 85 ns
-through 1 MB, and 500 ns when a million of them fill 56 MB to the brim. Millions of tiny strings
-that fill a buffer take about 1.5 µs each. An entry can take time by the square of its number of
-fields, which is about 1 ms for a thousand strings.
+records and arrays until the reply is finished, and its buckets on the stack or in the buffer's
+unused middle. These times are from bench/main.stet, on a shared machine where they vary by a third.
+
+| Listing | Time |
+|-|-|
+| Users with three strings, through 4 KB | 110 ns each |
+| The same, through 1 MB | 220 ns each |
+| A million of them, filling 56 MB to the brim | 720 ns each |
+| 200 groups of 500, drawn from 2,000 addresses, in 1 MB | 3 ms, or 30 ns an item |
+| Sizing a group of 100,000, with no buffer | 60 ms |
+
+**Sizing an entry takes time by the square of its number of strings.** They're taken 2,048 different
+ones at a time, and each batch is checked against all before it. So 100,000 short items take 60 ms,
+300,000 take 0.6 s and a million take 6 s. Turning an entry away takes up to twice as long. Packing
+takes as long if it's a tight fit. But if the free room is twice what a list's entry would need with
+no sharing, it isn't sized, and the time grows with its length: 0.1 s for a million items.
+
+**Filling a huge reply to the brim is slow,** since the buckets lose their room. Millions of tiny
+strings then take a microsecond or so each. A group of 100,000 that takes the last of the room adds
+about 0.6 s for each million different strings that the reply already has, and one that just fails
+to fit adds 0.1 to 0.3 s for each.
+
+**A call takes about 9 KB of stack,** or 130 KB if the layout has a string list and the buffer is
+over 1 MiB. Sizing an entry with over 64 items or 1,024 fields takes 50 KB more.
 
 ## What's proved, and what's tested
 
@@ -100,19 +202,22 @@ list whose keys rise:
 - **A call fails exactly when the first entry from its token on is refused,** and the error gives
   that entry's key and what's wrong with it.
 - **No entry comes in part.** A reply has the entries from the token on, in order, and a `Reader`
-  gives back each of their fields just as the source gave it.
+  gives back each of their fields just as the source gave it. For a string list, that's its count
+  and each item, in order and with its repeats.
+- **An array is aligned, and overlaps nothing:** no record, no other array, and no string or its
+  zero.
 - **A retry makes progress.** If the list is unchanged, it gets the next entry exactly when its
   buffer has at least the size that was reported. If that entry is refused, it gets the error.
 - **A key that stays comes exactly once** in a listing that goes on past each refused key and is
   completed, however the list changes between calls. It comes in a reply if its entry stays good,
   and in an error if it stays refused. No key ever comes twice.
-- **No room is wasted.** The strings take the room of one copy of each, and a reply stops only at an
-  entry that can't fit or is refused.
+- **No room is wasted.** The back takes the room of the aligned arrays and one copy of each string
+  or item, and a reply stops only at an entry that can't fit or is refused.
 
 These are proved even if the keys don't rise, or the source fails partway:
 - The buffer is left with the first few of the entries that were offered from the token on, each
-  whole, and as many as the count if the call succeeds. Outside their records and strings, each byte
-  is as it was, or may be zero if the buffer is over 128 KiB.
+  whole, and as many as the count if the call succeeds. Outside their records and their room at the
+  back, each byte is as it was, or may be zero if the buffer is over 128 KiB.
 - The call doesn't panic.
 
 Also proved:
@@ -138,13 +243,18 @@ Only tested:
 - That the padding is zero, and is where a C compiler would put it, and that the seed makes no
   difference to the bytes. Buffers are compared byte for byte with a plain version's, after
   failures too.
+- That the bytes skipped above an array are zero, and that arrays and strings are stored in the
+  order given above. The same comparison covers those.
+- Which error a damaged reply gives, and that `item_count`, `item`, `number` and `string` refuse to
+  mix string lists up with other kinds.
+- That a group of 100,000 takes under a second, by test/long_list.stet.
 - That a key that doesn't rise gets `:out_of_order`, and that the source is told where to resume and
   when to stop.
 - What keeps a call fast: the hash spreads its strings, no seed makes it ignore a byte, it uses
   every bit of the seed, and the buckets grow.
 - That the built code handles buffers of 4 GiB and more. test/huge_buffer.stet puts a few entries
-  in one, and slow/largest.stet, which the gate doesn't run, fills one.
+  in one, and the two programs in slow/, which the gate doesn't run, fill one.
 - That a program with a recursive source can import the package, by test/importer.sh, and that the
-  example above works, by test/readme.sh. Neither gets a warning about the package's code.
+  examples above work, by test/readme.sh. None gets a warning about the package's code.
 - That no public reading function gets around its proof, by having a `require` or by being in
   listing.stet with no claim. test/reading_scope.sh looks for those in the text.

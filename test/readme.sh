@@ -1,7 +1,7 @@
 #!/bin/sh
-# Runs README.md's example, with a line added that shows each call of `fill`. Callers copy its loop,
-# so that has to list everyone, mustn't spend a call on each entry, and mustn't get a warning about
-# the package's code.
+# Runs README.md's examples, the first with a line added that shows each call of `fill`. Callers copy
+# its loop, so that has to list everyone, mustn't spend a call on each entry, and mustn't get a
+# warning about the package's code.
 set -e
 
 package=$PWD
@@ -19,7 +19,7 @@ expect_no_warning() {
 }
 
 awk '
-  /^```/ { is_code = /stet/; next }
+  /^```/ { is_code = /stet/ && ++examples == 1; next }
   is_code && /listing\.fill/ { print "    Console.print(\"call\")" }
   is_code { print }
 ' "$package/README.md" > src/main.stet
@@ -50,4 +50,10 @@ stet run > output 2> log
 printf 'call\ncall\nann\nbo\ncall\n' | diff - output
 grep -o 'user [0-9]*' log > refused
 printf 'user 3\nuser 18446744073709551615\n' | diff - refused
+expect_no_warning
+
+# The listing of groups runs as it's shown, and prints what's shown below it.
+awk '/^```/ { is_code = /stet/ && ++examples == 2; next } is_code' "$package/README.md" > src/main.stet
+stet run > output
+awk '/^```/ { is_output = /text/; next } is_output' "$package/README.md" | diff - output
 expect_no_warning
