@@ -94,11 +94,7 @@ internal fn Buckets.refit(edit self, edit buffer: [u8], gap: Gap, string_count: 
     count *= resize_factor
   }
 
-  while count > stack_count and not fits(count, gap) {
-    invariant is_bucket_count(count, stack_count)
-
-    count /= resize_factor
-  }
+  while count > stack_count and not fits(count, gap) { count /= resize_factor }
 
   size = count * bucket_size
   start = if count > stack_count { (gap.start + gap.end - size) / 2 } else { 0 }

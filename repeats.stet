@@ -57,10 +57,7 @@ fn comes_before(string: [u8], values: [Value], field: Size, item: Size) -> Bool 
   require field < values.size, item < values[field].string_count()
   claim result == occurs_before(string, values, field, item)
 
-  for i, value in values[..field] {
-    invariant every j in 0..i { not occurs_in(string, values[j], values[j].string_count()) }
-
-    prove if value is :string(other) { value.string_at(0) == other }
+  for value in values[..field] {
     match value {
       :string(other) => if other == string { return true }
       :string_list(items) => if is_among(string, items, items.size()) { return true }
@@ -99,11 +96,9 @@ fn Repeats.mark_before(edit self, values: [Value], field: Size, item: Size) {
       )
     }
 
-    proof pieces.passes_field(values, i)
     for j in 0..(if i == field { item } else { values[i].string_count() }) {
       invariant every string: List<u8> { @knows(string, occurs_before(string, values, i, j)) }
 
-      proof pieces.passes_item(values, i, j)
       if @window.find(values[i].string_at(j)) is some(number) { @is_met[number] = true }
     }
   }
@@ -168,8 +163,6 @@ fn Window.probe(self, string: [u8]) -> Probe {
 
   home = @home(string)
   for step in 0..@cells.size {
-    invariant step == 0 or not (@has_started(string, 0) or @has_started(string, 1))
-
     cell = (home + step) % @cells.size
     if @cells[cell] == 0 { return :empty(cell) }
     number = @cells[cell] - 1

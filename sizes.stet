@@ -74,7 +74,6 @@ fn unshared_list_size(items: Items, limit: u32) -> u32? {
   var size = 8 * items.size() + 3
   for item in 0..items.size() {
     invariant size == first_pieces(:string_list(items), item).sum(most_size)
-    invariant size >= 0 and if item == 0 { size == 8 * items.size() + 3 } else { size <= limit }
 
     size += items.at(item).size + 1
     if size > limit { return none }

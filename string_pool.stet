@@ -137,7 +137,6 @@ internal fn StringPool.prepare(
   for record in 0..record_count {
     spec first_field = record * layout.string_offsets.size
 
-    invariant identical(self, StringPool { ..old self, buckets: @buckets })
     invariant if was_ready { place_after(@slots, done) == Place { field: first_field } }
     invariant if was_ready {
       @is_rehashing(layout, buffer, done, previous_back) and @only_links_differ(buffer, emptied)
@@ -229,9 +228,6 @@ inline fn StringPool.rehash_field(
     prove if was_ready { string == @slots[number].string }
     hash = @hasher.hash(string)
     prove if was_ready { hash == @slots[number].hash }
-    prove if was_ready {
-      @buckets.avoid(at, at + 8) and @buckets.lie_within(0, buffer.size)
-    }
 
     @insert(edit buffer, at, is_first_item, hash)
     proof if was_ready { @rehashes_slot(layout, buffer, old self, old buffer, number) }

@@ -46,11 +46,7 @@ internal proof fn Layout.string_positions_rise(self, number: Int) {
   require number >= 0, not @string_offsets.is_empty()
   claim number <= @string_position(number)
 
-  if number > 0 {
-    @string_positions_rise(number - 1)
-    @string_follows(number)
-    @string_offsets_rise()
-  }
+  if number > 0 { @string_positions_rise(number - 1) }
 }
 
 internal proof fn Layout.string_is_among(self, record_count: Int, record: Int, i: Int) {

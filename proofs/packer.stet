@@ -23,7 +23,6 @@ proof fn Packer.sizes_entry(self, layout: Layout, values: [Value]) {
   claim (@front + layout.record_size <= @back_with(values))
     == (reply_size(layout, @entries + [values]) <= @strings.end)
 
-  pieces.one_more_entry(@entries, values)
   pieces.takes_at_most(packed, entry_pieces(values), @strings.end)
   pieces.back_falls(packed, packed + entry_pieces(values), @strings.end)
   pieces.fits_exactly(layout, @entries + [values], @strings.end)
@@ -65,11 +64,6 @@ spec fn has_item(slots: [Slot], list: Place, item: Int, string: [u8]) -> Bool {
   any slot in slots {
     slot.place == Place { ..list, item } and slot.string == string
   }
-}
-
-proof fn lists_stay(slots: [Slot], earlier: [Slot], place: Place, items: Items, count: Int) {
-  require earlier.is_prefix_of(slots), has_list(earlier, place, items, count)
-  claim has_list(slots, place, items, count)
 }
 
 spec fn awaits_all<n>(
@@ -135,16 +129,6 @@ proof fn still_awaits<n>(
   require keeps_fields(pool, buffer, earlier, before, limit, new_limit),
     awaits(earlier, before, at, value, limit)
   claim awaits(pool, buffer, at, value, new_limit)
-
-  if value is :string_list(items) {
-    prove every slot in earlier.slots {
-      if has_list(earlier.slots, slot.place, items, items.size()) {
-        has_list(pool.slots, slot.place, items, items.size())
-      }
-    } by {
-      lists_stay(pool.slots, earlier.slots, slot.place, items, items.size())
-    }
-  }
 }
 
 proof fn still_awaits_all<n>(
@@ -348,7 +332,6 @@ proof fn starts_list<n>(
 
   pieces.items_come_first(list, 0, items.size())
   pieces.back_falls(packed + first_pieces(list, 0), packed + value_pieces(list), pool.end)
-  pieces.one_more_piece(packed, :array(items.size()), pool.end)
 }
 
 proof fn starts_item<n>(pool: StringPool<n>, items: Items, item: Int, packed: [Piece]) {
@@ -363,7 +346,6 @@ proof fn starts_item<n>(pool: StringPool<n>, items: Items, item: Int, packed: [P
 
   pieces.items_come_first(list, item + 1, items.size())
   pieces.back_falls(packed + first_pieces(list, item + 1), packed + value_pieces(list), pool.end)
-  pieces.one_more_piece(done, piece, pool.end)
 }
 
 proof fn ends_item(slots: [Slot], earlier: [Slot], place: Place, items: Items, item: Int) {
@@ -373,8 +355,6 @@ proof fn ends_item(slots: [Slot], earlier: [Slot], place: Place, items: Items, i
     and slot.place == Place { ..place, item }
     and slot.string == items.at(item)
   claim has_list(slots, place, items, item + 1)
-
-  lists_stay(slots, earlier, place, items, item)
 }
 
 proof fn Packer.starts_record(self, layout: Layout, buffer: [u8], before: [u8], values: [Value]) {
@@ -394,7 +374,6 @@ proof fn Packer.one_more_value(self, values: [Value], i: Int) {
   claim after == before + value_pieces(values[i])
   claim @back_with(values) <= back_of(after, @strings.end) <= back_of(before, @strings.end)
 
-  pieces.one_more_field(values, i)
   pieces.fields_come_first(values, i + 1)
   pieces.back_falls(before, after, @strings.end)
   pieces.back_falls(after, all_pieces(@entries) + entry_pieces(values), @strings.end)
@@ -421,7 +400,6 @@ proof fn Packer.starts_field(
   unfold @is_writing(layout, buffer, pool, values, i)
   @one_more_value(values, i)
   layout.one_more_field(i)
-  if values[i].kind().has_strings() { layout.string_is_at(@count, layout.strings_among(i)) }
 }
 
 spec fn room_for<n>(pool: StringPool<n>, piece: Piece) -> Int {
@@ -448,8 +426,6 @@ proof fn stores_one_more<n>(
     }
 
   claim stores_just(pool, packed + [piece])
-
-  pieces.one_more_piece(packed, piece, pool.end)
 }
 
 proof fn Packer.ends_field(
@@ -470,12 +446,9 @@ proof fn Packer.ends_field(
     stores_just(pool, @pieces_with(values, i) + value_pieces(values[i]))
   claim @is_writing(layout, buffer, pool, values, i + 1)
 
-  unfold @is_writing(layout, before, earlier, values, i)
   @one_more_value(values, i)
   layout.one_more_field(i)
-  at = @front + layout.fields[i].offset
   (limit, new_limit) = (@front + layout.end_of_fields(i), @front + layout.end_of_fields(i + 1))
-  prove limit <= at and new_limit == at + values[i].kind().size
   still_awaits_all(pool, buffer, earlier, before, limit, new_limit, layout, @entries)
   prove every j in 0..i {
     awaits(pool, buffer, @front + layout.fields[j].offset, values[j], new_limit)
@@ -504,7 +477,6 @@ proof fn Packer.ends_record(
   require @entries == earlier.entries + [values], @front == earlier.front + layout.record_size
   claim @is_sound(layout, buffer)
 
-  pieces.one_more_entry(earlier.entries, values)
   limit = earlier.front + layout.end_of_fields(layout.fields.size)
   unfold earlier.is_writing(layout, buffer, @strings, values, layout.fields.size)
   still_awaits_all(@strings, buffer, @strings, buffer, limit, @front, layout, @entries)
@@ -581,7 +553,6 @@ proof fn Packer.has_slot_for(
   }
 
   @strings.has_items_at_back(layout, before)
-  unfold awaits(@strings, before, at, value, @front)
   if value is :string_list(items) {
     prove any slot in @strings.slots {
       slot.place.list_at == at

@@ -31,10 +31,7 @@ internal proof fn fields_come_first(values: [Value], count: Int) {
   decreases values.size - count
   claim entry_pieces(values[..count]).is_prefix_of(entry_pieces(values))
 
-  if count < values.size {
-    fields_come_first(values, count + 1)
-    one_more_field(values, count)
-  }
+  if count < values.size { fields_come_first(values, count + 1) }
 }
 
 // Whether it's one of a value's first `count` strings.
@@ -74,7 +71,6 @@ internal proof fn is_an_earlier_piece(string: [u8], values: [Value], field: Int,
     == occurs_before(string, values, field, item)
 
   is_a_piece_of_fields(string, values, field)
-  is_a_piece_of_value(string, values[field], item)
 }
 
 proof fn is_a_piece_of_value(string: [u8], value: Value, count: Int) {
@@ -91,7 +87,6 @@ proof fn is_a_piece_of_fields(string: [u8], values: [Value], count: Int) {
 
   if count > 0 {
     is_a_piece_of_fields(string, values, count - 1)
-    one_more_field(values, count - 1)
     is_a_piece_of_value(string, values[count - 1], values[count - 1].string_count())
   }
 }
@@ -136,8 +131,6 @@ internal proof fn takes_at_most(packed: [Piece], pieces: [Piece], end: Int) {
   if pieces.last() is some(last) {
     earlier = pieces[..pieces.size - 1]
     takes_at_most(packed, earlier, end)
-    prove packed + pieces == packed + earlier + [last]
-    one_more_piece(packed + earlier, last, end)
   }
 }
 
@@ -193,7 +186,6 @@ proof fn has_few_arrays(layout: Layout, values: [Value], count: Int) {
 
   if count > 0 {
     has_few_arrays(layout, values, count - 1)
-    one_more_field(values, count - 1)
     has_one_array(values[count - 1], values[count - 1].string_count())
   }
 }
@@ -204,12 +196,10 @@ internal proof fn fits_alone(layout: Layout, entries: [[Value]], values: [Value]
   require layout.matches(values)
   claim reply_size(layout, [values]) <= reply_size(layout, entries + [values])
 
-  one_more_entry(entries, values)
   if not entries.is_empty() {
     earlier_pieces_add(all_pieces(entries), entry_pieces(values))
     has_few_arrays(layout, values, values.size)
     is_nearly_bare(entry_pieces(values), layout.record_size)
-    is_nearly_bare(all_pieces(entries + [values]), (entries.size + 1) * layout.record_size)
   }
 }
 

@@ -29,11 +29,6 @@ internal spec fn added(packed: [Piece], more: [Piece]) -> Extent {
   added(packed, earlier).plus(last, not packed.has(last) and not earlier.has(last))
 }
 
-proof fn adds_piece(packed: [Piece], earlier: [Piece], piece: Piece) {
-  claim added(packed, earlier + [piece])
-    == added(packed, earlier).plus(piece, not packed.has(piece) and not earlier.has(piece))
-}
-
 internal proof fn lowers_back(packed: [Piece], more: [Piece], end: Int) {
   spec extent = added(packed, more)
   spec top = back_of(packed, end) - extent.above
@@ -44,8 +39,6 @@ internal proof fn lowers_back(packed: [Piece], more: [Piece], end: Int) {
   if more.last() is some(last) {
     earlier = more[..more.size - 1]
     lowers_back(packed, earlier, end)
-    prove packed + more == packed + earlier + [last]
-    pieces.one_more_piece(packed + earlier, last, end)
   }
 }
 
@@ -56,7 +49,6 @@ proof fn gives_size_alone(layout: Layout, values: [Value]) {
 
   claim reply_size(layout, [values]) == size
 
-  pieces.one_more_entry([], values)
   lowers_back([], entry_pieces(values), size)
   lowers_back([], entry_pieces(values), size - 1)
   pieces.fits_exactly(layout, [values], size)
@@ -76,7 +68,6 @@ proof fn is_part_of_total(packed: [Piece], values: [Value], field: Int, item: In
     <= added(packed, entry_pieces(values)).total()
 
   pieces.items_come_first(values[field], item, values[field].string_count())
-  pieces.one_more_field(values, field)
   pieces.fields_come_first(values, field + 1)
   added_rises(packed, pieces_before(values, field, item), entry_pieces(values))
 }
@@ -98,10 +89,6 @@ proof fn adds_array(packed: [Piece], values: [Value], field: Int) {
     == entry_pieces(values[..field + 1])
 
   is_part_of_total(packed, values, field, 0)
-  pieces.one_more_field(values, field)
-  if values[field] is :string_list(items) {
-    adds_piece(packed, entry_pieces(values[..field]), :array(items.size()))
-  }
 }
 
 proof fn adds_string(packed: [Piece], values: [Value], field: Int, item: Int) {
@@ -115,9 +102,6 @@ proof fn adds_string(packed: [Piece], values: [Value], field: Int, item: Int) {
 
   is_part_of_total(packed, values, field, item + 1)
   pieces.is_an_earlier_piece(string, values, field, item)
-  prove pieces_before(values, field, item + 1)
-    == pieces_before(values, field, item) + [Piece.string(string)]
-  adds_piece(packed, pieces_before(values, field, item), :string(string))
 }
 
 // It isn't asked about the strings that are packed already.

@@ -372,7 +372,6 @@ proof fn StringPool.has_item(self, layout: Layout, list: Int, item: Int) {
 
   if item > 0 { @has_item(layout, list, item - 1) }
   prove number < @slots.size
-  has_number(@slots, number)
 }
 
 proof fn StringPool.has_list(self, layout: Layout, number: Int) {
@@ -487,8 +486,6 @@ proof fn StringPool.visits_node(
 
   @is_ahead(layout, string, count, link)
   if @holds(string) { @has_first_user(layout, string) }
-  @has_link(layout, node)
-  has_number(@slots, node)
 }
 
 proof fn StringPool.misses(self, layout: Layout, string: [u8], count: Int) {
@@ -525,12 +522,8 @@ proof fn StringPool.has_field_before(self, layout: Layout, buffer: [u8], number:
     slot.end == word(buffer, before)
   }
 
-  layout.string_follows(field)
   layout.string_positions_rise(field)
-  if number > 0 {
-    prove @allows(layout, number - 1, @slots[number - 1])
-    @has_list(layout, number - 1)
-  }
+  if number > 0 { @has_list(layout, number - 1) }
 }
 
 // Adding a slot.
@@ -576,8 +569,6 @@ proof fn StringPool.is_vacant(self, layout: Layout, at: Int, room: Int) {
 
   claim every slot in @slots { slot.place.field <= @next_place().field }
   claim at % 4 == 0 and at + 8 <= @end and if @next_place().item >= 0 { at >= @back }
-
-  layout.string_follows(@next_place().field)
 }
 
 // Nothing has changed but the field at `at`, and the bytes in `from..to`.
@@ -611,7 +602,6 @@ proof fn StringPool.adds_list(
   fields_stay(earlier.slots, buffer, before, -1)
   earlier.strings_stay(layout, buffer, before, at)
   prove @is_intact(layout, buffer)
-  same_heads(@buckets, buffer, before, at + 8, @back)
   chains_stay(earlier.slots, slot, @buckets, buffer, before)
   @skips_slot(buffer, earlier.slots.size)
 }
