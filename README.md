@@ -70,8 +70,8 @@ fn main() {
   still in it.
 - **If strangers choose the strings,** pass `fill` a random `hash_seed`, which makes it hard for
   them to slow it down with collisions. It's optional, but with the default seed, chosen strings can
-  make a 1 MB reply take seconds. No seed helps with sizing an entry whose strings have the same size
-  and the same first 64 KiB, since each pair of those is compared.
+  make a 1 MB reply take seconds. No seed helps with sizing an entry whose strings have the same
+  size and the same first 64 KiB, since each pair of those is compared.
 
 demo/main.stet lists printers while they come and go. Build it with
 `stet build demo/main.stet -o tmp/demo`, and run `tmp/demo`.

@@ -7,7 +7,6 @@ pub module
 
 part proofs/listing
 
-import hint
 import ./buckets { few_buckets, many_buckets }
 import ./layout
 import ./packer { Packer, is_packed, spares_the_rest }
@@ -116,7 +115,7 @@ fn fill_with<S: Source, n>(
   source: S,
   token: Token,
   edit buffer: [u8],
-  hash_seed: u64 = 0,
+  hash_seed: u64,
 ) -> Reply fails FillError | S.Failure {
   claim if source.offers(u64(token)) is some(entries) and keys_rise(entries) {
     rest = due(entries, u64(token))
@@ -129,9 +128,6 @@ fn fill_with<S: Source, n>(
       and (if succeeds { packed.size == result.count })
       and if source.offers(u64(token)) is some(entries) { come_first(packed, entries, u64(token)) }
   }
-
-  // Inlined, this would give every call the stack that many buckets need.
-  if n > few_buckets { hint.no_inline() }
 
   var call = Call<n> {
     first_key: u64(token),

@@ -3,7 +3,6 @@
 
 part proofs/packer
 
-import hint
 import ./buckets { Gap }
 import ./format { arrays_overlap_nothing, has_entries, has_value }
 import ./layout { Items, Layout, Value }
@@ -70,8 +69,8 @@ internal fn Packer.add(edit self, layout: Layout, edit buffer: [u8], values: [Va
   least_gap = unshared_size(values, free).map(size => Gap { start, end: @strings.back - size })
   if not (least_gap is some(least) and @strings.is_prepared(least, item_count)) {
     // A long list's exact size is slow to find, and the buckets can do with half of the gap.
-    gap = if item_count > 0 and least_gap is some(most) and most.end - start >= free / 2 {
-      most
+    gap = if item_count > 0 and least_gap is some(wide) and wide.end - start >= free / 2 {
+      wide
     } else {
       @gap_after(layout, buffer, values) else return false
     }
@@ -187,9 +186,6 @@ fn write_list<n>(
   }
 
   claim if was_ready { stores_just(strings, packed + value_pieces(list)) }
-
-  // Inlined, this slows down the layouts that have no lists.
-  hint.no_inline()
 
   proof if was_ready { starts_list(strings, layout, buffer, at, items, packed) }
   strings.put_array(edit buffer, at, items.size())

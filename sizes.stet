@@ -5,7 +5,6 @@
 
 part proofs/sizes
 
-import hint
 import ./hasher { Hasher }
 import ./layout { Items, Layout, Value }
 import ./pieces {
@@ -69,7 +68,6 @@ fn unshared_list_size(items: Items, limit: u32) -> u32? {
   claim if result is some(size) { size == value_pieces(:string_list(items)).sum(most_size) }
   claim never panics
 
-  hint.no_inline()
   if items.size() == 0 { return 0 }
   var size = 8 * items.size() + 3
   for item in 0..items.size() {
@@ -120,9 +118,6 @@ fn measure<window>(
 
   claim if is_told_truly { is_room_of(result, packed, values, limit) }
   claim if result is some(room) { room.above + room.below <= limit }
-
-  // Inlined, this would give every call the stack that a window needs.
-  if window > 0 { hint.no_inline() }
 
   var room = Room {}, finder = Repeats<window>.new(hasher)
   for field, value in values {

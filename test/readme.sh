@@ -1,6 +1,6 @@
 #!/bin/sh
-# Runs README.md's examples, the first with a line added that shows each call of `fill`. Callers copy
-# its loop, so that has to list everyone, mustn't spend a call on each entry, and mustn't get a
+# Runs README.md's examples, the first with a line added that shows each call of `fill`. Callers
+# copy its loop, so that has to list everyone, mustn't spend a call on each entry, and mustn't get a
 # warning about the package's code.
 set -e
 
@@ -53,7 +53,8 @@ printf 'user 3\nuser 18446744073709551615\n' | diff - refused
 expect_no_warning
 
 # The listing of groups runs as it's shown, and prints what's shown below it.
-awk '/^```/ { is_code = /stet/ && ++examples == 2; next } is_code' "$package/README.md" > src/main.stet
+awk '/^```/ { is_code = /stet/ && ++examples == 2; next } is_code' "$package/README.md" \
+  > src/main.stet
 stet run > output
 awk '/^```/ { is_output = /text/; next } is_output' "$package/README.md" | diff - output
 expect_no_warning
