@@ -40,7 +40,7 @@ internal fn size_alone(layout: Layout, values: [Value], hasher: Hasher) -> u32? 
 }
 
 // The most that these values can take at the back, or none if that's over `limit`.
-internal fn unshared_size(values: [Value], limit: u32) -> Size? {
+internal inline fn unshared_size(values: [Value], limit: u32) -> Size? {
   claim if result is some(size) {
     size == entry_pieces(values).sum(most_size) and size <= limit
   }
