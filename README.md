@@ -171,7 +171,7 @@ it. Arrays are never shared.
 
 Repeats are found by a hash table that takes no room from the entries. Its links are kept in the
 records and arrays until the reply is finished, and its buckets on the stack or in the buffer's
-unused middle. These times are from bench/main.stet, on a shared machine where they vary by a third.
+unused middle. The table is from bench/main.stet, on a shared machine where times vary by a third.
 
 | Listing | Time |
 |-|-|
@@ -245,6 +245,8 @@ Only tested:
   failures too.
 - That the bytes skipped above an array are zero, and that arrays and strings are stored in the
   order given above. The same comparison covers those.
+- That each of the four ways to offer items gives them all, in order. The claims and the code take
+  them by the same two small functions.
 - Which error a damaged reply gives, and that `item_count`, `item`, `number` and `string` refuse to
   mix string lists up with other kinds.
 - That a group of 100,000 takes under a second, by test/long_list.stet.

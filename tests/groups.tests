@@ -100,11 +100,13 @@ test "only a string list goes in a string list's field, and it goes in no other"
 }
 
 test "the reply is the same however the source holds its items" {
-  texts: List<Text> = ["ann", "cy", "ann"]
-  lists = texts.map(text => text.bytes.list())
-  (strs, slices) = (["ann", "cy", "ann"], ["ann".bytes, "cy".bytes, "ann".bytes])
+  strs = ["cy", "", "ann", "cy", "bo"]
+  texts = strs.map(item => "{item}")
+  (lists, slices) = (strs.map(item => item.bytes.list()), strs.map(item => item.bytes))
+  var expected = groups()
+  expected.put(group(2, "ann", strs))
   for items in [Items.texts(texts), :strs(strs), :byte_lists(lists), :byte_slices(slices)] {
     source = Altered { field: 2, value: :string_list(items) }
-    expect filled(group_layout, source, 128) == filled(group_layout, groups(), 128)
+    expect filled(group_layout, source, 200) == filled(group_layout, expected, 200)
   }
 }
