@@ -1,11 +1,11 @@
 # Notes
 
 ## Open questions
-- Does "under a second, whatever the buffer's size" cover a group that comes last in a huge, full
-  reply? A group of 100,000 that starts a reply takes about 0.1 s at any size. One that takes the
-  last of the room is over a second if the reply already has some 1.5 million different strings,
-  and so is one that just fails to fit after some 8 million. I've taken that as allowed. More
-  buckets on the stack would raise the first limit, but they already take 128 KB.
+- May a closed-up reply have up to 3 zeros between its records and its block? The block is to start
+  right where the records end, but if it has an array, a move that isn't a multiple of 4 would break
+  rule 7, and the receiver would get `damaged_list`. I've kept rule 7. On just those replies, the
+  block starts at the first place after the records that keeps its arrays aligned, and the length
+  counts the zeros.
 
 ## Rules that must always hold
 1. I never get part of an entry: each one that's counted reads back just as the source gave it.
@@ -16,12 +16,14 @@
    whatever my buffers' sizes.
 4. My buffer isn't wasted: a reply holds each string once, whether it's a field or an item, and ends
    only at an entry that can't fit or is refused.
-5. Filling or reading a buffer allocates no memory.
+5. Filling, closing up or reading a buffer allocates no memory.
 6. A damaged reply can't crash the program that reads it.
 7. A string list reads back whole: the same items, in the same order, with their repeats. Its array
    is aligned, and overlaps nothing else.
 8. If the next entry is good and unchanged, any buffer of at least the size that I was told gets it,
    and no smaller one does.
+9. Closing up changes no count, token, size needed or error.
+10. The bytes of a closed-up reply, up to its length, hold nothing from the buffer's earlier use.
 
 ## Other rules
 - A token is the key of the entry that didn't fit or was refused, so an entry that's added just
@@ -35,3 +37,5 @@
   that were packed are still there, and no byte depends on `hash_seed`.
 - A read of a string list gives the first error that applies, in this order: `no_such_entry`,
   `no_such_field`, `wrong_kind`, `damaged_list`, `no_such_item`, `damaged_string`.
+- The block that's closed up includes the zeros that align its arrays, even those at the buffer's
+  very end. So with string lists, the same entries' length can vary with the buffer's size.
