@@ -1,13 +1,14 @@
 // Answers listing calls in a buffer that the caller supplies, without allocating.
 //
 // Describe an entry with a `Layout`, make your list a `Source`, and call `fill` for each reply. A
-// `Reader` takes a reply apart.
+// `Reader` takes a reply apart. To send a reply elsewhere, call `fill_closed` instead.
 
 pub module
 
 part proofs/listing
 
 import ./buckets { few_buckets, many_buckets }
+import ./closing { close_up }
 import ./layout
 import ./packer { Packer, is_packed, spares_the_rest }
 import ./pieces { reply_size }
@@ -50,6 +51,9 @@ pub const start: Token = Token(0)
 
 // `next` is none once the listing is complete.
 pub data Reply { count: Size, next: Next? }
+
+// The whole of a closed-up reply is in the buffer's first `length` bytes.
+pub data ClosedReply { count: Size, next: Next?, length: Size }
 
 // `size_needed` is the size of the smallest buffer that holds the next entry. If that entry is
 // refused, it's the size of a record.
@@ -102,6 +106,39 @@ pub fn fill<S: Source>(
 
   claim never allocates
 
+  pack(entry_layout, source, token, edit buffer, hash_seed).reply
+}
+
+// Does what `fill` does, and then closes the reply up: all that's at the back moves down to where
+// the records end, and the offsets follow it. If there's an array, up to 3 zeros come between the
+// two, to keep it aligned.
+//
+// The bytes up to `length` hold nothing from the buffer's earlier use. The rest are as `fill`
+// leaves them, and so is the whole buffer after a failure.
+pub fn fill_closed<S: Source>(
+  entry_layout: Layout,
+  source: S,
+  token: Token,
+  edit buffer: [u8],
+  hash_seed: u64 = 0,
+) -> ClosedReply fails FillError | S.Failure {
+  claim never allocates
+
+  Packed { reply, back } = pack(entry_layout, source, token, edit buffer, hash_seed)
+  length = close_up(entry_layout, edit buffer, reply.count, back, usable_size(buffer.size))
+  ClosedReply { count: reply.count, next: reply.next, length }
+}
+
+// `back` is where the reply's strings and arrays begin.
+data Packed { reply: Reply, back: u32 }
+
+inline fn pack<S: Source>(
+  entry_layout: Layout,
+  source: S,
+  token: Token,
+  edit buffer: [u8],
+  hash_seed: u64,
+) -> Packed fails FillError | S.Failure {
   if entry_layout.has_lists and buffer.size > 1 << 20 {
     fill_with<S, many_buckets>(entry_layout, source, token, edit buffer, hash_seed)
   } else {
@@ -116,16 +153,16 @@ fn fill_with<S: Source, n>(
   token: Token,
   edit buffer: [u8],
   hash_seed: u64,
-) -> Reply fails FillError | S.Failure {
+) -> Packed fails FillError | S.Failure {
   claim if source.offers(u64(token)) is some(entries) and keys_rise(entries) {
     rest = due(entries, u64(token))
     (if fails FillError(error) { first_refusal(entry_layout, rest) == error })
-      and if succeeds { is_answer(result, buffer, entry_layout, rest) }
+      and if succeeds { is_answer(result.reply, buffer, entry_layout, rest) }
   }
 
   claim any packed: List<List<Value>> {
     has_only(buffer, old buffer, entry_layout, packed)
-      and (if succeeds { packed.size == result.count })
+      and (if succeeds { packed.size == result.reply.count })
       and if source.offers(u64(token)) is some(entries) { come_first(packed, entries, u64(token)) }
   }
 
@@ -170,7 +207,7 @@ fn fill_with<S: Source, n>(
     still_come_first(call.packer.entries, call.offered, entries, u64(token))
   }
 
-  call.finish(entry_layout, edit buffer)
+  Packed { reply: call.finish(entry_layout, edit buffer), back: call.packer.back() }
 }
 
 // What a source owes: rising keys, values that match the layout, and no entry that's too large.

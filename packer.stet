@@ -283,6 +283,8 @@ internal fn Packer.finish(self, layout: Layout, edit buffer: [u8]) -> Size {
   @count
 }
 
+internal fn Packer.back(self) -> u32 { @strings.back }
+
 internal spec fn Packer.capacity(self) -> Int { @strings.end }
 
 // The buffer holds these entries, and what they have at the back ends at `end`. That takes only the

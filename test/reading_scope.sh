@@ -3,12 +3,12 @@
 set -e
 
 # The proof supposes that a `require` is met, and a damaged reply needn't meet one. Nor does it
-# reach listing.stet, where each function but `fill` has to make the claim for itself.
+# reach listing.stet, where each function that doesn't fill a buffer has to make the claim itself.
 awk '
   function reject(why) { print why; status = 1 }
 
   /^[A-Za-z]/ { name = "" }
-  /^(pub|export) (inline )?fn / && !/ fn fill</ {
+  /^(pub|export) (inline )?fn / && !/ fn fill(_closed)?</ {
     name = FILENAME ": " $0
     if (FILENAME == "listing.stet") unclaimed[name] = 1
   }
