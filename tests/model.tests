@@ -1,5 +1,5 @@
-// Compares `fill`, byte for byte, with a plain version that allocates freely.
-import listing { FillError, Kind, Layout, Next, Reader, Reply, Token }
+// Compares `fill` and `fill_closed`, byte for byte, with a plain version that allocates freely.
+import listing { ClosedReply, FillError, Kind, Layout, Next, Reader, Reply, Token }
 import random
 import ./rows { Cell, Failing, Outage, Row, Rows }
 
@@ -117,6 +117,25 @@ fn plain_fill(rows: Rows, token: Token, size: Size) -> Expected {
   Expected { reply, front: draft.front, back: draft.stored.reversed().flatten() }
 }
 
+// The bytes to send for a reply of these rows. Its offsets are those that it would have in a buffer
+// that ended where the moved block does.
+fn plain_close(rows: Rows, ordinary: Expected, size: Size) -> List<u8> {
+  has_array = rows.all.any(row => {
+    any i in 0..rows.kinds.size {
+      rows.kinds[i] == :string_list and not row.cells[i].items.is_empty()
+    }
+  })
+
+  var zeros = List<u8>(), length = ordinary.front.size + ordinary.back.size
+  while has_array and length % 4 != size % 4 {
+    zeros.push(0)
+    length += 1
+  }
+
+  moved = plain_fill(rows, listing.start, length)
+  moved.front + zeros + moved.back
+}
+
 // The buffer was filled with 0xee before the call.
 fn expect_only(expected: Expected, buffer: [u8]) {
   expect buffer.starts_with(expected.front) and buffer.ends_with(expected.back)
@@ -126,7 +145,7 @@ fn expect_only(expected: Expected, buffer: [u8]) {
   expect middle.all(byte => byte == 0xee or (byte == 0 and buffer.size > 128 * 1024))
 }
 
-// Makes one call, checks all that it wrote, and returns its reply.
+// Makes an ordinary call and a closed-up one, checks all that they wrote, and returns the reply.
 fn checked_fill(rows: Rows, token: Token, size: Size, hash_seed: u64 = 0) -> Reply {
   layout = Layout.new(rows.kinds)
   var buffer = List.filled(size, u8(0xee))
@@ -136,10 +155,23 @@ fn checked_fill(rows: Rows, token: Token, size: Size, hash_seed: u64 = 0) -> Rep
   expect reply == expected.reply
   expect_only(expected, buffer)
 
-  reader = Reader.new(layout, buffer, reply.count)
   skipped = rows.all.count(row => row.key < u64(token))
-  for entry in 0..reply.count {
-    row = rows.all[skipped + entry]
+  listed = Rows { kinds: rows.kinds, all: rows.all[skipped..skipped + reply.count] }
+  expect_read_back(listed, buffer)
+
+  sent = plain_close(listed, expected, size)
+  var closed = List.filled(size, u8(0xee))
+  expect listing.fill_closed(layout, rows, token, edit closed, hash_seed)
+    == ClosedReply { count: reply.count, next: reply.next, length: sent.size }
+  expect closed.starts_with(sent) and closed[sent.size..] == buffer[sent.size..]
+  expect_read_back(listed, sent)
+  reply
+}
+
+fn expect_read_back(rows: Rows, buffer: [u8]) {
+  layout = Layout.new(rows.kinds)
+  reader = Reader.new(layout, buffer, rows.all.size)
+  for entry, row in rows.all {
     for field, value in row.values(rows.kinds) {
       if value is :string_list(_) {
         items = row.cells[field].items
@@ -150,8 +182,6 @@ fn checked_fill(rows: Rows, token: Token, size: Size, hash_seed: u64 = 0) -> Rep
       }
     }
   }
-
-  reply
 }
 
 // Most strings are short and made of 'a' and zero, so many repeat, and many look like the start of
@@ -215,12 +245,24 @@ test "each call is the plain version's when some entries lack a field" (
     _ = plain_fill(rows, token, size) catch error {
       var buffer = List.filled(size, u8(0xee))
       expect listing.fill(Layout.new(rows.kinds), rows, token, edit buffer, seed) fails error
+      expect listing.fill_closed(Layout.new(rows.kinds), rows, token, edit buffer, seed) fails error
       expect buffer.all(byte => byte == 0xee)
       continue
     }
 
     _ = checked_fill(rows, token, size, seed)
   }
+}
+
+test "the bytes to send are the same whatever the buffer held before" (kinds: Kinds, seed: u64) {
+  var rng = random.new(seed)
+  rows = random_rows(kinds, edit rng)
+  layout = Layout.new(rows.kinds)
+  var buffer = List.filled_by(rng.below(2000), _ => u8(rng.below(256)))
+  var opposite = buffer.map(byte => ~byte)
+  reply = listing.fill_closed(layout, rows, listing.start, edit buffer)
+  expect listing.fill_closed(layout, rows, listing.start, edit opposite) == reply
+  expect buffer[..reply.length] == opposite[..reply.length]
 }
 
 // A short name makes the records reach the hash table first, and a long one makes the strings.
