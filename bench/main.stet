@@ -59,6 +59,16 @@ fn list_all(layout: Layout, source: any Source, edit buffer: [u8]) -> Int {
   }
 }
 
+// Returns how many bytes there are to send.
+fn list_all_closed(layout: Layout, source: any Source, edit buffer: [u8]) -> Int {
+  var token = listing.start, total = 0
+  loop {
+    reply = listing.fill_closed(layout, source, token, edit buffer)
+    total += reply.length
+    token = reply.next?.token else return total
+  }
+}
+
 fn main() {
   users = Users {
     all: List.filled_by(user_count, i => User {
@@ -83,6 +93,16 @@ fn main() {
       )
     }
 
+    bench.time(
+      "1000000 bytes, closed up",
+      megabyte,
+      used => list_all_closed(user_layout, users, edit buffer[..used]),
+    )
+    bench.time(
+      "200 groups of 500, closed up",
+      megabyte,
+      used => list_all_closed(group_layout, groups, edit buffer[..used]),
+    )
     bench.time(
       "200 groups of 500",
       megabyte,

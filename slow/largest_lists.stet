@@ -1,5 +1,5 @@
-// Fills the largest possible reply with string lists, and reads all of it back. It needs about
-// 4.3 GB of memory.
+// Fills the largest possible reply with string lists, and reads all of it back. Then it does the
+// same with a closed-up one. It needs about 4.3 GB of memory.
 import listing { Layout, Reader, Source, Value }
 
 const entry_layout = Layout.new([:string_list, :string])
@@ -43,9 +43,19 @@ fn main() {
   Console.print("packed {reply.count} entries in {Clock.monotonic() - started}")
 
   if reply.count != listing.max_reply_size / entry_size { panic("the reply isn't full") }
+  check_entries(Reader.new(entry_layout, buffer, reply.count))
+
+  closed = listing.fill_closed(entry_layout, Endless {}, listing.start, edit buffer)
+  if closed.count != reply.count or closed.next != reply.next { panic("the replies differ") }
+  check_entries(Reader.new(entry_layout, buffer[..closed.length], closed.count))
+
+  // The buffer's end is 3 bytes past a multiple of 4, and the first array skips those.
+  if closed.length != closed.count * entry_size + 3 { panic("the length is wrong") }
   if buffer[listing.max_reply_size..].any(byte => byte != 0xee) { panic("it wrote too far") }
-  reader = Reader.new(entry_layout, buffer, reply.count)
-  for entry in 0..reply.count {
+}
+
+fn check_entries(reader: Reader) {
+  for entry in 0..reader.count {
     key = u64(entry)
     if reader.item_count(entry, 0) != 3 or reader.value(entry, 1) != :string(name(key / 3)) {
       panic("an entry didn't read back")

@@ -41,7 +41,9 @@ fn main() -> u8 {
 
   var buffer = [u8(0); 64]
   reply = listing.fill(entry_layout, Countdown { from: 3 }, listing.start, edit buffer)
-  if first_number(buffer, reply.count) == 0 { 0 } else { 1 }
+  if first_number(buffer, reply.count) != 0 { return 1 }
+  closed = listing.fill_closed(entry_layout, Countdown { from: 3 }, listing.start, edit buffer)
+  if closed.length == 32 { 0 } else { 1 }
 }
 END
 
