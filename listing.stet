@@ -8,10 +8,10 @@ pub module
 part proofs/listing
 
 import ./buckets { few_buckets, many_buckets }
-import ./closing { close_up }
+import ./closing { close_up, is_closed }
 import ./layout
 import ./packer { Packer, is_packed, spares_the_rest }
-import ./pieces { reply_size }
+import ./pieces { all_pieces, back_of, reply_size }
 import ./reader
 import ./string_pool { corrupt }
 
@@ -122,15 +122,23 @@ pub fn fill_closed<S: Source>(
   edit buffer: [u8],
   hash_seed: u64 = 0,
 ) -> ClosedReply fails FillError | S.Failure {
+  claim if source.offers(u64(token)) is some(entries) and keys_rise(entries) {
+    rest = due(entries, u64(token))
+    (if fails FillError(error) { first_refusal(entry_layout, rest) == error })
+      and if succeeds { is_closed_answer(result, buffer, entry_layout, rest) }
+  }
+
+  claim if succeeds { result.length <= buffer.size }
   claim never allocates
 
-  Packed { reply, back } = pack(entry_layout, source, token, edit buffer, hash_seed)
-  length = close_up(entry_layout, edit buffer, reply.count, back, usable_size(buffer.size))
+  Packed { reply, back, entries } = pack(entry_layout, source, token, edit buffer, hash_seed)
+  end = usable_size(buffer.size)
+  length = close_up(entry_layout, edit buffer, reply.count, back, end, entries)
   ClosedReply { count: reply.count, next: reply.next, length }
 }
 
 // `back` is where the reply's strings and arrays begin.
-data Packed { reply: Reply, back: u32 }
+data Packed { reply: Reply, back: u32, entries: ProofOnly<List<List<Value>>> }
 
 inline fn pack<S: Source>(
   entry_layout: Layout,
@@ -157,7 +165,17 @@ fn fill_with<S: Source, n>(
   claim if source.offers(u64(token)) is some(entries) and keys_rise(entries) {
     rest = due(entries, u64(token))
     (if fails FillError(error) { first_refusal(entry_layout, rest) == error })
-      and if succeeds { is_answer(result.reply, buffer, entry_layout, rest) }
+      and if succeeds {
+        is_answer(result.reply, buffer, entry_layout, rest)
+          and result.entries == values_of(rest[..result.reply.count])
+      }
+  }
+
+  claim if succeeds {
+    size = usable_size(buffer.size)
+    is_packed(buffer, entry_layout, result.entries, size)
+      and result.reply.count == result.entries.size
+      and result.back == back_of(all_pieces(result.entries), size)
   }
 
   claim any packed: List<List<Value>> {
@@ -207,7 +225,8 @@ fn fill_with<S: Source, n>(
     still_come_first(call.packer.entries, call.offered, entries, u64(token))
   }
 
-  Packed { reply: call.finish(entry_layout, edit buffer), back: call.packer.back() }
+  reply = call.finish(entry_layout, edit buffer)
+  Packed { reply, back: call.packer.back(), entries: call.packer.entries }
 }
 
 // What a source owes: rising keys, values that match the layout, and no entry that's too large.
@@ -250,6 +269,19 @@ pub spec fn is_answer(reply: Reply, buffer: [u8], entry_layout: Layout, entries:
   size = min(buffer.size, (1 << 32) - 1)
   stops_at(reply.count, reply.next, entry_layout, entries, size)
     and is_packed(buffer, entry_layout, values_of(entries[..reply.count]), size)
+}
+
+// The same, of a closed-up reply. Its entries are in the first `length` bytes.
+pub spec fn is_closed_answer(
+  reply: ClosedReply,
+  buffer: [u8],
+  entry_layout: Layout,
+  entries: [Entry],
+) -> Bool {
+  size = min(buffer.size, (1 << 32) - 1)
+  stops_at(reply.count, reply.next, entry_layout, entries, size)
+    and reply.length <= buffer.size
+    and is_closed(buffer[..reply.length], entry_layout, values_of(entries[..reply.count]), size)
 }
 
 // A reply has only good entries. It ends with the list, or else it reports the key of the next one,

@@ -1,11 +1,12 @@
-// The spec's promises, proved of real calls of `fill`. This file is only here for its proofs.
+// The spec's promises, proved of real calls of `fill` and `fill_closed`. This file is only here for
+// its proofs.
 
 part proofs/proved
 
 import ./hasher { Hasher }
 import ./listing {
-  Entry, FillError, Layout, Reader, Reply, Source, Token, Value, can_list, due, first_refusal,
-  is_answer, keys_rise, refusal,
+  ClosedReply, Entry, FillError, Layout, Reader, Reply, Source, Token, Value, can_list, due,
+  first_refusal, is_answer, is_closed_answer, keys_rise, refusal,
 }
 import ./pieces
 import ./string_pool { corrupt }
@@ -115,6 +116,96 @@ pub fn read_back(
   reply = answer(layout, table, token, edit buffer, hash_seed)
   proof shows_values(reply, buffer, layout, entries)
   reply
+}
+
+// A closed-up reply has the same promises as `answer`'s, within its length.
+pub fn answer_closed(
+  layout: Layout,
+  table: Table,
+  token: Token,
+  edit buffer: [u8],
+  hash_seed: u64,
+) -> ClosedReply fails FillError {
+  spec rest = due(table.entries(), u64(token))
+
+  claim if keys_rise(table.entries()) {
+    if first_refusal(layout, rest) is some(error) {
+      fails error
+    } else {
+      succeeds and is_closed_answer(result, buffer, layout, rest)
+    }
+  }
+
+  claim before Hasher.new(seed) { seed == hash_seed }
+  claim never panics except [corrupt]
+  claim corrupt never called
+  claim terminates
+
+  spec first = table.first_row(u64(token))
+  prove entries_of(table.rows[first..]) == table.entries()[first..]
+  proof seeking_loses_nothing(table.entries(), u64(token), first)
+  listing.fill_closed(layout, table, token, edit buffer, hash_seed)
+}
+
+// The receiver needs only the bytes up to the length to read each field back as it was given.
+pub fn read_back_closed(
+  layout: Layout,
+  table: Table,
+  token: Token,
+  edit buffer: [u8],
+  hash_seed: u64,
+) -> ClosedReply fails FillError {
+  spec entries = due(table.entries(), u64(token))
+
+  proved require keys_rise(table.entries()), first_refusal(layout, entries) is none
+  claim succeeds and every number, entry in entries[..result.count] {
+    every field, value in entry.values {
+      reader = Reader.new(layout, buffer[..result.length], result.count)
+      if value is :string_list(items) {
+        reader.item_count(number, field) == items.size()
+          and every item in 0..items.size() { reader.item(number, field, item) == items.at(item) }
+      } else {
+        reader.value(number, field) == value
+      }
+    }
+  }
+
+  reply = answer_closed(layout, table, token, edit buffer, hash_seed)
+  proof shows_closed_values(reply, buffer, layout, entries)
+  reply
+}
+
+// Closing up changes no count, token, size needed or error, and no byte past the length. If the
+// call fails, it changes no byte at all. The table needn't keep the rules.
+pub fn close_or_not(
+  layout: Layout,
+  table: Table,
+  token: Token,
+  buffer: [u8],
+  hash_seed: u64,
+) -> Bool {
+  claim succeeds and result
+
+  var ordinary = copy buffer, closed = copy buffer
+  reply = listing.fill(layout, table, token, edit ordinary, hash_seed) catch error {
+    _ = listing.fill_closed(layout, table, token, edit closed, hash_seed) catch again {
+      return again == error and closed == ordinary
+    }
+
+    return false
+  }
+
+  ClosedReply { count, next, length } = listing.fill_closed(
+    layout,
+    table,
+    token,
+    edit closed,
+    hash_seed,
+  ) catch _ {
+    return false
+  }
+
+  Reply { count, next } == reply and closed[length..] == ordinary[length..]
 }
 
 // A retry gets the next entry if it has the size that was reported, and not if it has less. If that
@@ -242,4 +333,19 @@ pub fn break_off(
   claim corrupt never called
 
   listing.fill(layout, source, token, edit buffer, hash_seed)
+}
+
+// It's passed on from a closed-up call too.
+pub fn break_off_closed(
+  layout: Layout,
+  source: Failing,
+  token: Token,
+  edit buffer: [u8],
+  hash_seed: u64,
+) -> ClosedReply fails FillError | Outage {
+  claim fails Outage
+  claim never panics except [corrupt]
+  claim corrupt never called
+
+  listing.fill_closed(layout, source, token, edit buffer, hash_seed)
 }

@@ -19,6 +19,17 @@ proof fn shows_values(reply: Reply, buffer: [u8], layout: Layout, entries: [Entr
   }
 }
 
+proof fn shows_closed_values(reply: ClosedReply, buffer: [u8], layout: Layout, entries: [Entry]) {
+  require is_closed_answer(reply, buffer, layout, entries)
+  claim every number, entry in entries[..reply.count] {
+    every field, value in entry.values {
+      Reader.new(layout, buffer[..reply.length], reply.count).shows(number, field, value)
+    }
+  } by {
+    prove listing.values_of(entries[..reply.count])[number] == entry.values
+  }
+}
+
 proof fn first_fits(reply: Reply, buffer: [u8], layout: Layout, entries: [Entry]) {
   require is_answer(reply, buffer, layout, entries), not entries.is_empty()
   claim (reply.count > 0)
