@@ -40,14 +40,9 @@ internal fn close_up(
   shift = u32(back - start)
   length = end - shift
   spec move = Move { before: old buffer, entries, back, end, shift }
-  spec moved = buffer[..length]
-  proof if was_ready { move.starts(layout, moved) }
+  proof if was_ready { move.starts(layout, buffer[..length]) }
   lower_fields(layout, edit buffer[..length], count, shift, proof_only(move))
   proof if was_ready { move.ends(layout, buffer[..length]) }
-  prove if was_ready {
-    every at in front..start { buffer[..length][at] == moved[at] }
-  }
-
   length
 }
 
@@ -63,11 +58,7 @@ fn has_an_array(
   claim never panics
   claim if is_ready { result == have_an_array(entries) }
 
-  if not layout.has_lists {
-    proof layout.lists_are_noted()
-    return false
-  }
-
+  if not layout.has_lists { return false }
   for record in 0..count {
     invariant if is_ready {
       every earlier in 0..record {
@@ -80,7 +71,6 @@ fn has_an_array(
         every earlier in 0..i { not is_array(entries[record][earlier]) }
       }
 
-      proof layout.field_is_among(count, record, i)
       at = record * layout.record_size + field.offset
       if field.kind == :string_list and buffer.load_le32(at + 4) > 0 { return true }
     }
@@ -102,20 +92,16 @@ fn lower_fields(layout: Layout, edit reply: [u8], count: Size, shift: u32, move:
 
   for record in 0..count {
     invariant if was_ready { move.is_at(layout, reply, record, 0) }
-    invariant if was_ready { move.spares_gap(layout, reply, old reply) }
 
     for i, field in layout.fields {
       invariant if was_ready { move.is_at(layout, reply, record, i) }
       invariant if was_ready { move.spares_gap(layout, reply, old reply) }
 
       spec earlier = reply
-      proof layout.field_is_among(count, record, i)
       proof if was_ready { move.reaches_field(layout, reply, record, i) }
       lower_field(edit reply, record * layout.record_size + field.offset, field.kind, shift)
       proof if was_ready { move.passes_field(layout, reply, earlier, record, i) }
     }
-
-    proof if was_ready { move.passes_record(layout, reply, record) }
   }
 }
 

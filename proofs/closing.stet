@@ -105,31 +105,9 @@ spec fn Move.has_copied(self, reply: [u8], front: Int) -> Bool {
     and every at in @back - @shift..reply.size { reply[at] == @before[at + @shift] }
 }
 
-proof fn Move.copies_string(self, reply: [u8], front: Int, offset: Int, string: [u8]) {
-  require @has_copied(reply, front), format.has_string(@before, offset, string, @back, @end)
-  claim format.has_string(reply, offset - @shift, string, @back - @shift, @end - @shift)
-}
-
-proof fn Move.copies_word(self, reply: [u8], front: Int, at: Int) {
-  require @has_copied(reply, front), @back <= at, at + 4 <= @end
-  claim word(reply, at - @shift) == word(@before, at)
-}
-
 proof fn Move.copies_field(self, reply: [u8], front: Int, at: Int, value: Value) {
   require @has_copied(reply, front), @takes(at, value), at + value.kind().size <= front
   claim @carries(reply, at, value, 0)
-
-  if value is :string(string) { @copies_string(reply, front, word(@before, at), string) }
-  if value is :string_list(items) {
-    array = word(@before, at)
-    prove every item in 0..items.size() {
-      @carries_string(reply, array + 8 * item - @shift, array + 8 * item, items.at(item), 0)
-    } by {
-      @copies_word(reply, front, array + 8 * item)
-      @copies_word(reply, front, array + 8 * item + 4)
-      @copies_string(reply, front, word(@before, array + 8 * item), items.at(item))
-    }
-  }
 }
 
 proof fn Move.can_lower_field(self, reply: [u8], at: Int, value: Value) {
@@ -191,10 +169,6 @@ proof fn Move.lowers_field(self, reply: [u8], earlier: [u8], at: Int, value: Val
   claim @carries(reply, at, value, @shift)
 
   @lowers_only(reply, earlier, at, value)
-  if value.string_count() > 0 { @keeps_word(reply, earlier, at, value, at + 4) }
-  if value is :string(string) {
-    @keeps_string(reply, earlier, at, value, word(@before, at) - @shift, string)
-  }
 
   if value is :string_list(items) {
     array = word(@before, at)
@@ -202,7 +176,6 @@ proof fn Move.lowers_field(self, reply: [u8], earlier: [u8], at: Int, value: Val
       @carries_string(reply, array + 8 * item - @shift, array + 8 * item, items.at(item), @shift)
     } by {
       @misses_string(at, value, at, value, item)
-      @keeps_word(reply, earlier, at, value, array + 8 * item - @shift + 4)
       offset = word(@before, array + 8 * item) - @shift
       @keeps_string(reply, earlier, at, value, offset, items.at(item))
     }
@@ -237,12 +210,7 @@ proof fn Move.keeps_field(
   require @carries(earlier, other_at, other, lowered)
   claim @carries(reply, other_at, other, lowered)
 
-  prove regions.same_within(reply, earlier, other_at, other_at + other.kind().size)
-
-  if other is :string(string) {
-    @misses_string(at, value, other_at, other, 0)
-    @keeps_string(reply, earlier, at, value, word(@before, other_at) - @shift, string)
-  }
+  if other is :string(string) { @misses_string(at, value, other_at, other, 0) }
 
   if other is :string_list(items) {
     array = word(@before, other_at)
@@ -316,8 +284,6 @@ proof fn Move.takes_field(self, layout: Layout, entry: Int, i: Int) {
   spec (at, value) = (position(layout, entry, i), @entries[entry][i])
   claim i < layout.fields.size and value.kind() == layout.fields[i].kind
   claim @takes(at, value) and at + value.kind().size <= @entries.size * layout.record_size
-
-  layout.field_is_among(@entries.size, entry, i)
 }
 
 proof fn Move.were_clear(self, layout: Layout, entry: Int, i: Int, other: Int, j: Int) {
@@ -336,7 +302,6 @@ proof fn Move.starts(self, layout: Layout, reply: [u8]) {
   prove every entry, values in @entries {
     every i, value in values { @carries(reply, position(layout, entry, i), value, 0) }
   } by {
-    @takes_field(layout, entry, i)
     @copies_field(reply, @entries.size * layout.record_size, position(layout, entry, i), value)
   }
 }
@@ -346,8 +311,6 @@ proof fn Move.reaches_field(self, layout: Layout, reply: [u8], record: Int, i: I
   claim @is_sound(layout) and @has_field(record, i)
   claim can_lower(reply, position(layout, record, i), layout.fields[i].kind, @shift)
 
-  unfold @is_at(layout, reply, record, i)
-  @takes_field(layout, record, i)
   @can_lower_field(reply, position(layout, record, i), @entries[record][i])
 }
 
@@ -356,7 +319,6 @@ proof fn Move.passes_field(self, layout: Layout, reply: [u8], earlier: [u8], rec
   require has_lowered(reply, earlier, position(layout, record, i), layout.fields[i].kind, @shift)
   claim @is_at(layout, reply, record, i + 1) and @spares_gap(layout, reply, earlier)
 
-  unfold @is_at(layout, earlier, record, i)
   (at, value) = (position(layout, record, i), @entries[record][i])
   @takes_field(layout, record, i)
   @lowers_only(reply, earlier, at, value)
@@ -369,17 +331,10 @@ proof fn Move.passes_field(self, layout: Layout, reply: [u8], earlier: [u8], rec
   } by {
     if entry != record or j != i {
       @takes_field(layout, entry, j)
-      @were_clear(layout, record, i, entry, j)
-      layout.fields_are_apart(record, i, entry, j)
       lowered = @lowered(entry, j, record, i)
       @keeps_field(reply, earlier, at, value, position(layout, entry, j), other, lowered)
     }
   }
-}
-
-proof fn Move.passes_record(self, layout: Layout, reply: [u8], record: Int) {
-  require @is_at(layout, reply, record, layout.fields.size)
-  claim @is_at(layout, reply, record + 1, 0)
 }
 
 proof fn Move.has_carried(self, layout: Layout, reply: [u8], entry: Int, i: Int) {
@@ -387,9 +342,6 @@ proof fn Move.has_carried(self, layout: Layout, reply: [u8], entry: Int, i: Int)
 
   spec (at, value) = (position(layout, entry, i), @entries[entry][i])
   claim @is_sound(layout) and @takes(at, value) and @carries(reply, at, value, @shift)
-
-  unfold @is_at(layout, reply, @entries.size, 0)
-  @takes_field(layout, entry, i)
 }
 
 proof fn Move.clears_each_field(self, layout: Layout, reply: [u8], record: Int, i: Int) {
@@ -404,8 +356,6 @@ proof fn Move.clears_each_field(self, layout: Layout, reply: [u8], record: Int, 
       format.clears_field(reply, at, value, entry * layout.record_size + field.offset, values[j])
     }
   } by {
-    @has_carried(layout, reply, entry, j)
-    @were_clear(layout, record, i, entry, j)
     @keeps_clear(reply, at, value, position(layout, entry, j), values[j])
   }
 }
@@ -422,7 +372,6 @@ proof fn Move.ends(self, layout: Layout, reply: [u8]) {
         and format.clears_entries(reply, at, values[i], layout, @entries)
     }
   } by {
-    @has_carried(layout, reply, entry, i)
     @delivers_field(reply, position(layout, entry, i), values[i])
     @clears_each_field(layout, reply, entry, i)
   }

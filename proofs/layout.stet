@@ -70,19 +70,3 @@ internal proof fn Layout.one_more_field(self, i: Int) {
       and @is_list.get(number) == (field.kind == :string_list)
   }
 }
-
-internal proof fn Layout.field_is_among(self, record_count: Int, record: Int, i: Int) {
-  require 0 <= record < record_count, 0 <= i < @fields.size
-  claim 0 <= record * @record_size
-  claim record * @record_size + @end_of_fields(i + 1) <= record_count * @record_size
-}
-
-internal proof fn Layout.fields_are_apart(self, record: Int, i: Int, other: Int, j: Int) {
-  require 0 <= i < @fields.size, 0 <= j < @fields.size, record != other or i != j
-  claim record * @record_size + @end_of_fields(i + 1) <= other * @record_size + @fields[j].offset
-    or other * @record_size + @end_of_fields(j + 1) <= record * @record_size + @fields[i].offset
-}
-
-internal proof fn Layout.lists_are_noted(self) {
-  claim every field in @fields { field.kind != :string_list or @has_lists }
-}
