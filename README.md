@@ -152,6 +152,61 @@ none
 - **`:wrong_kind`** is what those two give on any other field, and what `value`, `number` and
   `string` give on a string list.
 
+## Closing up a reply, to send it
+
+`fill_closed` takes the same arguments as `fill`, and packs the same entries. Then it moves all
+that's at the back down to the records, and gives you the reply's `length` too.
+
+    | record 0 | record 1 | "bo" | "/bin/sh" | "ann" | ...not sent... |
+
+This `main` goes with the users of the first example:
+
+```stet
+fn main() {
+  users = Users { by_id: [User { id: 7, name: "ann" }, User { id: 12, name: "bo" }] }
+  var buffer = List.filled(65_536, u8(0)), token = listing.start
+  loop {
+    reply = listing.fill_closed(user_layout, users, token, edit buffer)
+      catch :wrong_fields(key) | :too_large(key) {
+        Log.line("user {key} can't be listed")
+        token = Token(key.checked_add(1) else break)
+        continue
+      }
+
+    receive(buffer[..reply.length], reply.count)
+
+    next = reply.next else break
+    token = next.token
+    if buffer.size < next.size_needed { buffer.grow_to(next.size_needed, 0) }
+  }
+}
+
+// This could be in another process. It needs only the layout, the bytes and the count.
+fn receive(bytes: [u8], count: Size) {
+  Console.print("{count} users in {bytes.size} bytes")
+  reader = Reader.new(user_layout, bytes, count)
+  for entry in 0..count {
+    if reader.string(entry, 1) is some(name) { Console.print(name.utf8_lossy()) }
+  }
+}
+```
+
+It prints:
+
+```text
+2 users in 55 bytes
+ann
+bo
+```
+
+- **Send only the first `length` bytes.** They hold nothing from the buffer's earlier use. The rest
+  is as `fill` leaves it, and so is the whole buffer if the call fails. The count isn't in the
+  bytes, so send that too.
+- **The length** is the records' size plus that of the block that moved, and 0 if the count is 0.
+  If the reply has a string list that isn't empty, up to 3 zeros come between the two and count
+  toward the length, since an array has to stay at a multiple of 4.
+- **It needs no second buffer,** allocates nothing, and takes time by the reply's length.
+
 ## The bytes
 
 The records are an array of C structs, with a 64-bit compiler's padding, which is zeroed. Numbers
@@ -177,6 +232,7 @@ unused middle. The table is from bench/main.stet, on a shared machine where time
 |-|-|
 | Users with three strings, through 4 KB | 110 ns each |
 | The same, through 1 MB | 220 ns each |
+| The same, closed up | about 10% more |
 | A million of them, filling 56 MB to the brim | 720 ns each |
 | 200 groups of 500, drawn from 2,000 addresses, in 1 MB | 3 ms, or 30 ns an item |
 | Sizing a group of 100,000, with no buffer | 60 ms |
@@ -214,17 +270,27 @@ list whose keys rise:
 - **No room is wasted.** The back takes the room of the aligned arrays and one copy of each string
   or item, and a reply stops only at an entry that can't fit or is refused.
 
-These are proved even if the keys don't rise, or the source fails partway:
+These are proved of `fill` even if the keys don't rise, or the source fails partway:
 - The buffer is left with the first few of the entries that were offered from the token on, each
   whole, and as many as the count if the call succeeds. Outside their records and their room at the
   back, each byte is as it was, or may be zero if the buffer is over 128 KiB.
 - The call doesn't panic.
 
+These are proved of real calls of `fill_closed`:
+- **Closing up changes no count, token, size needed or error,** and no byte past the length. If the
+  call fails, the whole buffer is as `fill` leaves it. That's for any list, even if its keys don't
+  rise. If the source itself fails, it's proved that the call gives that failure, and the buffer's
+  bytes are only tested.
+- **The bytes up to the length are enough.** If the keys rise, a `Reader` of just those gives back
+  each field as the source gave it, and each array is aligned and overlaps nothing. The length is as
+  given above, and any bytes between the records and the block are zero.
+- The call doesn't panic, whatever its keys, and even if the source fails.
+
 Also proved:
 - Reading never panics, whatever the buffer holds. test/reading.stet proves that of all of
   reader.stet, so a function that's added there is covered too.
 - Reading never allocates.
-- Filling doesn't allocate. That's checked for this project's own sources.
+- Filling and closing up don't allocate. That's checked for this project's own sources.
 - A call whose source doesn't fail comes to an end, and makes its hasher from the whole seed.
 - A layout's fields are aligned, lie inside the record and don't overlap.
 
@@ -236,8 +302,8 @@ well. The demo's and the benchmark's sources have no `offers`, so `stet prove` n
 about the reply is empty for them.
 
 The proof that a call doesn't panic doesn't carry over to your program. A module that says
-`must not panic` can use a `Reader`, but a release rejects its call of `fill`.
-`must only panic explicitly` accepts both.
+`must not panic` can use a `Reader`, but a release rejects its call of `fill` or
+`fill_closed`. `must only panic explicitly` accepts them all.
 
 Only tested:
 - That the padding is zero, and is where a C compiler would put it, and that the seed makes no
@@ -245,6 +311,10 @@ Only tested:
   failures too.
 - That the bytes skipped above an array are zero, and that arrays and strings are stored in the
   order given above. The same comparison covers those.
+- That the bytes you send hold nothing from the buffer's earlier use, since that rests on those
+  zeros, and that the block keeps its order as it moves. The same comparison covers closed-up
+  replies, and another test makes each call twice, over different old bytes.
+- That closing up takes no longer in a larger buffer, by test/huge_buffer.stet.
 - That each of the four ways to offer items gives them all, in order. The claims and the code take
   them by the same two small functions.
 - Which error a damaged reply gives, and that `item_count`, `item`, `number` and `string` refuse to

@@ -52,9 +52,22 @@ grep -o 'user [0-9]*' log > refused
 printf 'user 3\nuser 18446744073709551615\n' | diff - refused
 expect_no_warning
 
+# Prints README.md's block of this language and number.
+block() {
+  awk -v fence="\`\`\`$1" -v number="$2" '
+    /^```/ { is_wanted = $0 == fence && ++blocks == number; next }
+    is_wanted
+  ' "$package/README.md"
+}
+
 # The listing of groups runs as it's shown, and prints what's shown below it.
-awk '/^```/ { is_code = /stet/ && ++examples == 2; next } is_code' "$package/README.md" \
-  > src/main.stet
+block stet 2 > src/main.stet
 stet run > output
-awk '/^```/ { is_output = /text/; next } is_output' "$package/README.md" | diff - output
+block text 1 | diff - output
+expect_no_warning
+
+# So does the closed-up listing, in place of the first example's `main`.
+{ block stet 1 | sed '/^fn main/,$d'; block stet 3; } > src/main.stet
+stet run > output
+block text 2 | diff - output
 expect_no_warning
