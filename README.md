@@ -232,7 +232,7 @@ unused middle. The table is from bench/main.stet, on a shared machine where time
 |-|-|
 | Users with three strings, through 4 KB | 110 ns each |
 | The same, through 1 MB | 220 ns each |
-| The same, closed up | about 10% more |
+| The same, closed up | up to 10% more |
 | A million of them, filling 56 MB to the brim | 720 ns each |
 | 200 groups of 500, drawn from 2,000 addresses, in 1 MB | 3 ms, or 30 ns an item |
 | Sizing a group of 100,000, with no buffer | 60 ms |
