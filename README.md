@@ -253,8 +253,10 @@ over 1 MiB. Sizing an entry with over 64 items or 1,024 fields takes 50 KB more.
 
 ## What's proved, and what's tested
 
-proved.stet proves these of real calls of `fill`, for any layout, buffer, token and seed, and any
-list whose keys rise:
+The proofs in proved.stet make real calls, with any layout, buffer, token and seed. Their source
+walks through a table of any entries, and may or may not seek, or stop when it's told to.
+
+Proved of `fill`, if the keys rise and the source doesn't fail:
 - **A call fails exactly when the first entry from its token on is refused,** and the error gives
   that entry's key and what's wrong with it.
 - **No entry comes in part.** A reply has the entries from the token on, in order, and a `Reader`
@@ -264,19 +266,19 @@ list whose keys rise:
   zero.
 - **A retry makes progress.** If the list is unchanged, it gets the next entry exactly when its
   buffer has at least the size that was reported. If that entry is refused, it gets the error.
-- **A key that stays comes exactly once** in a listing that goes on past each refused key and is
-  completed, however the list changes between calls. It comes in a reply if its entry stays good,
-  and in an error if it stays refused. No key ever comes twice.
+- **A key that stays comes exactly once,** however the list changes between calls, if you go on past
+  each refused key and finish the listing. It comes in a reply if its entry stays good, and in an
+  error if it stays refused. No key ever comes twice.
 - **No room is wasted.** The back takes the room of the aligned arrays and one copy of each string
   or item, and a reply stops only at an entry that can't fit or is refused.
 
-These are proved of `fill` even if the keys don't rise, or the source fails partway:
-- The buffer is left with the first few of the entries that were offered from the token on, each
-  whole, and as many as the count if the call succeeds. Outside their records and their room at the
-  back, each byte is as it was, or may be zero if the buffer is over 128 KiB.
+Proved of `fill` even if the keys don't rise, or the source fails partway:
+- The buffer is left with only whole entries, which are the first that were offered from the token
+  on. If the call succeeds, the count says how many.
+- The rest of the buffer is as it was, except that some may be zeroed if it's over 128 KiB.
 - The call doesn't panic.
 
-These are proved of real calls of `fill_closed`:
+Proved of `fill_closed`:
 - **Closing up changes no count, token, size needed or error,** and no byte past the length. If the
   call fails, the whole buffer is as `fill` leaves it. That's for any list, even if its keys don't
   rise. If the source itself fails, it's proved that the call gives that failure, and the buffer's
@@ -288,35 +290,39 @@ These are proved of real calls of `fill_closed`:
 
 Also proved:
 - Reading never panics, whatever the buffer holds. test/reading.stet proves that of all of
-  reader.stet, so a function that's added there is covered too.
-- Reading never allocates.
-- Filling and closing up don't allocate. That's checked for this project's own sources.
-- A call whose source doesn't fail comes to an end, and makes its hasher from the whole seed.
+  reader.stet, so a function that's added there is covered too. But a `Reader` doesn't notice all
+  damage: a changed byte, or an offset that now points at another string, can give a wrong value.
+- Reading, filling and closing up don't allocate.
+- A call whose source doesn't fail comes to an end.
+- The hash function is given your whole `hash_seed`. That it uses it well is only tested.
 - A layout's fields are aligned, lie inside the record and don't overlap.
 
-**Where the proofs stop.** Their source loops over a table, and may or may not seek, or stop when
-it's told to. Nothing here proves that your own source offers its whole list, or keeps its keys
-stable. To use `fill`'s claims about the entries in a proof of your own, give your source the spec
-function `offers`. A proof can't follow `fill` through a recursive source, though one works just as
-well. The demo's and the benchmark's sources have no `offers`, so `stet prove` notes that the claim
-about the reply is empty for them.
-
-The proof that a call doesn't panic doesn't carry over to your program. A module that says
-`must not panic` can use a `Reader`, but a release rejects its call of `fill` or
-`fill_closed`. `must only panic explicitly` accepts them all.
+**Where the proofs stop:**
+- **Your own source isn't checked.** It's up to you that it offers its whole list, keeps each
+  entry's key, comes to an end, and doesn't allocate or panic.
+- **Going on past a refused key is safe only if the error is this call's own.** If your source lets
+  a `FillError` through, say from an inner call of `fill`, it looks just like a refusal. Going on
+  then loses the good entries that the call had packed. So give such a failure a type of your own.
+- **Your program can't use the proof that a call doesn't panic.** A module that says
+  `must not panic` can use a `Reader`, but a release rejects its call of `fill` or `fill_closed`.
+  `must only panic explicitly` accepts them all.
+- **To use `fill`'s claims about the entries in a proof of your own,** give your source the spec
+  function `offers`. The demo's and the benchmark's sources have none, so `stet prove` notes that
+  those claims are empty for them. A proof can't follow `fill` through a recursive source, though
+  one works just as well.
 
 Only tested:
 - That the padding is zero, and is where a C compiler would put it, and that the seed makes no
-  difference to the bytes. Buffers are compared byte for byte with a plain version's, after
-  failures too.
+  difference to the bytes. Buffers are compared byte for byte with those of a slow, simple
+  version, after failures too.
 - That the bytes skipped above an array are zero, and that arrays and strings are stored in the
   order given above. The same comparison covers those.
-- That the bytes you send hold nothing from the buffer's earlier use, since that rests on those
-  zeros, and that the block keeps its order as it moves. The same comparison covers closed-up
-  replies, and another test makes each call twice, over different old bytes.
+- **That the bytes you send hold nothing from the buffer's earlier use.** Closed-up replies are
+  compared in the same way, and another test makes each call twice, over different old bytes.
+- That closing up keeps the arrays and strings in their order.
 - That closing up takes no longer in a larger buffer, by test/huge_buffer.stet.
-- That each of the four ways to offer items gives them all, in order. The claims and the code take
-  them by the same two small functions.
+- That each of the four ways to offer items hands them all over, in order. The proofs about string
+  lists start from there.
 - Which error a damaged reply gives, and that `item_count`, `item`, `number` and `string` refuse to
   mix string lists up with other kinds.
 - That a group of 100,000 takes under a second, by test/long_list.stet.
