@@ -69,3 +69,54 @@ README.md or NOTES.md names each of these. I tried them, and each could hurt a u
   frames' sizes. All were as README.md says.
 
 I didn't try buffers of 4 GiB, or run the programs in slow/.
+
+## 2027-01-08, a second review, of d17301a
+
+I found no new bug. The code hasn't changed since the review above, so its bug is still open.
+
+### Gaps, for the owner to decide
+
+I saw each of these, and each could hurt a user. I don't call them bugs, since each follows from a
+choice that was made on purpose, or that an owner could fairly make.
+- **Refused entries make a source that can't seek very slow, whatever the buffer.** A million
+  entries, with every hundredth refused, took 20,001 calls and 74 s through 40 MB. With none refused
+  they took 0.3 s, and with a source that seeks, 0.07 s. README.md's advice for such a source, to
+  offer more room, doesn't help here.
+- **With the default seed, a small buffer is no defense against chosen names.** One group had
+  100,000 names of 8 lowercase letters, chosen to collide while it's sized. Finding them took 20 s.
+  A call with 4,096 bytes then took 20 s to give a count of 0, and README.md's loop took 44 s in
+  all. With another seed, the loop took 0.13 s. The limit for such a group is one second, and
+  README.md warns only of "seconds" for a 1 MB reply.
+- **A shared string costs its full size in time for each use.** 100,000 entries that all offer the
+  same 1 MB slice took 28 s, for 2.2 MB of reply. With a slice of 64 KiB they took 1.7 s. README.md
+  doesn't mention it.
+- **A damaged count can crash the receiver.** README.md says to send the count beside the bytes. A
+  receiver that parses it as an Int and passes it to `Reader.new` panics on -1 or 2^56 + 1, where a
+  count that's merely too high gives `too_short`. The panic is in the receiver's own conversion to
+  `Size`. `stet check` doesn't warn of it, though `must only panic explicitly` catches it.
+- **A forged reply can have far more items than bytes.** In 1 MiB, I pointed 26,214 records at one
+  array of 65,536 items. A `Reader` gave all 1.7 billion with no error. No real reply shares an
+  array, and a receiver that prints or keeps each item, as in README.md, has no bound of its own.
+- **A source that panics leaves hash bits in the buffer.** A C host that survived the panic found 4
+  bytes that differed between two seeds, after three entries. NOTES.md rules that out only for a
+  call that fails.
+
+### What else I tried, and found no fault in
+
+- Both programs in slow/, which passed in 75 s and 90 s.
+- 36 calls at the 4 GiB limit, ordinary and closed up, with one string of 2 GiB or nearly 4 GiB as
+  a field, as an item and repeated. Counts, sizes needed and `too_large` were right on both sides of
+  each edge, and what was packed read back.
+- An importer built as a C library: 2,298 calls from four threads at once, in buffers of up to 4 MiB
+  that touched a guard page, read through gcc's own structs. Each entry came once and whole, nothing
+  called `malloc`, and closed-up replies were the same over other old bytes and seeds.
+- The same importer as JavaScript and as Wasm. In 71 calls they gave the same bytes, which read
+  back, and they agreed on replies with damaged offsets and counts.
+- A source that reads a file and sleeps between entries, listed by six tasks at once, and with its
+  file missing.
+- Changing a `Layout` or a `Reader` from outside, filling a buffer from itself, and calling `offer`
+  from several tasks. The compiler refuses each.
+- Other slow shapes. Sizing a million items drawn from 10,000 names took 7.5 s, and 100,000 items of
+  4,000 bytes took 3.5 s. Filling to the brim with 60 million tiny strings took 1.8 microseconds
+  each. Those are near what README.md leads one to expect. Through a buffer that holds one entry,
+  1,024 string fields take 1.8 ms an entry, which is 26 times as long as 1,025 do.
