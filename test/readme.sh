@@ -71,3 +71,45 @@ expect_no_warning
 stet run > output
 block text 2 | diff - output
 expect_no_warning
+
+# The first loop, on a source that passes another listing on, and lets that one's errors through.
+# The loop would take the inner refusal of 15 for its own call's, and go on without ann and bo.
+block stet 1 | sed 's/listing\.fill(user_layout, users,/listing.fill(user_layout, Relay { users },/' \
+  > src/main.stet
+cat >> src/main.stet <<'END'
+
+data Flawed { users: Users }
+data Relay { users: Users }
+
+Flawed is Source {
+  fn entries_from(self, first_key: u64, offer: fn(u64, [Value]) -> Bool) {
+    @users.entries_from(first_key, offer)
+    _ = offer(15, [:uint32(15)])
+    _ = offer(20, [:uint32(20), :string("dy"), :string("/bin/sh")])
+  }
+}
+
+Relay is Source {
+  fn entries_from(self, first_key: u64, offer: fn(u64, [Value]) -> Bool)
+      fails listing.FillError | listing.ReadError {
+    var page = [u8(0); 256], token = Token(first_key)
+    loop {
+      reply = listing.fill(user_layout, Flawed { users: @users }, token, edit page)
+      reader = Reader.new(user_layout, page, reply.count)
+      for entry in 0..reader.count {
+        values = [reader.value(entry, 0), reader.value(entry, 1), reader.value(entry, 2)]
+        if not offer(reader.number(entry, 0), values) { return }
+      }
+
+      token = reply.next?.token else return
+    }
+  }
+}
+END
+
+if stet run > output 2> log; then
+  echo "a listing ended well, with only: $(cat output)"
+  exit 1
+fi
+
+grep "A source can't fail with" log
