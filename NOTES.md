@@ -24,6 +24,8 @@
    and no smaller one does.
 9. Closing up changes no count, token, size needed or error.
 10. The bytes of a closed-up reply, up to its length, hold nothing from the buffer's earlier use.
+11. If I go on past each refusal and my listing ends without a failure, I've had every good entry
+    that was there throughout, whatever my source can fail with.
 
 ## Other rules
 - A token is the key of the entry that didn't fit or was refused, so an entry that's added just

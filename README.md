@@ -68,6 +68,11 @@ fn main() {
 - **`fill` also fails** if the source does, or if the keys that it sees don't rise, and no later
   token is then safe. The buffer holds no reply, though the entries that were already packed are
   still in it.
+- **A source's failure comes through as it is,** and may be of any type but `FillError`, which is
+  always the call's own. A program that lists a source which can fail with that doesn't build. So
+  if your source makes listing calls itself, declare `data Upstream { error: listing.FillError }`,
+  and follow each of them with `catch error { fail Upstream { error } }`. If a type of yours has a
+  case such as `too_large` too, the compiler has your `catch` say whose it means.
 - **If strangers choose the strings,** pass `fill` a random `hash_seed`, which makes it hard for
   them to slow it down with collisions. It's optional, but with the default seed, chosen strings can
   make a 1 MB reply take seconds. No seed helps with sizing an entry whose strings have the same
@@ -300,9 +305,6 @@ Also proved:
 **Where the proofs stop:**
 - **Your own source isn't checked.** It's up to you that it offers its whole list, keeps each
   entry's key, comes to an end, and doesn't allocate or panic.
-- **Going on past a refused key is safe only if the error is this call's own.** If your source lets
-  a `FillError` through, say from an inner call of `fill`, it looks just like a refusal. Going on
-  then loses the good entries that the call had packed. So give such a failure a type of your own.
 - **Your program can't use the proof that a call doesn't panic.** A module that says
   `must not panic` can use a `Reader`, but a release rejects its call of `fill` or `fill_closed`.
   `must only panic explicitly` accepts them all.
@@ -312,6 +314,8 @@ Also proved:
   one works just as well.
 
 Only tested:
+- **That a source's failure can't be taken for the call's own error,** by test/source_failures.sh.
+  The check that refuses such a source uses features of Stet that are marked experimental.
 - That the padding is zero, and is where a C compiler would put it, and that the seed makes no
   difference to the bytes. Buffers are compared byte for byte with those of a slow, simple
   version, after failures too.

@@ -9,6 +9,7 @@ part proofs/listing
 
 import ./buckets { few_buckets, many_buckets }
 import ./closing { close_up, is_closed }
+import ./failures { refuse_fill_errors }
 import ./layout
 import ./packer { Packer, is_packed, spares_the_rest }
 import ./pieces { all_pieces, back_of, reply_size }
@@ -29,6 +30,8 @@ pub const max_reply_size: u32 = 0xffff_ffff
 // A list to answer from. Each entry has a key of its own, which must stay the same for as long as
 // the entry is in the list. An id or a serial number will do, but a position that shifts won't.
 pub trait Source {
+  // Any types but FillError, which only a call itself fails with. A program that lists a source
+  // which can fail with that doesn't build.
   type Failure
 
   // Calls `offer` with each entry's key and values, by rising key, until it returns false. Keys
@@ -59,7 +62,7 @@ pub data ClosedReply { count: Size, next: Next?, length: Size }
 // refused, it's the size of a record.
 pub data Next { token: Token, size_needed: Size }
 
-// These are the source's faults. Each holds the key of the entry that's at fault.
+// A call's own errors, about what its source offered. Each holds the key of the entry at fault.
 pub type FillError = out_of_order(u64) | wrong_fields(u64) | too_large(u64)
 
 FillError is Shown {
@@ -147,6 +150,7 @@ inline fn pack<S: Source>(
   edit buffer: [u8],
   hash_seed: u64,
 ) -> Packed fails FillError | S.Failure {
+  refuse_fill_errors<S>()
   if entry_layout.has_lists and buffer.size > 1 << 20 {
     fill_with<S, many_buckets>(entry_layout, source, token, edit buffer, hash_seed)
   } else {

@@ -73,7 +73,7 @@ block text 2 | diff - output
 expect_no_warning
 
 # The first loop, on a source that passes another listing on, and lets that one's errors through.
-# The loop would take the inner refusal of 15 for its own call's, and go on without ann and bo.
+# It mustn't build, or the loop would take the inner refusal of 15 for its own, and lose ann and bo.
 block stet 1 | sed 's/listing\.fill(user_layout, users,/listing.fill(user_layout, Relay { users },/' \
   > src/main.stet
 cat >> src/main.stet <<'END'
@@ -112,4 +112,4 @@ if stet run > output 2> log; then
   exit 1
 fi
 
-grep "A source can't fail with" log
+grep -q "A source can't fail with FillError" log

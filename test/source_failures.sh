@@ -72,7 +72,7 @@ try 'Alike' 'Alike.too_large(9)' 'too_large(9)'
 try 'Upstream' 'Upstream.upstream(:too_large(9))' 'key 9 is too large'
 try 'Outage | Holding<FillError>' 'Holding { held: FillError.out_of_order(9) }' "key 9 isn't above"
 
-refused="error: refused: A source can't fail with"
+refused="A source can't fail with FillError"
 try 'FillError' 'FillError.too_large(9)' "$refused"
 try 'Renamed' 'Renamed.out_of_order(9)' "$refused"
 try 'Alike | FillError | listing.ReadError' 'FillError.wrong_fields(9)' "$refused"
