@@ -1,12 +1,5 @@
 # Notes
 
-## Open questions
-- May a closed-up reply have up to 3 zeros between its records and its block? The block is to start
-  right where the records end, but if it has an array, a move that isn't a multiple of 4 would break
-  rule 7, and the receiver would get `damaged_list`. I've kept rule 7. On just those replies, the
-  block starts at the first place after the records that keeps its arrays aligned, and the length
-  counts the zeros.
-
 ## Rules that must always hold
 1. I never get part of an entry: each one that's counted reads back just as the source gave it.
 2. If I retry with the size that I was told, and the list hasn't changed, I get the next entry, or
