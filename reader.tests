@@ -103,3 +103,26 @@ test "a damaged item leaves the count and the other items readable" {
   expect reader.item(0, 2, 0) fails :damaged_string
   expect reader.item_count(0, 2) == 2 and reader.item(0, 2, 1) == "bo".bytes
 }
+
+const user_layout = Layout.new([:uint32, :string, :string])
+
+// The closed-up reply of ann and bo.
+fn users() -> List<u8> {
+  var buffer = List.filled(40, u8(0))
+  store_words(edit buffer, 0, [7, 51, 3, 43, 7, 12, 40, 2, 43, 7])
+  buffer.extend("bo\0/bin/sh\0ann\0")
+  buffer
+}
+
+test "a reply opens with its own count, or a lower one" {
+  bytes = users()
+  reader = Reader.new(user_layout, bytes, 2)
+  expect reader.string(0, 1) == "ann".bytes and reader.string(1, 1) == "bo".bytes
+  expect Reader.new(user_layout, bytes, 0).count == 0
+}
+
+test "a count that's negative or too high is refused" {
+  sent = each("3", "-1", "-9223372036854775808", "72057594037927937", "9223372036854775807")
+  count = try sent.to_int()
+  expect Reader.new(user_layout, users(), count) fails :too_short
+}
