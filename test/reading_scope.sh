@@ -2,8 +2,9 @@
 # Looks for a public reading function that could panic though reading.stet's proof passes.
 set -e
 
-# The proof supposes that a `require` is met, and a damaged reply needn't meet one. Nor does it
-# reach listing.stet, where each function that doesn't fill a buffer has to make the claim itself.
+# The proof supposes that a `require` is met, and that each argument fits its type. What a receiver
+# is sent needn't do either, so a parameter must take any bytes or any Int. Nor does the proof reach
+# listing.stet, where each function that doesn't fill a buffer has to make the claim itself.
 awk '
   function reject(why) { print why; status = 1 }
 
@@ -11,6 +12,13 @@ awk '
   /^(pub|export) (inline )?fn / && !/ fn fill(_closed)?</ {
     name = FILENAME ": " $0
     if (FILENAME == "listing.stet") unclaimed[name] = 1
+    in_signature = 1
+  }
+  in_signature {
+    parameters = $0
+    if (sub(/\{.*/, "", parameters)) in_signature = 0
+    gsub(/: ((Int|\[u8\]|Layout)[,)]|fn\()/, "", parameters)
+    if (parameters ~ /:/) reject(name " has a parameter that could refuse what was sent")
   }
   name && /(^|[{;]) *(proved )?require / { reject(name " has a `require`") }
   /^  claim never panics$/ { delete unclaimed[name] }
