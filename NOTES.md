@@ -10,7 +10,7 @@
 4. My buffer isn't wasted: a reply holds each string once, whether it's a field or an item, and ends
    only at an entry that can't fit or is refused.
 5. Filling, closing up or reading a buffer allocates no memory.
-6. A damaged reply can't crash the program that reads it.
+6. No bytes or count can crash the program that reads them.
 7. A string list reads back whole: the same items, in the same order, with their repeats. Its array
    is aligned, and overlaps nothing else.
 8. If the next entry is good and unchanged, any buffer of at least the size that I was told gets it,

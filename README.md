@@ -187,9 +187,9 @@ fn main() {
 }
 
 // This could be in another process. It needs only the layout, the bytes and the count.
-fn receive(bytes: [u8], count: Size) {
-  Console.print("{count} users in {bytes.size} bytes")
+fn receive(bytes: [u8], count: Int) {
   reader = Reader.new(user_layout, bytes, count)
+  Console.print("{count} users in {bytes.size} bytes")
   for entry in 0..count {
     if reader.string(entry, 1) is some(name) { Console.print(name.utf8_lossy()) }
   }
@@ -206,7 +206,8 @@ bo
 
 - **Send only the first `length` bytes.** They hold nothing from the buffer's earlier use. The rest
   is as `fill` leaves it, and so is the whole buffer if the call fails. The count isn't in the
-  bytes, so send that too.
+  bytes, so send that too. `Reader.new` takes any Int for it, and fails with `:too_short` if it's
+  negative or too high.
 - **The length** is the records' size plus that of the block that moved, and 0 if the count is 0.
   If the reply has a string list that isn't empty, up to 3 zeros come between the two and count
   toward the length, since an array has to stay at a multiple of 4.
@@ -294,7 +295,7 @@ Proved of `fill_closed`:
 - The call doesn't panic, whatever its keys, and even if the source fails.
 
 Also proved:
-- Reading never panics, whatever the buffer holds. test/reading.stet proves that of all of
+- Reading never panics, whatever the bytes and the count. test/reading.stet proves that of all of
   reader.stet, so a function that's added there is covered too. But a `Reader` doesn't notice all
   damage: a changed byte, or an offset that now points at another string, can give a wrong value.
 - Reading, filling and closing up don't allocate.
@@ -338,5 +339,6 @@ Only tested:
   in one, and the two programs in slow/, which the gate doesn't run, fill one.
 - That a program with a recursive source can import the package, by test/importer.sh, and that the
   examples above work, by test/readme.sh. None gets a warning about the package's code.
-- That no public reading function gets around its proof, by having a `require` or by being in
-  listing.stet with no claim. test/reading_scope.sh looks for those in the text.
+- That no public reading function gets around its proof, by having a `require` or a parameter
+  of a narrow type, or by being in listing.stet with no claim. test/reading_scope.sh looks for those
+  in the text.

@@ -2,7 +2,7 @@
 // nothing in it is trusted.
 //
 // test/reading.stet proves that nothing here can panic. A public function can't have a `require`,
-// since a damaged reply needn't meet it.
+// or a parameter with a narrow type such as Size, since a damaged reply needn't meet either.
 
 import ./format { has_value }
 import ./layout { Items, Kind, Layout, Value }
@@ -21,7 +21,7 @@ ReadError is Shown {
     claim never panics
 
     match self {
-      :too_short => "the buffer is too short for that many records"
+      :too_short => "the count of records is negative, or too high for the buffer"
       :damaged_string => "a string is out of bounds, or has no zero after it"
       :no_such_entry => "the reply has no such entry"
       :no_such_field => "the layout has no such field"
@@ -35,13 +35,14 @@ ReadError is Shown {
 pub type Reader { layout: read Layout, buffer: [u8], pub readonly count: Size }
   claim @count * @layout.record_size <= @buffer.size
 
-// `count` is the number of entries that the reply reported.
-pub fn Reader.new(layout: Layout, buffer: [u8], count: Size) -> Reader fails ReadError {
-  claim fails == (count * layout.record_size > buffer.size)
+// `count` is the number of entries that the reply reported. It may be damaged too.
+pub fn Reader.new(layout: Layout, buffer: [u8], count: Int) -> Reader fails ReadError {
+  claim (fails :too_short) == (count < 0 or count * layout.record_size > buffer.size)
+  claim fails == (count < 0 or count * layout.record_size > buffer.size)
   claim never panics
   claim never allocates
 
-  if count > buffer.size / layout.record_size { fail :too_short }
+  if not (0 <= count <= buffer.size / layout.record_size) { fail :too_short }
   Reader { layout, buffer, count }
 }
 

@@ -30,7 +30,7 @@ fn walk(key: u8, offer: fn(u64, [Value]) -> Bool) {
   _ = offer(key, [:uint64(key)])
 }
 
-fn first_number(buffer: [u8], count: Size) -> u64 {
+fn first_number(buffer: [u8], count: Int) -> u64 {
   claim never panics
 
   Reader.new(entry_layout, buffer, count).number(0, 0)
