@@ -126,3 +126,40 @@ test "a count that's negative or too high is refused" {
   count = try sent.to_int()
   expect Reader.new(user_layout, users(), count) fails :too_short
 }
+
+test "a reply doesn't open if its records share more items than it could hold" {
+  var buffer = List.filled(1 << 20, u8(0))
+  for entry in 0..26_214 { store_words(edit buffer, 20 * entry + 12, [524_284, 65_536]) }
+  for item in 0..65_536 { store_words(edit buffer, 524_284 + 8 * item, [1_048_575, 0]) }
+  expect Reader.new(group_layout, buffer, 26_214) fails :damaged_list
+  expect Reader.new(group_layout, buffer, 2) fails :damaged_list
+  expect Reader.new(group_layout, buffer, 52_429) fails :too_short
+
+  reader = Reader.new(group_layout, buffer, 1)
+  expect reader.item_count(0, 2) == 65_536
+  for item in 0..65_536 { expect reader.item(0, 2, item).is_empty() }
+}
+
+// The groups' closed-up reply, with this count in the second group's field. It has 64 bytes after
+// its records, and the first group's array takes 16.
+fn closed_groups(member_count: u32) -> List<u8> {
+  var buffer = groups()
+  buffer.remove_range(60, 64)
+  store_words(edit buffer, 0, [1, 118, 5, 100, 2, 2, 96, 3, 68, member_count, 3, 60, 4, 0, 0])
+  store_words(edit buffer, 68, [96, 3, 65, 2, 96, 3])
+  store_words(edit buffer, 100, [96, 3, 93, 2])
+  buffer
+}
+
+test "arrays may take all the bytes after the records, but no more" {
+  expect Reader.new(group_layout, closed_groups(6), 3).item_count(1, 2) == 6
+  expect Reader.new(group_layout, closed_groups(7), 3) fails :damaged_list
+}
+
+test "an array that's damaged doesn't count against the others" {
+  buffer = closed_groups(8)
+  reader = Reader.new(group_layout, buffer, 3)
+  expect reader.item_count(1, 2) fails :damaged_list
+  expect reader.string(0, 1) == "wheel".bytes and reader.item_count(0, 2) == 2
+  expect reader.item(0, 2, 0) == "ann".bytes and reader.item(0, 2, 1) == "bo".bytes
+}
