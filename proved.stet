@@ -5,8 +5,8 @@ part proofs/proved
 
 import ./hasher { Hasher }
 import ./listing {
-  ClosedReply, Entry, FillError, Layout, Reader, Reply, Source, Token, Value, can_list, due,
-  first_refusal, is_answer, is_closed_answer, keys_rise, refusal,
+  ClosedReply, Entry, FillError, Layout, ReadError, Reader, Reply, Source, Token, Value, can_list,
+  due, first_refusal, is_answer, is_closed_answer, keys_rise, refusal,
 }
 import ./pieces
 import ./string_pool { corrupt }
@@ -173,6 +173,22 @@ pub fn read_back_closed(
   reply = answer_closed(layout, table, token, edit buffer, hash_seed)
   proof shows_closed_values(reply, buffer, layout, entries)
   reply
+}
+
+// Whatever it's sent, a receiver that goes through every field finds no more items than the bytes
+// after the records could hold.
+pub fn count_items(layout: Layout, bytes: [u8], count: Int) -> i128 fails ReadError {
+  claim if succeeds { 8 * result <= bytes.size - count * layout.record_size }
+
+  reader = Reader.new(layout, bytes, count)
+  var total = i128(0)
+  for entry in 0..reader.count {
+    for field in 0..layout.fields.size {
+      total += (reader.item_count(entry, field) catch _ { continue })
+    }
+  }
+
+  total
 }
 
 // Closing up changes no count, token, size needed or error, and no byte past the length. If the

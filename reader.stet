@@ -128,6 +128,7 @@ pub fn Reader.item_count(self, entry: Int, field: Int) -> Size fails ReadError {
 
 // Reads an item of a string list, without the zero that follows it. Items are numbered from 0.
 pub fn Reader.item(self, entry: Int, field: Int, item: Int) -> [u8] fails ReadError {
+  claim if succeeds { 0 <= item < @item_count(entry, field) }
   claim every items: Items {
     if @shows(entry, field, :string_list(items)) {
       if 0 <= item < items.size() {
