@@ -10,7 +10,7 @@
 4. My buffer isn't wasted: a reply holds each string once, whether it's a field or an item, and ends
    only at an entry that can't fit or is refused.
 5. Filling, closing up or reading a buffer allocates no memory.
-6. No bytes or count can crash the program that reads them.
+6. No bytes or count can crash a receiver, or give it more items than the bytes could hold.
 7. A string list reads back whole: the same items, in the same order, with their repeats. Its array
    is aligned, and overlaps nothing else.
 8. If the next entry is good and unchanged, any buffer of at least the size that I was told gets it,
@@ -30,6 +30,7 @@
   some of it may be zeroed.
 - A call that fails leaves the buffer as if the list had ended before the failure. So the entries
   that were packed are still there, and no byte depends on `hash_seed`.
+- Opening a reply gives `too_short` before `damaged_list`.
 - A read of a string list gives the first error that applies, in this order: `no_such_entry`,
   `no_such_field`, `wrong_kind`, `damaged_list`, `no_such_item`, `damaged_string`.
 - The block that's closed up includes the zeros that align its arrays, even those at the buffer's

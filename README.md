@@ -154,6 +154,9 @@ none
   the field is neither two zeros nor an aligned array of one item or more, wholly between the
   records and the buffer's end. `item` fails with `:no_such_item` for a number outside the count,
   and with `:damaged_string` if that item is damaged or is two zeros.
+- **`Reader.new` fails with `:damaged_list`** if the arrays that those would accept, at 8 bytes an
+  item and once for each field that points at them, take more than all the bytes after the records.
+  So it takes time by the number of records, but only if the layout has a string list.
 - **`:wrong_kind`** is what those two give on any other field, and what `value`, `number` and
   `string` give on a string list.
 
@@ -208,6 +211,9 @@ bo
   is as `fill` leaves it, and so is the whole buffer if the call fails. The count isn't in the
   bytes, so send that too. `Reader.new` takes any Int for it, and fails with `:too_short` if it's
   negative or too high.
+- **Shared strings can add up to far more than a reply's size,** whether it's real or forged. In
+  1 MiB, 65,000 items can each be the same string of 500 KB, which is 32 GB in all. If you copy or
+  print what a stranger sent, keep a total of the sizes, and stop at a limit of your own.
 - **The length** is the records' size plus that of the block that moved, and 0 if the count is 0.
   If the reply has a string list that isn't empty, up to 3 zeros come between the two and count
   toward the length, since an array has to stay at a multiple of 4.
@@ -298,6 +304,9 @@ Also proved:
 - Reading never panics, whatever the bytes and the count. test/reading.stet proves that of all of
   reader.stet, so a function that's added there is covered too. But a `Reader` doesn't notice all
   damage: a changed byte, or an offset that now points at another string, can give a wrong value.
+- **No reply has more items than its bytes could hold.** If it opens, its lists' counts add up to no
+  more than an eighth of the bytes after the records, and no item past a count can be read. It fails
+  to open just as described above, and a real reply, ordinary or closed up, always opens.
 - Reading, filling and closing up don't allocate.
 - A call whose source doesn't fail comes to an end.
 - The hash function is given your whole `hash_seed`. That it uses it well is only tested.
@@ -325,10 +334,11 @@ Only tested:
 - **That the bytes you send hold nothing from the buffer's earlier use.** Closed-up replies are
   compared in the same way, and another test makes each call twice, over different old bytes.
 - That closing up keeps the arrays and strings in their order.
-- That closing up takes no longer in a larger buffer, by test/huge_buffer.stet.
+- That closing up takes no longer in a larger buffer, and that opening a reply with no string list
+  takes no longer for more records, by test/huge_buffer.stet.
 - That each of the four ways to offer items hands them all over, in order. The proofs about string
   lists start from there.
-- Which error a damaged reply gives, and that `item_count`, `item`, `number` and `string` refuse to
+- Which error a damaged field gives, and that `item_count`, `item`, `number` and `string` refuse to
   mix string lists up with other kinds.
 - That a group of 100,000 takes under a second, by test/long_list.stet.
 - That a key that doesn't rise gets `:out_of_order`, and that the source is told where to resume and

@@ -9,6 +9,7 @@ import ./listing {
   due, first_refusal, is_answer, is_closed_answer, keys_rise, refusal,
 }
 import ./pieces
+import ./reader { record_items, real_reply_has_room, total_items }
 import ./string_pool { corrupt }
 
 // Any list at all. As a source, it seeks past `skips` rows if they're below the first key, and it
@@ -182,8 +183,15 @@ pub fn count_items(layout: Layout, bytes: [u8], count: Int) -> i128 fails ReadEr
 
   reader = Reader.new(layout, bytes, count)
   var total = i128(0)
+  spec front = count * layout.record_size
   for entry in 0..reader.count {
+    spec before = total_items(layout, bytes, front, entry)
+
+    invariant total == before
+
     for field in 0..layout.fields.size {
+      invariant total == before + record_items(layout, bytes, front, entry, field)
+
       total += (reader.item_count(entry, field) catch _ { continue })
     }
   }

@@ -4,8 +4,12 @@
 // test/reading.stet proves that nothing here can panic. A public function can't have a `require`,
 // or a parameter with a narrow type such as Size, since a damaged reply needn't meet either.
 
-import ./format { has_value }
+part proofs/reader
+
+import ./format { has_entries, has_value }
 import ./layout { Items, Kind, Layout, Value }
+import ./pieces { all_pieces, back_of, entry_pieces, first_pieces }
+import ./regions { word }
 
 pub type ReadError =
   | too_short
@@ -26,7 +30,8 @@ ReadError is Shown {
       :no_such_entry => "the reply has no such entry"
       :no_such_field => "the layout has no such field"
       :wrong_kind => "the field is of another kind"
-      :damaged_list => "a string list's array is empty, out of bounds or not aligned"
+      :damaged_list =>
+        "a string list's array is empty, out of bounds, not aligned or overlaps another"
       :no_such_item => "the string list has no such item"
     }
   }
@@ -35,15 +40,56 @@ ReadError is Shown {
 pub type Reader { layout: read Layout, buffer: [u8], pub readonly count: Size }
   claim @count * @layout.record_size <= @buffer.size
 
-// `count` is the number of entries that the reply reported. It may be damaged too.
+// `count` is the number of entries that the reply reported, which may be damaged too. This takes
+// time by that number if the layout has a string list.
 pub fn Reader.new(layout: Layout, buffer: [u8], count: Int) -> Reader fails ReadError {
-  claim (fails :too_short) == (count < 0 or count * layout.record_size > buffer.size)
-  claim fails == (count < 0 or count * layout.record_size > buffer.size)
+  claim if count < 0 or count * layout.record_size > buffer.size {
+    fails :too_short
+  } else if has_room_for_items(layout, buffer, count) {
+    succeeds
+  } else {
+    fails :damaged_list
+  }
+
   claim never panics
   claim never allocates
 
   if not (0 <= count <= buffer.size / layout.record_size) { fail :too_short }
+  if not items_fit(layout, buffer, count) { fail :damaged_list }
   Reader { layout, buffer, count }
+}
+
+// Forged fields that share an array could give a receiver billions of items from a small reply.
+fn items_fit(layout: Layout, buffer: [u8], count: Size) -> Bool {
+  require count <= buffer.size / layout.record_size
+
+  claim result == has_room_for_items(layout, buffer, count)
+
+  if not layout.has_lists {
+    proof has_no_items(layout, buffer, count * layout.record_size, count)
+    return true
+  }
+
+  front = count * layout.record_size
+  var room = buffer.size - front
+  for entry in 0..count {
+    spec room_before = buffer.size - front - 8 * total_items(layout, buffer, front, entry)
+
+    invariant 0 <= room and room == room_before
+
+    for i, field in layout.fields {
+      invariant 0 <= room
+        and room == room_before - 8 * record_items(layout, buffer, front, entry, i)
+
+      if field.kind != :string_list { continue }
+      array = sound_array(buffer, entry * layout.record_size + field.offset, front) else continue
+      room -= 8 * Int(array.count)
+      proof is_part_of_total(layout, buffer, front, count, entry, i + 1)
+      if room < 0 { return false }
+    }
+  }
+
+  true
 }
 
 // Entries and fields are numbered from 0. A string borrows the buffer. A string list is read by
@@ -162,16 +208,19 @@ data ItemArray { offset: u32, count: u32 }
 inline fn Reader.array(self, entry: Int, field: Int) -> ItemArray fails ReadError {
   (kind, at) = @locate(entry, field)
   if kind != :string_list { fail :wrong_kind }
+  sound_array(@buffer, at, @count * @layout.record_size) else fail :damaged_list
+}
 
-  (offset, count) = (@buffer.load_le32(at), @buffer.load_le32(at + 4))
+// The array of the field at `at`, or none if it's damaged. The records end at `front`.
+inline fn sound_array(buffer: [u8], at: Int, front: Int) -> ItemArray? {
+  (offset, count) = (buffer.load_le32(at), buffer.load_le32(at + 4))
   is_sound = if count == 0 {
     offset == 0
   } else {
-    offset % 4 == 0 and @count * @layout.record_size <= offset <= @buffer.size - 8 * Int(count)
+    offset % 4 == 0 and front <= offset <= buffer.size - 8 * Int(count)
   }
 
-  if not is_sound { fail :damaged_list }
-  ItemArray { offset, count }
+  if is_sound { ItemArray { offset, count } } else { none }
 }
 
 fn Reader.follow(self, offset: u32, size: u32) -> Value fails ReadError {
@@ -193,4 +242,37 @@ internal spec fn Reader.shows(self, entry: Int, field: Int, value: Value) -> Boo
       @count * @layout.record_size,
       @buffer.size,
     )
+}
+
+// The sound arrays of these records take no more than all the bytes after the records.
+internal spec fn has_room_for_items(layout: Layout, buffer: [u8], count: Int) -> Bool {
+  front = count * layout.record_size
+  8 * total_items(layout, buffer, front, count) <= buffer.size - front
+}
+
+// How many items are in the sound arrays of the first `count` records, if all the records end at
+// `front`. An array counts once for each field that points at it.
+internal spec fn total_items(layout: Layout, buffer: [u8], front: Int, count: Int) -> Int {
+  if count <= 0 { return 0 }
+  total_items(layout, buffer, front, count - 1)
+    + record_items(layout, buffer, front, count - 1, layout.fields.size)
+}
+
+// The same, of one record's first `field_count` fields.
+internal spec fn record_items(
+  layout: Layout,
+  buffer: [u8],
+  front: Int,
+  entry: Int,
+  field_count: Int,
+) -> Int {
+  claim result >= 0
+
+  if not (0 < field_count <= layout.fields.size) { return 0 }
+  field = layout.fields[field_count - 1]
+  at = entry * layout.record_size + field.offset
+  (offset, count) = (word(buffer, at), word(buffer, at + 4))
+  is_sound = offset % 4 == 0 and front <= offset <= buffer.size - 8 * count
+  record_items(layout, buffer, front, entry, field_count - 1)
+    + if field.kind == :string_list and is_sound { count } else { 0 }
 }

@@ -10,6 +10,7 @@ proof fn seeking_loses_nothing(entries: [Entry], first_key: u64, skipped: Int) {
 
 proof fn shows_values(reply: Reply, buffer: [u8], layout: Layout, entries: [Entry]) {
   require is_answer(reply, buffer, layout, entries)
+  claim Reader.new(layout, buffer, reply.count) succeeds
   claim every number, entry in entries[..reply.count] {
     every field, value in entry.values {
       Reader.new(layout, buffer, reply.count).shows(number, field, value)
@@ -17,10 +18,21 @@ proof fn shows_values(reply: Reply, buffer: [u8], layout: Layout, entries: [Entr
   } by {
     prove listing.values_of(entries[..reply.count])[number] == entry.values
   }
+
+  (packed, size) = (listing.values_of(entries[..reply.count]), min(buffer.size, (1 << 32) - 1))
+  real_reply_has_room(
+    layout,
+    buffer,
+    packed,
+    pieces.back_of(pieces.all_pieces(packed), size),
+    size,
+    size,
+  )
 }
 
 proof fn shows_closed_values(reply: ClosedReply, buffer: [u8], layout: Layout, entries: [Entry]) {
   require is_closed_answer(reply, buffer, layout, entries)
+  claim Reader.new(layout, buffer[..reply.length], reply.count) succeeds
   claim every number, entry in entries[..reply.count] {
     every field, value in entry.values {
       Reader.new(layout, buffer[..reply.length], reply.count).shows(number, field, value)
@@ -28,6 +40,10 @@ proof fn shows_closed_values(reply: ClosedReply, buffer: [u8], layout: Layout, e
   } by {
     prove listing.values_of(entries[..reply.count])[number] == entry.values
   }
+
+  (packed, size) = (listing.values_of(entries[..reply.count]), min(buffer.size, (1 << 32) - 1))
+  start = reply.length - (size - pieces.back_of(pieces.all_pieces(packed), size))
+  real_reply_has_room(layout, buffer[..reply.length], packed, start, reply.length, size)
 }
 
 proof fn first_fits(reply: Reply, buffer: [u8], layout: Layout, entries: [Entry]) {

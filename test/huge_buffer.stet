@@ -52,10 +52,21 @@ fn check_closing_time(edit buffer: [u8]) {
   }
 }
 
+// With no string list, there's nothing to check in the records.
+fn check_opening_time(buffer: [u8]) {
+  started = Clock.monotonic()
+  for fewer in 0..1000 {
+    count = buffer.size / entry_layout.record_size - fewer
+    if Reader.new(entry_layout, buffer, count).count != count { panic("the count is wrong") }
+    if Clock.monotonic() - started >= 1s { panic("opening replies took a second") }
+  }
+}
+
 fn main() {
   var buffer = List.filled((1 << 32) + 4096, u8(0))
   buffer[(1 << 32) - 1..].fill(0xee)
   for excess in [-2, -1, 0, 4096] { check_fill(edit buffer[..(1 << 32) + excess]) }
   check_closing_time(edit buffer)
+  check_opening_time(buffer)
   if buffer[(1 << 32) - 1..].any(byte => byte != 0xee) { panic("it wrote too far") }
 }
