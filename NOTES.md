@@ -19,6 +19,8 @@
 10. The bytes of a closed-up reply, up to its length, hold nothing from the buffer's earlier use.
 11. If I go on past each refusal and my listing ends without a failure, I've had every good entry
     that was there throughout, whatever my source can fail with.
+12. A call like those in README.md's examples takes under a second for 100,000 short names, even if
+    someone who has read all the code chose them.
 
 ## Other rules
 - A token is the key of the entry that didn't fit or was refused, so an entry that's added just

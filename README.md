@@ -29,9 +29,10 @@ Users is Source {
 
 fn main() {
   users = Users { by_id: [User { id: 7, name: "ann" }, User { id: 12, name: "bo" }] }
+  hash_seed = u64(Random.below(Int.max_value()))
   var buffer = List.filled(4096, u8(0)), token = listing.start
   loop {
-    reply = listing.fill(user_layout, users, token, edit buffer)
+    reply = listing.fill(user_layout, users, token, edit buffer, hash_seed)
       catch :wrong_fields(key) | :too_large(key) {
         Log.line("user {key} can't be listed")
         token = Token(key.checked_add(1) else break)
@@ -73,10 +74,12 @@ fn main() {
   if your source makes listing calls itself, declare `data Upstream { error: listing.FillError }`,
   and follow each of them with `catch error { fail Upstream { error } }`. If a type of yours has a
   case such as `too_large` too, the compiler has your `catch` say whose it means.
-- **If strangers choose the strings,** pass `fill` a random `hash_seed`, which makes it hard for
-  them to slow it down with collisions. It's optional, but with the default seed, chosen strings can
-  make a 1 MB reply take seconds. No seed helps with sizing an entry whose strings have the same
-  size and the same first 64 KiB, since each pair of those is compared.
+- **Pass a random `hash_seed`,** as the examples do, so that nobody can choose strings whose hashes
+  collide. It changes no byte of a reply. It's optional, since a call can't draw one itself, but
+  leaving it out is costly if strangers choose the strings. A group of 100,000 chosen names then
+  took 17 s to turn away from 4,096 bytes and 19 s to pack, against 0.04 s each with a random seed.
+  A 1 MB reply of users with those names took 1.1 s, against 3 ms. No seed helps with sizing an
+  entry whose strings have the same size and the same first 64 KiB, since each pair is compared.
 
 demo/main.stet lists printers while they come and go. Build it with
 `stet build demo/main.stet -o tmp/demo`, and run `tmp/demo`.
@@ -112,9 +115,10 @@ fn main() {
     ],
   }
 
+  hash_seed = u64(Random.below(Int.max_value()))
   var buffer = List.filled(4096, u8(0)), token = listing.start
   loop {
-    reply = listing.fill(group_layout, groups, token, edit buffer)
+    reply = listing.fill(group_layout, groups, token, edit buffer, hash_seed)
       catch :wrong_fields(key) | :too_large(key) {
         Log.line("group {key} can't be listed")
         token = Token(key.checked_add(1) else break)
@@ -172,9 +176,10 @@ This `main` goes with the users of the first example:
 ```stet
 fn main() {
   users = Users { by_id: [User { id: 7, name: "ann" }, User { id: 12, name: "bo" }] }
+  hash_seed = u64(Random.below(Int.max_value()))
   var buffer = List.filled(65_536, u8(0)), token = listing.start
   loop {
-    reply = listing.fill_closed(user_layout, users, token, edit buffer)
+    reply = listing.fill_closed(user_layout, users, token, edit buffer, hash_seed)
       catch :wrong_fields(key) | :too_large(key) {
         Log.line("user {key} can't be listed")
         token = Token(key.checked_add(1) else break)
@@ -340,7 +345,9 @@ Only tested:
   lists start from there.
 - Which error a damaged field gives, and that `item_count`, `item`, `number` and `string` refuse to
   mix string lists up with other kinds.
-- That a group of 100,000 takes under a second, by test/long_list.stet.
+- That a group of 100,000 takes under a second, by test/long_list.stet, and that it does in the
+  example above even if its names collide under the default seed, by test/chosen_names.sh.
+- That every example draws a random seed, by test/example_seeds.sh.
 - That a key that doesn't rise gets `:out_of_order`, and that the source is told where to resume and
   when to stop.
 - What keeps a call fast: the hash spreads its strings, no seed makes it ignore a byte, it uses

@@ -10,7 +10,13 @@ const driver_field = 1
 const jobs_field = 2
 
 data Printer { name: Text, driver: Text, jobs: u32 = 0 }
-data Spooler { printers: SortedMap<u64, Printer> = SortedMap.new(), next_id: u64 = 0 }
+
+// A random `hash_seed` keeps anyone from choosing names that slow a listing down.
+data Spooler {
+  hash_seed: u64,
+  printers: SortedMap<u64, Printer> = SortedMap.new(),
+  next_id: u64 = 0,
+}
 
 fn Spooler.install(edit self, take printer: Printer) -> u64 {
   @next_id += 1
@@ -30,7 +36,7 @@ Spooler is Source {
 fn Spooler.list_printers(self, token: Token, edit buffer: [u8]) -> Reply {
   claim never allocates
 
-  listing.fill(printer_layout, self, token, edit buffer)
+  listing.fill(printer_layout, self, token, edit buffer, @hash_seed)
 }
 
 // The caller's side.
@@ -47,7 +53,7 @@ fn print_reply(buffer: [u8], count: Size) {
 }
 
 fn main() {
-  var spooler = Spooler {}
+  var spooler = Spooler { hash_seed: u64(Random.below(Int.max_value())) }
   lobby = spooler.install(Printer { name: "Lobby", driver: "Generic PostScript", jobs: 2 })
   _ = spooler.install(Printer { name: "Studio", driver: "Generic PostScript" })
   _ = spooler.install(Printer { name: "Mail room", driver: "Label writer", jobs: 7 })
