@@ -407,6 +407,39 @@ test "long items that differ only in their last byte are told apart" {
     == (8 + 8 * 70 + 3 * 66_002).round_up(4)
 }
 
+// Strings of the same letter, which differ in a few bytes anywhere, and often repeat.
+fn long_strings(count: Size, size: Size, edit rng: random.Rng) -> List<List<u8>> {
+  var strings = [List.filled(size, u8('x'))].list()
+  while strings.size < count {
+    var string = copy strings[rng.below(strings.size)]
+    if rng.below(3) > 0 { string[rng.below(size) >> rng.below(4)] = u8(rng.below(3)) }
+    strings.push(string)
+  }
+
+  strings
+}
+
+test "an entry's size is exact, wherever its long strings differ" {
+  set_time_limit(120s)
+  var rng = random.new(each(1, 2))
+  (field_count, item_count, size) = each((2, 60, 5000), (400, 3, 1500), (2, 70, 300_000))
+  strings = long_strings(field_count + item_count, size, edit rng)
+  rows = Rows {
+    kinds: List.filled(field_count, Kind.string) + [Kind.string_list],
+    all: [
+      Row {
+        key: 1,
+        cells: strings[..field_count].map(string => Cell { string })
+          + [Cell { items: strings[field_count..] }],
+      },
+    ],
+  }
+
+  seed = u64(rng.below(1 << 60))
+  size_needed = (try checked_fill(rows, listing.start, 0, seed).next).size_needed
+  expect checked_fill(rows, listing.start, size_needed, seed).count == 1
+}
+
 test "a reply is the same when its buffer is large enough to get more buckets on the stack" {
   set_time_limit(120s)
   rows = many_groups(400, 100, 60_000)
