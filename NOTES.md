@@ -21,6 +21,7 @@
     that was there throughout, whatever my source can fail with.
 12. A call like those in README.md's examples takes under a second for 100,000 short names, even if
     someone who has read all the code chose them.
+13. With an unpredictable seed, a long list can't stall my call by having items that begin alike.
 
 ## Other rules
 - A token is the key of the entry that didn't fit or was refused, so an entry that's added just

@@ -78,8 +78,7 @@ fn main() {
   collide. It changes no byte of a reply. It's optional, since a call can't draw one itself, but
   leaving it out is costly if strangers choose the strings. A group of 100,000 chosen names then
   took 17 s to turn away from 4,096 bytes and 19 s to pack, against 0.04 s each with a random seed.
-  A 1 MB reply of users with those names took 1.1 s, against 3 ms. No seed helps with sizing an
-  entry whose strings have the same size and the same first 64 KiB, since each pair is compared.
+  A 1 MB reply of users with those names took 1.1 s, against 3 ms.
 
 demo/main.stet lists printers while they come and go. Build it with
 `stet build demo/main.stet -o tmp/demo`, and run `tmp/demo`.
@@ -260,13 +259,20 @@ ones at a time, and each batch is checked against all before it. So 100,000 shor
 takes as long if it's a tight fit. But if the free room is twice what a list's entry would need with
 no sharing, it isn't sized, and the time grows with its length: 0.1 s for a million items.
 
+**Long strings may begin alike.** Sizing hashes up to 64 KiB of a string, and goes further only to
+tell it from another of its size. So strings that differ late cost a few passes over their bytes,
+and huge ones that differ early are refused without being read. A group of 2,000 items of 65,540
+bytes is sized in 0.08 s if they differ first, and 0.12 s if they differ last. For 200 items of 1
+MB, that's 0.01 s and 0.1 s.
+
 **Filling a huge reply to the brim is slow,** since the buckets lose their room. Millions of tiny
 strings then take a microsecond or so each. A group of 100,000 that takes the last of the room adds
 about 0.6 s for each million different strings that the reply already has, and one that just fails
 to fit adds 0.1 to 0.3 s for each.
 
 **A call takes about 9 KB of stack,** or 130 KB if the layout has a string list and the buffer is
-over 1 MiB. Sizing an entry with over 64 items or 1,024 fields takes 50 KB more.
+over 1 MiB. Sizing an entry with over 64 items or 1,024 fields takes 50 KB more, and sizing a
+smaller one whose strings add up to over 64 KiB may take 3 KB more.
 
 ## What's proved, and what's tested
 
@@ -347,6 +353,8 @@ Only tested:
   mix string lists up with other kinds.
 - That a group of 100,000 takes under a second, by test/long_list.stet, and that it does in the
   example above even if its names collide under the default seed, by test/chosen_names.sh.
+- That long strings are sized quickly wherever they differ, and that an entry that's too large is
+  refused quickly, by test/long_items.stet.
 - That every example draws a random seed, by test/example_seeds.sh.
 - That a key that doesn't rise gets `:out_of_order`, and that the source is told where to resume and
   when to stop.

@@ -9,10 +9,8 @@ import ./layout { Items, Value }
 import ./pieces { occurs_before, occurs_in }
 
 // A window takes 25 bytes of stack for each string.
-internal const window_size = 2048
-
-// Hashing no more of a string than this saves reading huge ones that are about to be turned away.
-const hashed_size = 64 * 1024
+internal const large_window = 2048
+internal const small_window = 128
 
 // `size` is that of the window. With 0 there's none, and each string is compared with the others.
 internal type Repeats<size> { window: Window<size>, is_met: [Bool; size] }
@@ -122,7 +120,7 @@ fn Window.start_at(edit self, values: [Value], field: Size, item: Size) {
   claim if size > 0 { @find(first) == 0 }
 
   @cells.fill(0)
-  var count = 0
+  var count = 0, total_size = 0
   for i in field..values.size {
     invariant count >= 0 and (count == 0) == (i == field) and @has_started(first, count)
 
@@ -131,11 +129,13 @@ fn Window.start_at(edit self, values: [Value], field: Size, item: Size) {
         and (count == 0) == (i == field and j == item)
         and @has_started(first, count)
 
-      if count >= size { return }
+      // Once these are too large for any reply, the rest won't be asked about.
+      if count >= size or total_size >= 1 << 32 { return }
       string = values[i].string_at(j)
       if @probe(string) is :empty(cell) {
         @strings[count] = string
         count += 1
+        total_size += string.size
         @cells[cell] = u16(count)
       }
     }
@@ -161,12 +161,27 @@ fn Window.probe(self, string: [u8]) -> Probe {
 
   claim if size > 0 and @has_started(string, 1) { result == :found(0) }
 
-  home = @home(string)
+  var home = @home(string), hashed_size = @first_hashed_size()
   for step in 0..@cells.size {
+    invariant if size > 0 and (@has_started(string, 0) or @has_started(string, 1)) {
+      step == 0 and home == @home(string)
+    }
+
     cell = (home + step) % @cells.size
     if @cells[cell] == 0 { return :empty(cell) }
     number = @cells[cell] - 1
-    if @strings.get(number) == string { return :found(number) }
+    other = @strings.get(number) else continue
+    if other == string { return :found(number) }
+    if other.size != string.size or string.size <= hashed_size { continue }
+
+    // Strings that are alike in all that's been hashed would crowd together here, so the search
+    // moves on by a hash of what comes next. That's no more bytes than were just compared, and it
+    // doubles what's been hashed, so there are few such moves.
+    alike_size = string.common_prefix(other).size
+    if alike_size >= hashed_size {
+      home = cell + Int(@hasher.hash(string[alike_size..].first_items(alike_size)) >> 32)
+      hashed_size = 2 * alike_size
+    }
   }
 
   :full
@@ -176,7 +191,12 @@ fn Window.home(self, string: [u8]) -> Int {
   claim never panics
   claim 0 <= result < 1 << 60
 
-  Int(@hasher.hash(string.first_items(hashed_size)) >> 32) + string.size
+  Int(@hasher.hash(string.first_items(@first_hashed_size())) >> 32) + string.size
+}
+
+// Hashing no more than this at first saves reading huge strings that are about to be turned away.
+fn Window.first_hashed_size(self) -> Size {
+  if size == large_window { 64 * 1024 } else { 256 }
 }
 
 // It's empty, or else this string came first, and so is in the first cell that a search tries.

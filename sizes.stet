@@ -11,7 +11,7 @@ import ./pieces {
   Piece, align_down, align_up, back_of, entry_pieces, first_pieces, most_size, occurs_before,
   pieces_before, reply_size, value_pieces,
 }
-import ./repeats { Repeats, window_size }
+import ./repeats { Repeats, large_window, small_window }
 
 // The bytes that an entry takes at the back of a buffer, above and below the top of its first
 // array. What's skipped to align that array depends on where the back is, so it's in neither.
@@ -97,11 +97,16 @@ internal fn shared_room(
   claim if is_told_truly { is_room_of(result, packed, values, limit) }
   claim if result is some(room) { room.above + room.below <= limit }
 
-  // Comparing each pair reads few bytes and needs no setting up, so it's quicker for most entries.
-  if item_count(layout, values) <= 64 and values.size <= 1024 {
-    measure<0>(values, limit, hasher, packed, is_stored)
+  // Comparing each pair needs no setting up, so it's quicker for a dozen strings, or for short
+  // ones. More long ones could begin alike, and so get a window, though one that takes little
+  // stack.
+  items = item_count(layout, values)
+  if items > 64 or values.size > 1024 {
+    measure<large_window>(values, limit, hasher, packed, is_stored)
+  } else if items + values.size > 12 and unshared_size(values, 64 * 1024) is none {
+    measure<small_window>(values, limit, hasher, packed, is_stored)
   } else {
-    measure<window_size>(values, limit, hasher, packed, is_stored)
+    measure<0>(values, limit, hasher, packed, is_stored)
   }
 }
 

@@ -17,7 +17,7 @@ cp "$package/hasher.stet" src
 cat > src/names.stet <<'END'
 import ./hasher { Hasher }
 
-// Tries names of 8 lowercase letters in turn, and keeps those whose hash has bits 32 to 44 all zero.
+// Tries names of 8 lowercase letters in turn, and keeps each if bits 32 to 44 of its hash are 0.
 pub fn chosen() -> List<Text> {
   hasher = Hasher.new(0)
   var names = List<Text>(), name = [u8('a'); 8]

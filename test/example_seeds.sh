@@ -1,6 +1,6 @@
 #!/bin/sh
-# Callers copy the examples, so no example may hash with a seed that a stranger could know. This runs
-# each of README.md's, and the demo, twice, on a copy of the package that shows every seed.
+# Callers copy the examples, so no example may hash with a seed that a stranger could know. This
+# runs each of README.md's, and the demo, twice, on a copy of the package that shows every seed.
 set -e
 
 package=$PWD

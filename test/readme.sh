@@ -74,8 +74,8 @@ expect_no_warning
 
 # The first loop, on a source that passes another listing on, and lets that one's errors through.
 # It mustn't build, or the loop would take the inner refusal of 15 for its own, and lose ann and bo.
-block stet 1 | sed 's/listing\.fill(user_layout, users,/listing.fill(user_layout, Relay { users },/' \
-  > src/main.stet
+block stet 1 |
+  sed 's/fill(user_layout, users,/fill(user_layout, Relay { users },/' > src/main.stet
 cat >> src/main.stet <<'END'
 
 data Flawed { users: Users }
