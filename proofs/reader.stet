@@ -16,25 +16,6 @@ proof fn is_part_of_total(
 
   if entry < count - 1 {
     is_part_of_total(layout, buffer, front, count - 1, entry, field_count)
-  } else {
-    is_part_of_record(layout, buffer, front, entry, field_count, layout.fields.size)
-  }
-}
-
-proof fn is_part_of_record(
-  layout: Layout,
-  buffer: [u8],
-  front: Int,
-  entry: Int,
-  fewer: Int,
-  more: Int,
-) {
-  require 0 <= fewer <= more <= layout.fields.size
-  claim record_items(layout, buffer, front, entry, fewer)
-    <= record_items(layout, buffer, front, entry, more)
-
-  if fewer < more {
-    is_part_of_record(layout, buffer, front, entry, fewer, more - 1)
   }
 }
 
@@ -42,26 +23,7 @@ proof fn has_no_items(layout: Layout, buffer: [u8], front: Int, count: Int) {
   require not layout.has_lists
   claim total_items(layout, buffer, front, count) == 0
 
-  if count > 0 {
-    has_no_items(layout, buffer, front, count - 1)
-    record_has_no_items(layout, buffer, front, count - 1, layout.fields.size)
-  }
-}
-
-proof fn record_has_no_items(
-  layout: Layout,
-  buffer: [u8],
-  front: Int,
-  entry: Int,
-  field_count: Int,
-) {
-  require not layout.has_lists
-  claim record_items(layout, buffer, front, entry, field_count) == 0
-
-  if 0 < field_count <= layout.fields.size {
-    layout.one_more_field(field_count - 1)
-    record_has_no_items(layout, buffer, front, entry, field_count - 1)
-  }
+  if count > 0 { has_no_items(layout, buffer, front, count - 1) }
 }
 
 // A real reply opens: each of its arrays took room at the back, and the bytes have all that room.
@@ -119,7 +81,6 @@ proof fn fields_take_room(
   if field_count > 0 {
     (values, field) = (entries[entry], field_count - 1)
     fields_take_room(layout, buffer, entries, from, to, end, entry, field)
-    pieces.one_more_field(values, field)
     value_takes_room(
       packed + entry_pieces(values[..field]),
       values[field],
