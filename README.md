@@ -316,8 +316,8 @@ Also proved:
   reader.stet, so a function that's added there is covered too. But a `Reader` doesn't notice all
   damage: a changed byte, or an offset that now points at another string, can give a wrong value.
 - **No reply has more items than its bytes could hold.** If it opens, its lists' counts add up to no
-  more than an eighth of the bytes after the records, and no item past a count can be read. It fails
-  to open just as described above, and a real reply, ordinary or closed up, always opens.
+  more than an eighth of the bytes after the records, and no item past a count can be read. Opening
+  fails just as described above, and never for a real reply whose keys rise, ordinary or closed up.
 - Reading, filling and closing up don't allocate.
 - A call whose source doesn't fail comes to an end.
 - The hash function is given your whole `hash_seed`. That it uses it well is only tested.
