@@ -1,3 +1,5 @@
+import ./tests/pages { Page, filled, next }
+
 const printer_layout = Layout.new([:uint16, :string, :string])
 
 data Printer { id: u16, name: Text, room: Text? = none }
@@ -19,15 +21,8 @@ fn numbered(ids: [u16]) -> Printers {
   Printers { all: ids.map(id => Printer { id, name: "p{id}" }) }
 }
 
-fn next(key: u64, size_needed: Size) -> Next? { Next { token: Token(key), size_needed } }
-
-data Page { ids: List<u64>, next: Next? = none }
-
-fn page(printers: Printers, token: Token, size: Size) -> Page {
-  var buffer = List.filled(size, u8(0xee))
-  reply = fill(printer_layout, printers, token, edit buffer)
-  entries = Reader.new(printer_layout, buffer, reply.count)
-  Page { ids: List.filled_by(reply.count, entry => entries.number(entry, 0)), next: reply.next }
+fn page(printers: Printers, size: Size, first_key: u64 = 0) -> Page {
+  filled(printer_layout, printers, size, first_key)
 }
 
 test "records go up from the front, and strings go down from the back" {
@@ -54,12 +49,12 @@ test "a repeated string is stored once, within an entry and between entries" {
   expect buffer[40..] == ['a', 0, 'a', 'b', 0]
 
   // The next reply starts afresh, so its first entry can share only with itself.
-  expect page(printers, start, 22) == Page { ids: [], next: next(1, 23) }
-  expect page(printers, start, 44) == Page { ids: [1], next: next(2, 25) }
+  expect page(printers, 22).ids_and_next() == ([], next(1, 23))
+  expect page(printers, 44).ids_and_next() == ([1], next(2, 25))
 }
 
 test "an empty list is complete at once, even with no buffer" {
-  expect page(numbered([]), start, 0) == Page { ids: [] }
+  expect page(numbered([]), 0).ids_and_next() == ([], none)
 }
 
 test "a buffer that's too small is untouched, and the reported size is just enough" {
@@ -67,23 +62,23 @@ test "a buffer that's too small is untouched, and the reported size is just enou
   expect fill(printer_layout, numbered([4]), start, edit buffer)
     == Reply { count: 0, next: next(4, 23) }
   expect buffer.all(byte => byte == 0xee)
-  expect page(numbered([4]), Token(4), 23) == Page { ids: [4] }
+  expect page(numbered([4]), 23, first_key: 4).ids_and_next() == ([4], none)
 }
 
 test "a small entry doesn't overtake one that can't fit" {
   var printers = numbered([1, 2, 3])
   printers.all[1].name = "x".repeat(99)
-  expect page(printers, start, 100) == Page { ids: [1], next: next(2, 120) }
+  expect page(printers, 100).ids_and_next() == ([1], next(2, 120))
 }
 
 test "a listing continues after the entries around its token have gone" {
-  expect page(numbered([0, 2, 4, 6]), start, 46) == Page { ids: [0, 2], next: next(4, 23) }
-  expect page(numbered([0, 1, 6]), Token(4), 46) == Page { ids: [6] }
+  expect page(numbered([0, 2, 4, 6]), 46).ids_and_next() == ([0, 2], next(4, 23))
+  expect page(numbered([0, 1, 6]), 46, first_key: 4).ids_and_next() == ([6], none)
 }
 
 test "keys that repeat or fall are refused, even below the token" {
-  expect page(numbered([1, 1]), start, 100) fails FillError.out_of_order(1)
-  expect page(numbered([1, 5, 3]), each(start, Token(5)), 100) fails FillError.out_of_order(3)
+  expect page(numbered([1, 1]), 100) fails FillError.out_of_order(1)
+  expect page(numbered([1, 5, 3]), 100, each(0, 5)) fails FillError.out_of_order(3)
 }
 
 test "values that don't match the layout are refused" {

@@ -1,6 +1,7 @@
 // Several callers list the same source while it changes between their calls.
 import listing { Layout, Next, Reader, Token }
 import ./rows { Cell, Row, Rows }
+import ./samples { nameless }
 
 // There are few keys, so that changes often land on a token, and they include both extremes.
 const keys: [u64] = [0, 1, 2, 3, 7, 1 << 32, 1 << 63, u64.max_value() - 1, u64.max_value()]
@@ -13,8 +14,6 @@ fn row(key: u64, name_size: Size) -> Row {
   Row { key, cells: [Cell { number: key }, Cell { string: List.filled(name_size, u8('x')) }] }
 }
 
-fn bad_row(key: u64) -> Row { Row { key, cells: [Cell { number: key }] } }
-
 data Caller {
   next: Next? = Next { token: listing.start, size_needed: 0 },
   seen: List<u64> = [],
@@ -26,7 +25,7 @@ fn Caller.call(edit self, rows: Rows, size: Size) {
   layout = Layout.new(rows.kinds)
   var buffer = List.filled(size, u8(0))
   reply = listing.fill(layout, rows, next.token, edit buffer) catch :wrong_fields(key) {
-    expect rows.all.has(bad_row(key))
+    expect rows.all.has(nameless(key))
     expect not @seen.has(key) and not @refused.has(key)
     @refused.push(key)
     @next = key.checked_add(1).map(after => Next { token: Token(after), size_needed: 0 })
@@ -36,7 +35,7 @@ fn Caller.call(edit self, rows: Rows, size: Size) {
   reader = Reader.new(layout, buffer, reply.count)
   for entry in 0..reply.count {
     key = reader.number(entry, 0)
-    expect rows.all.any(present => present.key == key and present != bad_row(key))
+    expect rows.all.any(present => present.key == key and present != nameless(key))
     expect not @seen.has(key) and not @refused.has(key)
     @seen.push(key)
   }
@@ -64,14 +63,14 @@ test "an entry that stays is seen or refused exactly once by each caller" (
 ) {
   var rows = Rows { kinds: [:uint64, :string] }, callers = List.filled(3, Caller {})
   for i, key in keys {
-    rows.put(if bad_at_first.has(i) { bad_row(key) } else { row(key, 10 * i) })
+    rows.put(if bad_at_first.has(i) { nameless(key) } else { row(key, 10 * i) })
   }
 
   var stayed = keys.list()
   for step in steps {
     match step {
       :put(pick, name_size) => rows.put(row(keys[pick], name_size))
-      :spoil(pick) => rows.put(bad_row(keys[pick]))
+      :spoil(pick) => rows.put(nameless(keys[pick]))
       :remove(pick) => {
         rows.remove(keys[pick])
         stayed.retain(key => key != keys[pick])

@@ -1,43 +1,14 @@
 // Closed-up replies.
-import listing { ClosedReply, Kind, Layout, Next, Reader, Source, Token }
+import listing { ClosedReply, Layout, Reader, Source, Token }
+import ./pages { Page, closed, complete, next, stopped, used_buffer, words }
 import ./rows { Cell, Failing, Outage, Row, Rows }
-
-// Either record has 20 bytes.
-const user_kinds: List<Kind> = [:uint32, :string, :string]
-const group_kinds: List<Kind> = [:uint32, :string, :string_list]
-const user_layout = Layout.new(user_kinds)
-const group_layout = Layout.new(group_kinds)
-
-fn string_of(text: Str) -> Cell { Cell { string: copy text.bytes } }
-
-fn user(key: u64, name: Str) -> Row {
-  Row { key, cells: [Cell { number: key }, string_of(name), string_of("/bin/sh")] }
+import ./samples {
+  group, group_layout, groups_of, nameless, string_of, three_groups, user, user_layout, users_of,
 }
 
 fn users() -> Rows {
   blank = Row { key: 13, cells: [Cell { number: 13 }, string_of(""), Cell {}] }
-  Rows { kinds: user_kinds, all: [user(7, "ann"), user(12, "bo"), blank] }
-}
-
-fn group(key: u64, name: Str, members: [Str]) -> Row {
-  items = members.map(member => member.bytes.list())
-  Row { key, cells: [Cell { number: key }, string_of(name), Cell { items }] }
-}
-
-fn complete(count: Size, length: Size) -> ClosedReply { ClosedReply { count, next: none, length } }
-
-fn stopped(count: Size, key: u64, size_needed: Size, length: Size) -> ClosedReply {
-  ClosedReply { count, next: Next { token: Token(key), size_needed }, length }
-}
-
-fn used_buffer(size: Size) -> List<u8> { List.filled(size, u8(0xee)) }
-
-data Closed { reply: ClosedReply, buffer: List<u8> }
-
-fn closed(rows: Rows, size: Size, first_key: u64 = 0) -> Closed {
-  var buffer = used_buffer(size)
-  reply = listing.fill_closed(Layout.new(rows.kinds), rows, Token(first_key), edit buffer)
-  Closed { reply, buffer }
+  users_of([user(7, "ann"), user(12, "bo"), blank])
 }
 
 // What an ordinary call leaves, whether or not it fails.
@@ -47,56 +18,56 @@ fn ordinary(layout: Layout, source: any Source, size: Size) -> List<u8> {
   buffer
 }
 
-fn words(bytes: [u8]) -> List<u32> { List.filled_by(bytes.size / 4, i => bytes.load_le32(4 * i)) }
-
 test "the strings move down to the records, and a copy of just those bytes reads back" {
-  Closed { reply, buffer } = closed(users(), each(76, 77, 4096, 200_001))
-  expect reply == complete(3, 76)
+  Page { reply, buffer, length, .. } = closed(user_layout, users(), each(76, 77, 4096, 200_001))
+  expect reply == complete(3) and length == 76
   expect words(buffer[..60]) == [7, 72, 3, 64, 7, 12, 61, 2, 64, 7, 13, 60, 0, 0, 0]
   expect buffer[60..76] == "\0bo\0/bin/sh\0ann\0".bytes
   expect buffer[76..] == ordinary(user_layout, users(), buffer.size)[76..]
   if buffer.size == 4096 { expect buffer[76..4080] == used_buffer(4004) }
 
-  sent = copy buffer[..76]
+  (sent, rows) = (copy buffer[..76], users())
   reader = Reader.new(user_layout, sent, 3)
-  for entry, row in users().all {
-    for field, value in row.values(user_kinds) { expect reader.value(entry, field) == value }
+  for entry, row in rows.all {
+    for field, value in row.values(rows.kinds) { expect reader.value(entry, field) == value }
   }
 }
 
 test "a listing continues from a closed-up reply, in the same buffer" {
   var buffer = used_buffer(75)
   expect listing.fill_closed(user_layout, users(), listing.start, edit buffer)
-    == stopped(2, 13, 21, 55)
+    == ClosedReply { count: 2, next: next(13, 21), length: 55 }
   expect words(buffer[..40]) == [7, 51, 3, 43, 7, 12, 40, 2, 43, 7]
-  expect listing.fill_closed(user_layout, users(), Token(13), edit buffer) == complete(1, 21)
+  expect listing.fill_closed(user_layout, users(), Token(13), edit buffer)
+    == ClosedReply { count: 1, next: none, length: 21 }
   expect words(buffer[..20]) == [13, 20, 0, 0, 0] and buffer[20] == 0
 }
 
 test "a reply with no entries has no length, and its buffer is untouched" {
-  size = each(0, 31)
-  expect closed(users(), size) == Closed { reply: stopped(0, 7, 32, 0), buffer: used_buffer(size) }
-  expect closed(users(), 4096, first_key: 14)
-    == Closed { reply: complete(0, 0), buffer: used_buffer(4096) }
+  (size, first_key, expected) =
+    each((0, 0, stopped(0, 7, 32)), (31, 0, stopped(0, 7, 32)), (4096, 14, complete(0)))
+  Page { reply, buffer, length, .. } = closed(user_layout, users(), size, u64(first_key))
+  expect reply == expected and length == 0 and buffer == used_buffer(size)
 }
 
 test "a reply that ends at a refused entry is closed up, and the next call fails" {
   var rows = users()
-  rows.put(Row { key: 12, cells: [Cell { number: 12 }] })
-  Closed { reply, buffer } = closed(rows, 4096)
-  expect reply == stopped(1, 12, 20, 32) and words(buffer[..20]) == [7, 28, 3, 20, 7]
-  expect closed(rows, 4096, first_key: 12) fails :wrong_fields(12)
+  rows.put(nameless(12))
+  Page { reply, buffer, length, .. } = closed(user_layout, rows, 4096)
+  expect reply == stopped(1, 12, 20) and length == 32
+  expect words(buffer[..20]) == [7, 28, 3, 20, 7]
+  expect closed(user_layout, rows, 4096, first_key: 12) fails :wrong_fields(12)
 }
 
 test "nothing is closed up if the source fails" {
-  source = Failing { rows: Rows { kinds: user_kinds, all: [user(7, "ann")] } }
+  source = Failing { rows: users_of([user(7, "ann")]) }
   var buffer = used_buffer(4096)
   expect listing.fill_closed(user_layout, source, listing.start, edit buffer) fails Outage {}
   expect buffer == ordinary(user_layout, source, 4096)
 }
 
 test "nothing is closed up if a key doesn't rise" {
-  rows = Rows { kinds: user_kinds, all: [user(7, "ann"), user(7, "bo")] }
+  rows = users_of([user(7, "ann"), user(7, "bo")])
   var buffer = used_buffer(4096)
   expect listing.fill_closed(user_layout, rows, listing.start, edit buffer) fails :out_of_order(7)
   expect buffer == ordinary(user_layout, rows, 4096)
@@ -105,19 +76,15 @@ test "nothing is closed up if a key doesn't rise" {
 test "a reply with no strings is just its records" {
   all = List.filled_by(3, i => Row { key: u64(i), cells: List.filled(2, Cell { number: u64(i) }) })
   rows = Rows { kinds: [:uint32, :uint8], all }
-  expect closed(rows, 101)
-    == Closed { reply: complete(3, 24), buffer: ordinary(Layout.new(rows.kinds), rows, 101) }
+  layout = Layout.new(rows.kinds)
+  Page { reply, buffer, length, .. } = closed(layout, rows, 101)
+  expect reply == complete(3) and length == 24 and buffer == ordinary(layout, rows, 101)
 }
 
 test "arrays move too, and their items' offsets follow" {
-  all: List<Row> = [
-    group(1, "wheel", ["ann", "bo"]),
-    group(2, "ann", ["ann", "cy", "ann"]),
-    group(3, "none", []),
-  ]
-  rows = Rows { kinds: group_kinds, all }
-  Closed { reply, buffer } = closed(rows, each(128, 4096))
-  expect reply == complete(3, 124)
+  rows = three_groups()
+  Page { reply, buffer, length, .. } = closed(group_layout, rows, each(128, 4096))
+  expect reply == complete(3) and length == 124
   expect words(buffer[..60]) == [1, 118, 5, 100, 2, 2, 96, 3, 68, 3, 3, 60, 4, 0, 0]
   expect words(buffer[100..116]) == [96, 3, 93, 2]
   expect words(buffer[68..92]) == [96, 3, 65, 2, 96, 3]
@@ -127,9 +94,9 @@ test "arrays move too, and their items' offsets follow" {
 // The block has 31 bytes, and its array would be at 27 if it started at 20. In the first buffer, it
 // can't move at all.
 test "zeros come before the block if that keeps its array aligned" {
-  rows = Rows { kinds: group_kinds, all: [group(1, "wheel", ["ann", "bo"])] }
-  Closed { reply, buffer } = closed(rows, each(52, 56, 4096))
-  expect reply == complete(1, 52)
+  rows = groups_of([group(1, "wheel", ["ann", "bo"])])
+  Page { reply, buffer, length, .. } = closed(group_layout, rows, each(52, 56, 4096))
+  expect reply == complete(1) and length == 52
   expect words(buffer[..20]) == [1, 46, 5, 28, 2] and buffer[20..28] == "\0bo\0ann\0".bytes
 
   reader = Reader.new(group_layout, buffer[..52], 1)
@@ -137,22 +104,22 @@ test "zeros come before the block if that keeps its array aligned" {
 }
 
 test "no zeros come before the block if every list is empty" {
-  rows = Rows { kinds: group_kinds, all: [group(3, "none", [])] }
-  Closed { reply, buffer } = closed(rows, each(25..=32))
-  expect reply == complete(1, 25) and words(buffer[..20]) == [3, 20, 4, 0, 0]
+  rows = groups_of([group(3, "none", [])])
+  Page { reply, buffer, length, .. } = closed(group_layout, rows, each(25..=32))
+  expect reply == complete(1) and length == 25 and words(buffer[..20]) == [3, 20, 4, 0, 0]
 }
 
 test "100,000 users read back from a copy of just the reply's length" {
   set_time_limit(120s)
-  all = List.filled_by(100_000, key => user(u64(key), "user{key.zero_pad(5)}"))
-  Closed { reply, buffer } = closed(Rows { kinds: user_kinds, all }, 4_000_001)
-  expect reply == complete(100_000, 3_000_008)
+  rows = users_of(List.filled_by(100_000, key => user(u64(key), "user{key.zero_pad(5)}")))
+  Page { reply, buffer, length, .. } = closed(user_layout, rows, 4_000_001)
+  expect reply == complete(100_000) and length == 3_000_008
   expect words(buffer[..20]) == [0, 2_999_998, 9, 2_999_990, 7]
   expect words(buffer[1_999_980..2_000_000]) == [99_999, 2_000_000, 9, 2_999_990, 7]
 
-  sent = copy buffer[..reply.length]
+  sent = copy buffer[..length]
   reader = Reader.new(user_layout, sent, reply.count)
-  for entry, row in all {
-    for field, value in row.values(user_kinds) { expect reader.value(entry, field) == value }
+  for entry, row in rows.all {
+    for field, value in row.values(rows.kinds) { expect reader.value(entry, field) == value }
   }
 }

@@ -1,45 +1,12 @@
 // Entries that have string lists. reader.tests has the cases for reading them.
-import listing { Items, Kind, Layout, Next, Reply, Source, Token, Value }
-import ./rows { Cell, Row, Rows }
-
-// A record has 20 bytes.
-const kinds: List<Kind> = [:uint32, :string, :string_list]
-const group_layout = Layout.new(kinds)
-
-fn list_of(items: [Str]) -> Cell { Cell { items: items.map(item => item.bytes.list()) } }
-
-fn group(key: u64, name: Str, members: [Str]) -> Row {
-  Row { key, cells: [Cell { number: key }, Cell { string: copy name.bytes }, list_of(members)] }
-}
-
-fn groups() -> Rows {
-  Rows {
-    kinds,
-    all: [
-      group(1, "wheel", ["ann", "bo"]),
-      group(2, "ann", ["ann", "cy", "ann"]),
-      group(3, "none", []),
-    ],
-  }
-}
-
-fn stopped(count: Size, key: u64, size_needed: Size) -> Reply {
-  Reply { count, next: Next { token: Token(key), size_needed } }
-}
-
-data Filled { reply: Reply, buffer: List<u8> }
-
-fn filled(layout: Layout, source: any Source, size: Size, first_key: u64 = 0) -> Filled {
-  var buffer = List.filled(size, u8(0xee))
-  reply = listing.fill(layout, source, Token(first_key), edit buffer)
-  Filled { reply, buffer }
-}
-
-fn words(bytes: [u8]) -> List<u32> { List.filled_by(bytes.size / 4, i => bytes.load_le32(4 * i)) }
+import listing { Items, Layout, Source, Value }
+import ./pages { Page, complete, filled, stopped, words }
+import ./rows { Row, Rows }
+import ./samples { group, group_layout, groups_of, list_of, three_groups }
 
 test "an array is aligned below what's stored, and its items' new strings go below it" {
-  Filled { reply, buffer } = filled(group_layout, groups(), 128)
-  expect reply == Reply { count: 3, next: none }
+  Page { reply, buffer, .. } = filled(group_layout, three_groups(), 128)
+  expect reply == complete(3)
   expect words(buffer[..60]) == [1, 122, 5, 104, 2, 2, 100, 3, 72, 3, 3, 64, 4, 0, 0]
   expect words(buffer[104..120]) == [100, 3, 97, 2]
   expect words(buffer[72..96]) == [100, 3, 69, 2, 100, 3]
@@ -47,22 +14,22 @@ test "an array is aligned below what's stored, and its items' new strings go bel
 }
 
 test "a buffer that's too small for a group is untouched" {
-  Filled { reply, buffer } = filled(group_layout, groups(), each(0, 49))
+  Page { reply, buffer, .. } = filled(group_layout, three_groups(), each(0, 49))
   expect reply == stopped(0, 1, 50) and buffer.all(byte => byte == 0xee)
 }
 
 test "a group that doesn't fit after another leaves no trace" {
   size = each(50, 51, 52, 53, 97)
-  Filled { reply, buffer } = filled(group_layout, groups(), size)
+  Page { reply, buffer, .. } = filled(group_layout, three_groups(), size)
   expect reply == stopped(1, 2, 52)
-  expect buffer == filled(group_layout, Rows { kinds, all: groups().all[..1] }, size).buffer
+  expect buffer == filled(group_layout, groups_of(three_groups().all[..1]), size).buffer
 }
 
 test "each group comes as soon as there's room for it" {
-  expect filled(group_layout, groups(), each(98, 121)).reply == stopped(2, 3, 25)
-  expect filled(group_layout, groups(), 122).reply.count == 3
-  expect filled(group_layout, groups(), 51, first_key: 2).reply.count == 0
-  expect filled(group_layout, groups(), 52, first_key: 2).reply.count == 1
+  expect filled(group_layout, three_groups(), each(98, 121)).reply == stopped(2, 3, 25)
+  expect filled(group_layout, three_groups(), 122).reply.count == 3
+  expect filled(group_layout, three_groups(), 51, first_key: 2).reply.count == 0
+  expect filled(group_layout, three_groups(), 52, first_key: 2).reply.count == 1
 }
 
 test "two equal lists share their items, but not their arrays" {
@@ -82,8 +49,9 @@ data Altered { field: Size, value: Value }
 
 Altered is Source {
   fn entries_from(self, _first_key: u64, offer: fn(u64, [Value]) -> Bool) {
-    for row in groups().all {
-      var values = row.values(kinds)
+    groups = three_groups()
+    for row in groups.all {
+      var values = row.values(groups.kinds)
       if row.key == 2 { values[@field] = @value }
       _ = offer(row.key, values)
     }
@@ -96,14 +64,14 @@ test "only a string list goes in a string list's field, and it goes in no other"
   source = Altered { field, value }
   expect filled(group_layout, source, 128).reply == stopped(1, 2, 20)
   expect filled(group_layout, source, 128, first_key: 2) fails :wrong_fields(2)
-  expect filled(group_layout, source, 128, first_key: 3).reply == Reply { count: 1, next: none }
+  expect filled(group_layout, source, 128, first_key: 3).reply == complete(1)
 }
 
 test "the reply is the same however the source holds its items" {
   strs = ["cy", "", "ann", "cy", "bo"]
   texts = strs.map(item => "{item}")
   (lists, slices) = (strs.map(item => item.bytes.list()), strs.map(item => item.bytes))
-  var expected = groups()
+  var expected = three_groups()
   expected.put(group(2, "ann", strs))
   for items in [Items.texts(texts), :strs(strs), :byte_lists(lists), :byte_slices(slices)] {
     source = Altered { field: 2, value: :string_list(items) }

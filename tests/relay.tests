@@ -1,19 +1,11 @@
 // A source that passes another listing on. test/readme.sh has one that doesn't build.
-import listing { FillError, Kind, Layout, Next, ReadError, Reader, Reply, Source, Token, Value }
-import ./rows { Cell, Row, Rows }
-
-// A record has 20 bytes.
-const kinds: List<Kind> = [:uint32, :string, :string]
-const user_layout = Layout.new(kinds)
-
-fn user(key: u64, name: Str) -> Row {
-  shell = Cell { string: copy "/bin/sh".bytes }
-  Row { key, cells: [Cell { number: key }, Cell { string: copy name.bytes }, shell] }
-}
+import listing { FillError, ReadError, Reader, Source, Token, Value }
+import ./pages { stopped }
+import ./rows { Rows }
+import ./samples { nameless, user, user_layout, users_of }
 
 fn users() -> Rows {
-  refused = Row { key: 15, cells: [Cell { number: 15 }] }
-  Rows { kinds, all: [user(7, "ann"), user(12, "bo"), refused, user(20, "dy")] }
+  users_of([user(7, "ann"), user(12, "bo"), nameless(15), user(20, "dy")])
 }
 
 data Relay { inner: Rows }
@@ -80,8 +72,7 @@ test "a relayed refusal fails the call that reaches it, and leaves what was pack
 test "a call that's full before a relayed refusal succeeds, and the next one fails" {
   relay = Relay { inner: users() }
   var buffer = [u8(0); 32]
-  expect listing.fill(user_layout, relay, listing.start, edit buffer)
-    == Reply { count: 1, next: Next { token: Token(12), size_needed: 31 } }
+  expect listing.fill(user_layout, relay, listing.start, edit buffer) == stopped(1, 12, 31)
   expect listing.fill(user_layout, relay, Token(12), edit buffer) fails Upstream {
     error: :wrong_fields(15),
   }
