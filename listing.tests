@@ -76,7 +76,7 @@ test "a listing continues after the entries around its token have gone" {
   expect page(numbered([0, 1, 6]), 46, first_key: 4).ids_and_next() == ([6], none)
 }
 
-test "keys that repeat or fall are refused, even below the token" {
+test "a key that repeats or falls fails the call, even below the token" {
   expect page(numbered([1, 1]), 100) fails FillError.out_of_order(1)
   expect page(numbered([1, 5, 3]), 100, each(0, 5)) fails FillError.out_of_order(3)
 }
@@ -133,7 +133,7 @@ Asking is Source {
   }
 }
 
-test "the source is told to stop once the buffer is full, or an entry is refused" {
+test "the source is told to stop once the buffer is full, or a key doesn't rise" {
   var buffer = [u8(0); 40]
   source = Asking { keys: [0, 1, 2, each(3, 2), 4] }
   expect fill(printer_layout, source, Token(1), edit buffer) fails Answers {

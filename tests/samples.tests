@@ -1,5 +1,6 @@
 // The users and groups that the tests list.
 import listing { Kind, Layout }
+import random
 import ./rows { Cell, Row, Rows }
 
 const user_kinds: List<Kind> = [:uint32, :string, :string]
@@ -33,4 +34,22 @@ pub fn three_groups() -> Rows {
     group(2, "ann", ["ann", "cy", "ann"]),
     group(3, "none", []),
   ])
+}
+
+// Each list has up to `most_items` of the numbers below `name_count`, and may be empty.
+pub fn many_groups(count: Size, most_items: Size, name_count: Size) -> Rows {
+  var rng = random.new(1), rows = Rows { kinds: [:string_list, :string, :uint8, :string_list] }
+  for i in 0..count {
+    cells = rows.kinds.map(_ => Cell {
+      string: rng.below(name_count).zero_pad(1).into_bytes(),
+      items: List.filled_by(
+        rng.below(most_items + 1),
+        _ => rng.below(name_count).zero_pad(1).into_bytes(),
+      ),
+    })
+
+    rows.all.push(Row { key: u64(i), cells })
+  }
+
+  rows
 }
