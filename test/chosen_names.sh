@@ -1,16 +1,9 @@
 #!/bin/sh
 # Runs README.md's listing of groups on 100,000 names that collide under the default seed. Each call
 # has to take under a second.
-set -e
+. test/support/common.sh
 
-package=$PWD
-scratch=$(mktemp -d)
-trap 'rm -rf "$scratch"' EXIT
-cd "$scratch"
-stet new example tool empty
-cd example
-rm -f src/*.tests
-stet add "$package" local/listing
+enter_importer "$package"
 
 # Whoever chooses the names has read the code.
 cp "$package/hasher.stet" src
@@ -37,9 +30,7 @@ pub fn chosen() -> List<Text> {
 }
 END
 
-awk '
-  /^```/ { is_code = /stet/ && ++examples == 2; next }
-  !is_code { next }
+readme_program 2 | awk '
   /^import/ { print "import ./names" }
   /^  groups = / {
     print "  groups = Groups { by_id: [Group { id: 1, name: \"all\", members: names.chosen() }] }"
@@ -53,7 +44,7 @@ awk '
   }
   !is_replaced { print }
   /^  }/ { is_replaced = 0 }
-' "$package/README.md" > src/main.stet
+' > src/main.stet
 
 stet build -o listed
 ./listed > output

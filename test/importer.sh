@@ -1,16 +1,9 @@
 #!/bin/sh
 # Adds the package to a program whose source is recursive. No proof can follow `fill` through such
 # a source, so this fails if one of the package's claims or `must` lines asks an importer to.
-set -e
+. test/support/common.sh
 
-package=$PWD
-scratch=$(mktemp -d)
-trap 'rm -rf "$scratch"' EXIT
-cd "$scratch"
-stet new importer tool empty
-cd importer
-rm -f src/*.tests
-stet add "$package" local/listing
+enter_importer "$package"
 
 cat > src/main.stet <<'END'
 import local/listing { Layout, Reader, Source, Value }
@@ -49,7 +42,4 @@ END
 
 stet prove
 stet run
-
-# `fill` is checked anew for each source, and this one mustn't bring a warning about it either.
-stet check -v > checked 2>&1
-if grep '^deps/.*: warning:' checked; then exit 1; fi
+expect_no_warning

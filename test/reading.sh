@@ -1,13 +1,11 @@
 #!/bin/sh
 # A damaged reply can't crash its reader, so the gate has to reject a new reading function that
 # could panic. This adds some to a copy of the package, which reading.stet then has to reject.
-set -e
+. test/support/common.sh
 
-package=$PWD
-scratch=$(mktemp -d)
-trap 'rm -rf "$scratch"' EXIT
-cd "$scratch"
-cp -R "$package"/*.stet "$package/proofs" "$package/test" .
+copy_package listing
+cd listing
+cp -R "$package/test" .
 
 cat >> reader.stet <<'END'
 

@@ -2,16 +2,9 @@
 # A caller goes on past its call's own refusals, so it must never take a source's failure for one.
 # This tries each shape that a source's failures can have, in each call, with a caller who catches
 # the call's own errors. Either that doesn't build, or the failure gets past the `catch` whole.
-set -e
+. test/support/common.sh
 
-package=$PWD
-scratch=$(mktemp -d)
-trap 'rm -rf "$scratch"' EXIT
-cd "$scratch"
-stet new importer tool empty
-cd importer
-rm -f src/*.tests
-stet add "$package" local/listing
+enter_importer "$package"
 
 # Takes what the source lists after `fails`, what it fails with, and what the log should then say.
 try() {
@@ -76,3 +69,45 @@ refused="A source can't fail with FillError"
 try 'FillError' 'FillError.too_large(9)' "$refused"
 try 'Renamed' 'Renamed.out_of_order(9)' "$refused"
 try 'Alike | FillError | listing.ReadError' 'FillError.wrong_fields(9)' "$refused"
+
+# README.md's first loop, on a source that passes another listing on, and lets its errors through.
+# It mustn't build, or the loop would take the inner refusal of 15 for its own, and lose ann and bo.
+readme_program 1 |
+  sed 's/fill(user_layout, users,/fill(user_layout, Relay { users },/' > src/main.stet
+cat >> src/main.stet <<'END'
+
+data Flawed { users: Users }
+data Relay { users: Users }
+
+Flawed is Source {
+  fn entries_from(self, first_key: u64, offer: fn(u64, [Value]) -> Bool) {
+    @users.entries_from(first_key, offer)
+    _ = offer(15, [:uint32(15)])
+    _ = offer(20, [:uint32(20), :string("dy"), :string("/bin/sh")])
+  }
+}
+
+Relay is Source {
+  fn entries_from(self, first_key: u64, offer: fn(u64, [Value]) -> Bool)
+      fails listing.FillError | listing.ReadError {
+    var page = [u8(0); 256], token = Token(first_key)
+    loop {
+      reply = listing.fill(user_layout, Flawed { users: @users }, token, edit page)
+      reader = Reader.new(user_layout, page, reply.count)
+      for entry in 0..reader.count {
+        values = [reader.value(entry, 0), reader.value(entry, 1), reader.value(entry, 2)]
+        if not offer(reader.number(entry, 0), values) { return }
+      }
+
+      token = reply.next?.token else return
+    }
+  }
+}
+END
+
+if stet run > output 2> log; then
+  echo "a listing ended well, with only: $(cat output)"
+  exit 1
+fi
+
+grep -qF "$refused" log

@@ -1,4 +1,4 @@
-// A source that passes another listing on. test/readme.sh has one that doesn't build.
+// A source that passes another listing on. test/source_failures.sh has one that doesn't build.
 import listing { FillError, ReadError, Reader, Source, Token, Value }
 import ./pages { stopped }
 import ./rows { Rows }
