@@ -312,7 +312,7 @@ Proved of `fill_closed`:
 - The call doesn't panic, whatever its keys, and even if the source fails.
 
 Also proved:
-- Reading never panics, whatever the bytes and the count. test/reading.stet proves that of all of
+- Reading never panics, whatever the bytes and the count. test/reader_proof.stet proves that of all of
   reader.stet, so a function that's added there is covered too. But a `Reader` doesn't notice all
   damage: a changed byte, or an offset that now points at another string, can give a wrong value.
 - **No reply has more items than its bytes could hold.** If it opens, its lists' counts add up to no
@@ -351,10 +351,10 @@ Only tested:
   lists start from there.
 - Which error a damaged field gives, and that `item_count`, `item`, `number` and `string` refuse to
   mix string lists up with other kinds.
-- That a group of 100,000 takes under a second, by test/long_list.stet, and that it does in the
+- That a group of 100,000 takes under a second, by test/many_items_time.stet, and that it does in the
   example above even if its names collide under the default seed, by test/chosen_names.sh.
 - That long strings are sized quickly wherever they differ, and that an entry that's too large is
-  refused quickly, by test/long_items.stet.
+  refused quickly, by test/long_strings_time.stet.
 - That every example draws a random seed, by test/example_seeds.sh.
 - That a key that doesn't rise gets `:out_of_order`, and that the source is told where to resume and
   when to stop.
@@ -365,5 +365,5 @@ Only tested:
 - That a program with a recursive source can import the package, by test/importer.sh, and that the
   examples above work, by test/readme.sh. None gets a warning about the package's code.
 - That no public reading function gets around its proof, by having a `require` or a parameter
-  of a narrow type, or by being in listing.stet with no claim. test/reading_scope.sh looks for those
+  of a narrow type, or by being in listing.stet with no claim. test/reader_signatures.sh looks for those
   in the text.

@@ -1,8 +1,9 @@
 // Reads the entries of a filled buffer in place. The buffer may have come from another process, so
 // nothing in it is trusted.
 //
-// test/reading.stet proves that nothing here can panic. A public function can't have a `require`,
-// or a parameter with a narrow type such as Size, since a damaged reply needn't meet either.
+// test/reader_proof.stet proves that nothing here can panic. A public function can't have a
+// `require`, or a parameter with a narrow type such as Size, since a damaged reply needn't meet
+// either.
 
 part proofs/reader
 

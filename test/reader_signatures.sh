@@ -1,5 +1,5 @@
 #!/bin/sh
-# Looks for a public reading function that could panic though reading.stet's proof passes.
+# Looks for a public reading function that could panic though reader_proof.stet's proof passes.
 set -e
 
 # The proof supposes that a `require` is met, and that each argument fits its type. What a receiver
@@ -28,7 +28,7 @@ awk '
   }
 ' reader.stet listing.stet
 
-if grep '^pub type .* = reader\.' listing.stet | grep -vxFf test/reading.stet; then
-  echo "test/reading.stet has to export that too"
+if grep '^pub type .* = reader\.' listing.stet | grep -vxFf test/reader_proof.stet; then
+  echo "test/reader_proof.stet has to export that too"
   exit 1
 fi

@@ -1,6 +1,6 @@
 #!/bin/sh
 # A damaged reply can't crash its reader, so the gate has to reject a new reading function that
-# could panic. This adds some to a copy of the package, which reading.stet then has to reject.
+# could panic. This adds some to a copy of the package, and expects reader_proof.stet to fail.
 . test/support/common.sh
 
 copy_package listing
@@ -15,7 +15,7 @@ pub fn Reader.planted_visit(self, visit: fn(u8)) { visit(@buffer[0]) }
 pub fn planted_function(buffer: [u8]) -> u8 { buffer[0] }
 END
 
-if stet prove test/reading.stet > verdict 2>&1; then
+if stet prove test/reader_proof.stet > verdict 2>&1; then
   echo "a reader that can panic was accepted"
   exit 1
 fi
