@@ -93,6 +93,13 @@ test "values that don't match the layout are refused" {
   expect fill(other, numbered([7]), start, edit buffer) fails :wrong_fields(7)
 }
 
+test "an error's text says what's wrong" {
+  expect "{FillError.out_of_order(9)}" == "key 9 isn't above the key before it"
+  expect "{FillError.wrong_fields(9)}" == "the entry with key 9 doesn't match the layout"
+  expect "{FillError.too_large(9)}" == "the entry with key 9 is too large for 32-bit offsets"
+  expect "{ReadError.too_short}" == "the count of records is negative, or too high for the buffer"
+}
+
 data Offline {}
 
 Offline is Source {

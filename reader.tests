@@ -156,6 +156,15 @@ test "arrays may take all the bytes after the records, but no more" {
   expect Reader.new(group_layout, closed_groups(7), 3) fails :damaged_list
 }
 
+test "an array counts once for each field that points at it" {
+  layout = Layout.new([:string_list, :string_list])
+  var buffer = [u8(0); 32]
+  store_words(edit buffer, 0, [16, 1, 16, 1, 24, 0])
+  (reader, field) = (Reader.new(layout, buffer, 1), each(0, 1))
+  expect reader.item_count(0, field) == 1 and reader.item(0, field, 0).is_empty()
+  expect Reader.new(layout, buffer[..31], 1) fails :damaged_list
+}
+
 test "an array that's damaged doesn't count against the others" {
   buffer = closed_groups(8)
   reader = Reader.new(group_layout, buffer, 3)

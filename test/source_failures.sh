@@ -70,6 +70,37 @@ try 'FillError' 'FillError.too_large(9)' "$refused"
 try 'Renamed' 'Renamed.out_of_order(9)' "$refused"
 try 'Alike | FillError | listing.ReadError' 'FillError.wrong_fields(9)' "$refused"
 
+# A program's own FillError is another type. It builds, and a `catch` of the package's lets it by.
+cat > src/main.stet <<'END'
+import local/listing { Layout, Source, Value }
+
+const entry_layout = Layout.new([:string])
+
+pub type FillError = too_large(u64)
+
+data Failing {}
+
+Failing is Source {
+  fn entries_from(self, _first_key: u64, offer: fn(u64, [Value]) -> Bool) fails FillError {
+    _ = offer(7, [:string("ann")])
+    fail FillError.too_large(9)
+  }
+}
+
+fn list() {
+  var buffer = [u8(0); 64]
+  _ = listing.fill(entry_layout, Failing {}, listing.start, edit buffer)
+    catch listing.FillError.too_large(_) { Console.print("it was taken for the call's own error") }
+}
+
+fn main() {
+  list() catch FillError.too_large(key) { Console.print("the source failed at key {key}") }
+}
+END
+
+stet run > output
+echo 'the source failed at key 9' | diff - output
+
 # README.md's first loop, on a source that passes another listing on, and lets its errors through.
 # It mustn't build, or the loop would take the inner refusal of 15 for its own, and lose ann and bo.
 readme_program 1 |

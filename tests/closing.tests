@@ -1,5 +1,6 @@
 // Closed-up replies.
 import listing { ClosedReply, Layout, Reader, Source, Token }
+import ./comparisons { expect_read_back }
 import ./pages { Page, closed, complete, next, stopped, used_buffer, words }
 import ./rows { Cell, Failing, Outage, Row, Rows }
 import ./samples {
@@ -101,6 +102,16 @@ test "zeros come before the block if that keeps its array aligned" {
 
   reader = Reader.new(group_layout, buffer[..52], 1)
   expect reader.item(0, 2, 0) == "ann".bytes and reader.item(0, 2, 1) == "bo".bytes
+}
+
+test "a reply's length counts the zeros that align its array, even those at the buffer's end" {
+  rows = groups_of([group(1, "wheel", ["ann", "bo"])])
+  (size, expected_length, name_at) =
+    each((4096, 52, 46), (4097, 53, 47), (4098, 50, 44), (4099, 51, 45))
+  Page { reply, buffer, length, .. } = closed(group_layout, rows, size)
+  expect reply == complete(1) and length == expected_length
+  expect words(buffer[..20]) == [1, u32(name_at), 5, 28, 2] and buffer[20] == 0
+  expect_read_back(rows, buffer[..length])
 }
 
 test "no zeros come before the block if every list is empty" {

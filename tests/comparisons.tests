@@ -36,7 +36,7 @@ pub fn checked_fill(rows: Rows, token: Token, size: Size, hash_seed: u64 = 0) ->
   reply
 }
 
-fn expect_read_back(rows: Rows, buffer: [u8]) {
+pub fn expect_read_back(rows: Rows, buffer: [u8]) {
   layout = Layout.new(rows.kinds)
   reader = Reader.new(layout, buffer, rows.all.size)
   for entry, row in rows.all {

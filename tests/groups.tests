@@ -1,8 +1,9 @@
 // Entries that have string lists. reader.tests has the cases for reading them.
-import listing { Items, Layout, Source, Value }
-import ./pages { Page, complete, filled, stopped, words }
-import ./rows { Row, Rows }
-import ./samples { group, group_layout, groups_of, list_of, three_groups }
+import listing { Items, Layout, Reader, Source, Value }
+import ./comparisons { expect_read_back }
+import ./pages { Page, closed, complete, filled, stopped, words }
+import ./rows { Cell, Row, Rows }
+import ./samples { group, group_layout, groups_of, list_of, string_of, three_groups }
 
 test "an array is aligned below what's stored, and its items' new strings go below it" {
   Page { reply, buffer, .. } = filled(group_layout, three_groups(), 128)
@@ -42,6 +43,46 @@ test "two equal lists share their items, but not their arrays" {
   expect words(buffer[..16]) == [36, 2, 16, 2]
   expect words(buffer[16..32]) == [34, 1, 33, 0] and words(buffer[36..52]) == [34, 1, 33, 0]
   expect buffer[52..].all(byte => byte == 0)
+}
+
+const list_layout = Layout.new([:string_list])
+
+fn lone_list(items: [Str]) -> Rows {
+  Rows { kinds: [:string_list], all: [Row { key: 1, cells: [list_of(items)] }] }
+}
+
+test "an empty item takes a byte, and its array is aligned above that" {
+  rows = lone_list([""])
+  expect filled(list_layout, rows, 19).reply == stopped(0, 1, 20)
+
+  Page { reply, buffer, .. } = filled(list_layout, rows, 20)
+  expect reply == complete(1) and words(buffer[..8]) == [12, 1] and words(buffer[12..]) == [11, 0]
+  expect Reader.new(list_layout, buffer, 1).item(0, 0, 0).is_empty()
+  expect closed(list_layout, rows, 20).length == 20
+}
+
+test "an empty list takes only its field" {
+  rows = lone_list([])
+  expect filled(list_layout, rows, 7).reply == stopped(0, 1, 8)
+
+  Page { reply, buffer, .. } = filled(list_layout, rows, 8)
+  expect reply == complete(1) and words(buffer) == [0, 0]
+  expect closed(list_layout, rows, 8).length == 8
+}
+
+test "an item that has a zero in it isn't shared with the string that it begins with" {
+  (key, list) = (u64.max_value(), list_of(["a\0b", "a"]))
+  cells: List<Cell> = [Cell { number: 255 }, list, Cell { number: key }, string_of("a")]
+  rows = Rows { kinds: [:uint8, :string_list, :uint64, :string], all: [Row { key, cells }] }
+  layout = Layout.new(rows.kinds)
+  expect layout.record_size == 32
+  expect filled(layout, rows, each(0, 55)).reply == stopped(0, key, 56)
+
+  Page { reply, buffer, .. } = filled(layout, rows, 56)
+  expect reply == complete(1)
+  expect words(buffer[4..12]) == [40, 2] and words(buffer[40..]) == [36, 3, 34, 1]
+  expect words(buffer[24..32]) == [34, 1]
+  expect_read_back(rows, buffer)
 }
 
 // The groups, with this value in that field of group 2.
