@@ -4,14 +4,14 @@ set -e
 
 # The proof supposes that a `require` is met, and that each argument fits its type. What a receiver
 # is sent needn't do either, so a parameter must take any bytes or any Int. Nor does the proof reach
-# listing.stet, where each function that doesn't fill a buffer has to make the claim itself.
+# listing.stet or its part, where each function that doesn't fill a buffer has to make the claim.
 awk '
   function reject(why) { print why; status = 1 }
 
   /^[A-Za-z]/ { name = "" }
   /^(pub|export) (inline )?fn / && !/ fn fill(_closed)?</ {
     name = FILENAME ": " $0
-    if (FILENAME == "listing.stet") unclaimed[name] = 1
+    if (FILENAME != "reader.stet") unclaimed[name] = 1
     in_signature = 1
   }
   in_signature {
@@ -26,9 +26,9 @@ awk '
     for (name in unclaimed) reject(name " needs `claim never panics`")
     exit status
   }
-' reader.stet listing.stet
+' reader.stet listing.stet promises.stet
 
-if grep '^pub type .* = reader\.' listing.stet | grep -vxFf test/reader_proof.stet; then
+if grep -h '^pub type .* = reader\.' listing.stet promises.stet | grep -vxFf test/reader_proof.stet; then
   echo "test/reader_proof.stet has to export that too"
   exit 1
 fi

@@ -1,5 +1,5 @@
 // How a call's state follows from the entries that it has been offered.
-part of listing
+part of call
 
 // The call has packed the first of these entries, and has stopped only if the next can't fit or is
 // refused.
