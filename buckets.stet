@@ -12,6 +12,10 @@ internal const few_buckets = 2048
 // the stack's buckets alone. In a large reply, a few of those would have very long chains.
 internal const many_buckets = 32_768
 
+// A buffer with lists makes do with a few up to this size. Each string takes at least 9 bytes of
+// it, so their chains then average under 60 nodes.
+internal const max_size_for_few_buckets = 1 << 20
+
 const bucket_size = 4
 
 // Each change of size means rehashing every string, so the steps are large.

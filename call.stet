@@ -3,12 +3,12 @@
 
 part proofs/call
 
-import ./buckets { few_buckets, many_buckets }
+import ./buckets { few_buckets, many_buckets, max_size_for_few_buckets }
 import ./failures { refuse_fill_errors }
 import ./layout { Layout, Value }
 import ./listing {
-  Entry, FillError, Next, Reply, Source, Token, come_first, due, first_refusal, has_only, is_answer,
-  keys_rise, max_reply_size, refusal, stops_at, values_of,
+  Entry, FillError, Next, Reply, Source, Token, come_first, due, entries_owed, first_refusal,
+  has_only, is_answer, is_right_error, keys_rise, max_reply_size, refusal, stops_at, values_of,
 }
 import ./packer { Packer, is_packed, spares_the_rest }
 import ./pieces { all_pieces, back_of, reply_size }
@@ -17,36 +17,36 @@ import ./string_pool { corrupt }
 // `back` is where the reply's strings and arrays begin.
 internal data Packed { reply: Reply, back: u32, entries: ProofOnly<List<List<Value>>> }
 
-internal inline fn pack<S: Source>(
+// Gives the call as much stack as its hash table needs, which is seldom much.
+internal inline fn choose_buckets_and_pack<S: Source>(
   entry_layout: Layout,
   source: S,
   token: Token,
   edit buffer: [u8],
   hash_seed: u64,
 ) -> Packed fails FillError | S.Failure {
-  refuse_fill_errors<S>()
-  if entry_layout.has_lists and buffer.size > 1 << 20 {
-    fill_with<S, many_buckets>(entry_layout, source, token, edit buffer, hash_seed)
+  if entry_layout.has_lists and buffer.size > max_size_for_few_buckets {
+    pack_from_source<S, many_buckets>(entry_layout, source, token, edit buffer, hash_seed)
   } else {
-    fill_with<S, few_buckets>(entry_layout, source, token, edit buffer, hash_seed)
+    pack_from_source<S, few_buckets>(entry_layout, source, token, edit buffer, hash_seed)
   }
 }
 
-// Does `fill`'s work, with `n` hash buckets on the stack.
-fn fill_with<S: Source, n>(
+// Runs the source, packs what it offers, and finishes the buffer however that ends. This is all of
+// `fill`, and the first half of `fill_closed`. It keeps `n` hash buckets on the stack.
+fn pack_from_source<S: Source, n>(
   entry_layout: Layout,
   source: S,
   token: Token,
   edit buffer: [u8],
   hash_seed: u64,
 ) -> Packed fails FillError | S.Failure {
-  claim if source.offers(u64(token)) is some(entries) and keys_rise(entries) {
-    rest = due(entries, u64(token))
-    (if fails FillError(error) { first_refusal(entry_layout, rest) == error })
-      and if succeeds {
-        is_answer(result.reply, buffer, entry_layout, rest)
-          and result.entries == values_of(rest[..result.reply.count])
-      }
+  spec owed = entries_owed(source.offers(u64(token)), token)
+
+  claim if fails FillError(error) { is_right_error(error, entry_layout, owed) }
+  claim if succeeds and owed is some(entries) {
+    is_answer(result.reply, buffer, entry_layout, entries)
+      and result.entries == values_of(entries[..result.reply.count])
   }
 
   claim if succeeds {
@@ -62,6 +62,7 @@ fn fill_with<S: Source, n>(
       and if source.offers(u64(token)) is some(entries) { come_first(packed, entries, u64(token)) }
   }
 
+  refuse_fill_errors<S>()
   var call = Call<n> {
     first_key: u64(token),
     packer: Packer.new(entry_layout, usable_size(buffer.size), hash_seed),

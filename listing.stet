@@ -9,7 +9,7 @@ pub module
 
 part promises
 
-import ./call { Packed, pack, usable_size }
+import ./call { Packed, choose_buckets_and_pack, usable_size }
 import ./closing { close_up, is_closed }
 import ./layout
 import ./packer { is_packed, spares_the_rest }
@@ -92,11 +92,10 @@ pub fn fill<S: Source>(
   edit buffer: [u8],
   hash_seed: u64 = 0,
 ) -> Reply fails FillError | S.Failure {
-  claim if source.offers(u64(token)) is some(entries) and keys_rise(entries) {
-    rest = due(entries, u64(token))
-    (if fails FillError(error) { first_refusal(entry_layout, rest) == error })
-      and if succeeds { is_answer(result, buffer, entry_layout, rest) }
-  }
+  spec owed = entries_owed(source.offers(u64(token)), token)
+
+  claim if fails FillError(error) { is_right_error(error, entry_layout, owed) }
+  claim if succeeds and owed is some(entries) { is_answer(result, buffer, entry_layout, entries) }
 
   // However the call ends, it leaves the first of the source's entries, whole, and nothing else.
   claim any packed: List<List<Value>> {
@@ -107,7 +106,7 @@ pub fn fill<S: Source>(
 
   claim never allocates
 
-  pack(entry_layout, source, token, edit buffer, hash_seed).reply
+  choose_buckets_and_pack(entry_layout, source, token, edit buffer, hash_seed).reply
 }
 
 // Does what `fill` does, and then closes the reply up: all that's at the back moves down to where
@@ -123,16 +122,18 @@ pub fn fill_closed<S: Source>(
   edit buffer: [u8],
   hash_seed: u64 = 0,
 ) -> ClosedReply fails FillError | S.Failure {
-  claim if source.offers(u64(token)) is some(entries) and keys_rise(entries) {
-    rest = due(entries, u64(token))
-    (if fails FillError(error) { first_refusal(entry_layout, rest) == error })
-      and if succeeds { is_closed_answer(result, buffer, entry_layout, rest) }
+  spec owed = entries_owed(source.offers(u64(token)), token)
+
+  claim if fails FillError(error) { is_right_error(error, entry_layout, owed) }
+  claim if succeeds and owed is some(entries) {
+    is_closed_answer(result, buffer, entry_layout, entries)
   }
 
   claim if succeeds { result.length <= buffer.size }
   claim never allocates
 
-  Packed { reply, back, entries } = pack(entry_layout, source, token, edit buffer, hash_seed)
+  Packed { reply, back, entries } =
+    choose_buckets_and_pack(entry_layout, source, token, edit buffer, hash_seed)
   end = usable_size(buffer.size)
   length = close_up(entry_layout, edit buffer, reply.count, back, end, entries)
   ClosedReply { count: reply.count, next: reply.next, length }

@@ -33,6 +33,20 @@ pub spec fn due(entries: [Entry], first_key: u64) -> [Entry] {
   entries.filter(entry => entry.key >= first_key)
 }
 
+// What a call has to answer from, given what its source offers. That's none if the source doesn't
+// say, or if its keys don't rise, and the claims that use it then promise nothing.
+internal spec fn entries_owed(offered: [Entry]?, token: Token) -> [Entry]? {
+  if offered is some(entries) and keys_rise(entries) { due(entries, u64(token)) } else { none }
+}
+
+// A call's own error is the refusal of the first entry that it owes.
+internal spec fn is_right_error(error: FillError, entry_layout: Layout, owed: [Entry]?) -> Bool {
+  if owed is some(entries) { first_refusal(entry_layout, entries) == error }
+}
+
+// Where a reply's strings end. They can't go past what a 32-bit offset reaches.
+internal spec fn reply_end(buffer: [u8]) -> Int { min(buffer.size, (1 << 32) - 1) }
+
 // What's packed is the first few of the entries that are due, in order.
 pub spec fn come_first(packed: [[Value]], entries: [Entry], first_key: u64) -> Bool {
   packed.is_prefix_of(values_of(due(entries, first_key)))
@@ -40,7 +54,7 @@ pub spec fn come_first(packed: [[Value]], entries: [Entry], first_key: u64) -> B
 
 // The buffer has the first of these entries, each whole, and the reply says where they stop.
 pub spec fn is_answer(reply: Reply, buffer: [u8], entry_layout: Layout, entries: [Entry]) -> Bool {
-  size = min(buffer.size, (1 << 32) - 1)
+  size = reply_end(buffer)
   stops_at(reply.count, reply.next, entry_layout, entries, size)
     and is_packed(buffer, entry_layout, values_of(entries[..reply.count]), size)
 }
@@ -52,7 +66,7 @@ pub spec fn is_closed_answer(
   entry_layout: Layout,
   entries: [Entry],
 ) -> Bool {
-  size = min(buffer.size, (1 << 32) - 1)
+  size = reply_end(buffer)
   stops_at(reply.count, reply.next, entry_layout, entries, size)
     and reply.length <= buffer.size
     and is_closed(buffer[..reply.length], entry_layout, values_of(entries[..reply.count]), size)
@@ -86,7 +100,7 @@ pub spec fn has_only(
   entry_layout: Layout,
   entries: [[Value]],
 ) -> Bool {
-  size = min(buffer.size, (1 << 32) - 1)
+  size = reply_end(buffer)
   is_packed(buffer, entry_layout, entries, size)
     and spares_the_rest(buffer, original, entry_layout, entries, size)
 }

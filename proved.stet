@@ -6,7 +6,7 @@ part proofs/proved
 import ./hasher { Hasher }
 import ./listing {
   ClosedReply, Entry, FillError, Layout, ReadError, Reader, Reply, Source, Token, Value, can_list,
-  due, first_refusal, is_answer, is_closed_answer, keys_rise, refusal,
+  due, first_refusal, is_answer, is_closed_answer, keys_rise, refusal, reply_end,
 }
 import ./pieces
 import ./reader { record_items, real_reply_has_room, total_items }
