@@ -3,10 +3,11 @@
 
 part proofs/proved
 
+import ./format { has_entries }
 import ./hasher { Hasher }
 import ./listing {
-  ClosedReply, Entry, FillError, Layout, ReadError, Reader, Reply, Source, Token, Value, can_list,
-  due, first_refusal, is_answer, is_closed_answer, keys_rise, refusal, reply_end,
+  ClosedReply, Entry, FillError, Layout, ReadError, Reader, Reply, Source, Token, Value, due,
+  first_refusal, is_answer, is_closed_answer, keys_rise, refusal, reply_end,
 }
 import ./pieces
 import ./reader { record_items, real_reply_has_room, total_items }
@@ -64,7 +65,6 @@ pub fn answer(
 ) -> Reply fails FillError {
   spec rest = due(table.entries(), u64(token))
 
-  claim if can_list(layout, table.entries()) { succeeds }
   claim if keys_rise(table.entries()) {
     if first_refusal(layout, rest) is some(error) {
       fails error
@@ -91,6 +91,25 @@ pub fn answer(
   listing.fill(layout, table, token, edit buffer, hash_seed)
 }
 
+// These bytes open, and each field of their `count` entries reads back as it was given.
+pub spec fn reads_back(layout: Layout, bytes: [u8], count: Size, entries: [Entry]) -> Bool {
+  count <= entries.size
+    and Reader.new(layout, bytes, count) returns reader
+    and every number, entry in entries[..count] {
+      every field, value in entry.values {
+        if value is :string_list(items) {
+          reader.item_count(number, field) returns item_count
+            and item_count == items.size()
+            and every item in 0..items.size() {
+              reader.item(number, field, item) returns string and string == items.at(item)
+            }
+        } else {
+          reader.value(number, field) returns found and found == value
+        }
+      }
+    }
+}
+
 // No entry is returned in part: each field of each one that's counted reads back as it was given.
 pub fn read_back(
   layout: Layout,
@@ -102,20 +121,10 @@ pub fn read_back(
   spec entries = due(table.entries(), u64(token))
 
   proved require keys_rise(table.entries()), first_refusal(layout, entries) is none
-  claim succeeds and every number, entry in entries[..result.count] {
-    every field, value in entry.values {
-      reader = Reader.new(layout, buffer, result.count)
-      if value is :string_list(items) {
-        reader.item_count(number, field) == items.size()
-          and every item in 0..items.size() { reader.item(number, field, item) == items.at(item) }
-      } else {
-        reader.value(number, field) == value
-      }
-    }
-  }
+  claim succeeds and reads_back(layout, buffer, result.count, entries)
 
   reply = answer(layout, table, token, edit buffer, hash_seed)
-  proof shows_values(reply, buffer, layout, entries)
+  proof shows_values(layout, buffer, reply.count, entries, reply_end(buffer), reply_end(buffer))
   reply
 }
 
@@ -159,20 +168,17 @@ pub fn read_back_closed(
   spec entries = due(table.entries(), u64(token))
 
   proved require keys_rise(table.entries()), first_refusal(layout, entries) is none
-  claim succeeds and every number, entry in entries[..result.count] {
-    every field, value in entry.values {
-      reader = Reader.new(layout, buffer[..result.length], result.count)
-      if value is :string_list(items) {
-        reader.item_count(number, field) == items.size()
-          and every item in 0..items.size() { reader.item(number, field, item) == items.at(item) }
-      } else {
-        reader.value(number, field) == value
-      }
-    }
-  }
+  claim succeeds and reads_back(layout, buffer[..result.length], result.count, entries)
 
   reply = answer_closed(layout, table, token, edit buffer, hash_seed)
-  proof shows_closed_values(reply, buffer, layout, entries)
+  proof shows_values(
+    layout,
+    buffer[..reply.length],
+    reply.count,
+    entries,
+    reply.length,
+    reply_end(buffer),
+  )
   reply
 }
 

@@ -1,13 +1,6 @@
 // Lemmas about where fields are, which keep multiplication out of the other proofs.
 part of layout
 
-internal proof fn Layout.string_is_at(self, record: Int, i: Int) {
-  require record >= 0, 0 <= i < @string_offsets.size
-  claim @string_position(record * @string_offsets.size + i)
-    == record * @record_size + @string_offsets[i]
-  claim @string_is_list(record * @string_offsets.size + i) == @is_list[i]
-}
-
 internal proof fn Layout.string_offsets_rise(self) {
   claim every offset in @string_offsets {
     offset + 8 <= @record_size and offset % 4 == 0 and @record_size % 4 == 0

@@ -14,11 +14,6 @@ internal proof fn one_more_field(values: [Value], field: Int) {
     == entry_pieces(values[..field]) + value_pieces(values[field])
 }
 
-internal proof fn one_more_entry(entries: [[Value]], values: [Value]) {
-  claim all_pieces(entries + [values]) == all_pieces(entries) + entry_pieces(values)
-  claim all_pieces([values]) == entry_pieces(values)
-}
-
 internal proof fn items_come_first(value: Value, count: Int, later: Int) {
   require 0 <= count <= later <= value.string_count()
   claim first_pieces(value, count).is_prefix_of(first_pieces(value, later))
@@ -99,15 +94,6 @@ proof fn end_is_least(pieces: [Piece], front: Int, end: Int) {
   if pieces.last() is some(last) {
     earlier = pieces[..pieces.size - 1]
     end_is_least(earlier, least_top(earlier, last, front), end)
-  }
-}
-
-internal proof fn one_more_piece(earlier: [Piece], piece: Piece, end: Int) {
-  spec back = back_of(earlier, end)
-
-  claim back_of(earlier + [piece], end) == match piece {
-    :string(string) => if earlier.has(piece) { back } else { back - string.size - 1 }
-    :array(count) => if count == 0 { back } else { align_down(back) - 8 * count }
   }
 }
 

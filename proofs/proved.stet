@@ -8,42 +8,32 @@ proof fn seeking_loses_nothing(entries: [Entry], first_key: u64, skipped: Int) {
   }
 }
 
-proof fn shows_values(reply: Reply, buffer: [u8], layout: Layout, entries: [Entry]) {
-  require is_answer(reply, buffer, layout, entries)
-  claim Reader.new(layout, buffer, reply.count) succeeds
-  claim every number, entry in entries[..reply.count] {
+// The block of strings and arrays was packed to end at `packed_end`, and now ends at `end`.
+proof fn shows_values(
+  layout: Layout,
+  bytes: [u8],
+  count: Size,
+  entries: [Entry],
+  end: Int,
+  packed_end: Int,
+) {
+  require count <= entries.size, bytes.size <= 1 << 48
+
+  spec packed = listing.values_of(entries[..count])
+  spec start = end - (packed_end - pieces.back_of(pieces.all_pieces(packed), packed_end))
+
+  require has_entries(bytes, layout, packed, start, end)
+
+  claim Reader.new(layout, bytes, count) succeeds
+  claim every number, entry in entries[..count] {
     every field, value in entry.values {
-      Reader.new(layout, buffer, reply.count).shows(number, field, value)
+      Reader.new(layout, bytes, count).shows(number, field, value)
     }
   } by {
-    prove listing.values_of(entries[..reply.count])[number] == entry.values
+    prove packed[number] == entry.values
   }
 
-  (packed, size) = (listing.values_of(entries[..reply.count]), reply_end(buffer))
-  real_reply_has_room(
-    layout,
-    buffer,
-    packed,
-    pieces.back_of(pieces.all_pieces(packed), size),
-    size,
-    size,
-  )
-}
-
-proof fn shows_closed_values(reply: ClosedReply, buffer: [u8], layout: Layout, entries: [Entry]) {
-  require is_closed_answer(reply, buffer, layout, entries)
-  claim Reader.new(layout, buffer[..reply.length], reply.count) succeeds
-  claim every number, entry in entries[..reply.count] {
-    every field, value in entry.values {
-      Reader.new(layout, buffer[..reply.length], reply.count).shows(number, field, value)
-    }
-  } by {
-    prove listing.values_of(entries[..reply.count])[number] == entry.values
-  }
-
-  (packed, size) = (listing.values_of(entries[..reply.count]), reply_end(buffer))
-  start = reply.length - (size - pieces.back_of(pieces.all_pieces(packed), size))
-  real_reply_has_room(layout, buffer[..reply.length], packed, start, reply.length, size)
+  real_reply_has_room(layout, bytes, packed, start, end, packed_end)
 }
 
 proof fn first_fits(reply: Reply, buffer: [u8], layout: Layout, entries: [Entry]) {
