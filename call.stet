@@ -4,6 +4,7 @@
 part proofs/call
 
 import ./buckets { few_buckets, many_buckets, max_size_for_few_buckets }
+import ./corruption { corrupt }
 import ./failures { refuse_fill_errors }
 import ./layout { Layout, Value }
 import ./listing {
@@ -12,7 +13,6 @@ import ./listing {
 }
 import ./packer { Packer, is_packed, spares_the_rest }
 import ./pieces { all_pieces, back_of, reply_size }
-import ./string_pool { corrupt }
 
 // `back` is where the reply's strings and arrays begin.
 internal data Packed { reply: Reply, back: u32, entries: ProofOnly<List<List<Value>>> }

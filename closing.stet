@@ -2,12 +2,12 @@
 
 part proofs/closing
 
+import ./corruption { corrupt }
 import ./format { arrays_overlap_nothing, has_entries, has_value }
 import ./layout { Kind, Layout, Value }
 import ./packer { is_packed }
 import ./pieces { all_pieces, back_of }
 import ./regions { same_outside, word }
-import ./string_pool { corrupt }
 
 // The buffer has `count` records, and their block of strings and arrays is in `back..end`. Returns
 // the reply's new length, and writes nothing past that.

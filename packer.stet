@@ -4,12 +4,13 @@
 part proofs/packer
 
 import ./buckets { Gap }
+import ./corruption { corrupt }
 import ./format { arrays_overlap_nothing, has_entries, has_value }
 import ./layout { Items, Layout, Value }
 import ./pieces { Piece, all_pieces, back_of, entry_pieces, first_pieces, reply_size, value_pieces }
 import ./regions { same_outside }
 import ./sizes { shared_room, unshared_size }
-import ./string_pool { Place, Slot, StringPool, are_final, corrupt, end_by, owns }
+import ./string_pool { Place, Slot, StringPool, are_final, end_by, owns }
 
 // The records end at `front`. Each method must be given the same layout and buffer. `n` is the
 // number of hash buckets on the stack.

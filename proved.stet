@@ -3,6 +3,7 @@
 
 part proofs/proved
 
+import ./corruption { corrupt }
 import ./format { has_entries }
 import ./hasher { Hasher }
 import ./listing {
@@ -11,7 +12,6 @@ import ./listing {
 }
 import ./pieces
 import ./reader { record_items, real_reply_has_room, total_items }
-import ./string_pool { corrupt }
 
 // Any list at all. As a source, it seeks past `skips` rows if they're below the first key, and it
 // may or may not stop when it's told to.

@@ -17,6 +17,7 @@
 part proofs/string_pool
 
 import ./buckets { Buckets, Gap, bucket_of, same_heads }
+import ./corruption { corrupt }
 import ./format { has_string }
 import ./hasher { Hasher }
 import ./layout { Layout }
@@ -574,10 +575,6 @@ inline fn StringPool.field_of(self, link: Link) -> Size {
 }
 
 fn StringPool.is_to_first_item(self, link: Link) -> Bool { (link & @position_mask) % 2 == 1 }
-
-// The checks that depend on what's in the buffer end here. `never panics` can't have a condition,
-// but a claim that this isn't called can.
-internal fn corrupt() -> never { panic("the string pool doesn't match its buffer") }
 
 fn StringPool.tag(self, hash: u64) -> u32 { u32.wrap(hash) & ~@position_mask }
 fn bucket_bits(hash: u64) -> u32 { u32(hash >> 32) }
