@@ -34,21 +34,21 @@ pub type Items = texts([Text]) | strs([Str]) | byte_lists([List<u8>]) | byte_sli
 // The offset is from the start of the record.
 pub data Field { kind: Kind, offset: Size }
 
+internal fn Field.is_list(self) -> Bool { @kind == :string_list }
+
 pub type Layout {
   pub readonly fields: List<Field>,
   pub readonly record_size: Size,
-  // Where the strings' and the string lists' fields are, and which of those are lists.
-  pub readonly string_offsets: List<Size>,
-  pub readonly is_list: List<Bool>,
+  // Those of the fields that are strings or string lists.
+  pub readonly string_fields: List<Field>,
   pub readonly has_lists: Bool,
 }
   claim @record_size > 0
   claim every field in @fields { field.offset + field.kind.size <= @record_size }
   claim are_apart(@fields)
   claim not @fields.is_empty()
-  claim @string_offsets == offsets_of_strings(@fields)
-  claim @is_list == lists_among_strings(@fields) and @is_list.size == @string_offsets.size
-  claim @has_lists == @is_list.has(true)
+  claim @string_fields == strings_of(@fields)
+  claim @has_lists == @string_fields.any(field => field.is_list())
   claim every field in @fields {
     if field.kind.has_strings() { field.offset % 4 == 0 and @record_size % 4 == 0 }
   }
@@ -78,10 +78,8 @@ pub fn Layout.new(kinds: [Kind]) -> Layout {
   }
 
   string_fields = fields.filter(field => field.kind.has_strings())
-  string_offsets = string_fields.map(field => field.offset)
-  is_list = string_fields.map(field => field.kind == :string_list)
-  record_size = end.round_up(alignment)
-  Layout { fields, record_size, string_offsets, has_lists: is_list.has(true), is_list }
+  has_lists = string_fields.any(field => field.is_list())
+  Layout { fields, record_size: end.round_up(alignment), string_fields, has_lists }
 }
 
 // Whether there's one value for each field, and each is of its field's kind.
@@ -167,21 +165,15 @@ pub spec fn Layout.matches(self, values: [Value]) -> Bool {
   values.size == @fields.size and every i, value in values { value.kind() == @fields[i].kind }
 }
 
-spec fn offsets_of_strings(fields: [Field]) -> [Size] {
-  fields.filter(field => field.kind.has_strings()).map(field => field.offset)
-}
-
-spec fn lists_among_strings(fields: [Field]) -> [Bool] {
-  fields.filter(field => field.kind.has_strings()).map(field => field.kind == :string_list)
-}
+spec fn strings_of(fields: [Field]) -> [Field] { fields.filter(field => field.kind.has_strings()) }
 
 // Where a string field is in a buffer, if those of all the records are numbered from 0.
 internal spec fn Layout.string_position(self, number: Int) -> Int {
   opaque
 
-  per_record = @string_offsets.size
+  per_record = @string_fields.size
   if number < 0 or per_record == 0 { return 0 }
-  number / per_record * @record_size + @string_offsets[number % per_record]
+  number / per_record * @record_size + @string_fields[number % per_record].offset
 }
 
 // Where a record's first `count` fields end.
@@ -196,7 +188,7 @@ internal spec fn Layout.strings_among(self, field_count: Int) -> Int {
 
   claim result >= 0
 
-  if 0 <= field_count <= @fields.size { offsets_of_strings(@fields[..field_count]).size } else { 0 }
+  if 0 <= field_count <= @fields.size { strings_of(@fields[..field_count]).size } else { 0 }
 }
 
 // Whether a string field is a list's, if those of all the records are numbered from 0.
@@ -205,5 +197,7 @@ internal spec fn Layout.string_is_list(self, number: Int) -> Bool {
 
   claim if result { @has_lists }
 
-  number >= 0 and not @is_list.is_empty() and @is_list[number % @is_list.size]
+  number >= 0
+    and not @string_fields.is_empty()
+    and @string_fields[number % @string_fields.size].is_list()
 }

@@ -20,7 +20,7 @@ import ./buckets { Buckets, Gap, bucket_of, same_heads }
 import ./corruption { corrupt }
 import ./format { has_string }
 import ./hasher { Hasher }
-import ./layout { Layout }
+import ./layout { Field, Layout }
 import ./regions { same_outside, same_within, word }
 import ./sizes { ItemCount }
 
@@ -109,7 +109,7 @@ internal fn StringPool.prepare(
   item_count: ItemCount,
 ) {
   spec was_ready = (old self).is_sound(layout, old buffer)
-    and (old self).has_fields(record_count * layout.string_offsets.size)
+    and (old self).has_fields(record_count * layout.string_fields.size)
     and end_by(old @slots, gap.start)
 
   require record_count * layout.record_size <= gap.start <= gap.end <= @back, @end <= buffer.size
@@ -136,14 +136,14 @@ internal fn StringPool.prepare(
   spec var done = 0
   var previous_back = @end
   for record in 0..record_count {
-    spec first_field = record * layout.string_offsets.size
+    spec first_field = record * layout.string_fields.size
 
     invariant if was_ready { place_after(@slots, done) == Place { field: first_field } }
     invariant if was_ready {
       @is_rehashing(layout, buffer, done, previous_back) and @only_links_differ(buffer, emptied)
     }
 
-    for i, offset in layout.string_offsets {
+    for i, field in layout.string_fields {
       invariant if was_ready {
         place_after(@slots, done) == Place { field: first_field + i }
       }
@@ -154,8 +154,8 @@ internal fn StringPool.prepare(
 
       proof layout.string_is_among(record_count, record, i)
       proof if was_ready { @reaches_field(layout, buffer, done) }
-      at = record * layout.record_size + offset
-      previous_back = if has_items(layout, buffer, i, at) {
+      at = record * layout.record_size + field.offset
+      previous_back = if has_items(field, buffer, at) {
         @rehash_items(layout, edit buffer, at)
       } else {
         @rehash_field(layout, edit buffer, at, false, previous_back)
@@ -339,7 +339,7 @@ internal fn StringPool.put_array(edit self, edit buffer: [u8], at: Size, item_co
 // Gives each string field its final offset and size. The pool can't be used again.
 internal fn StringPool.finish(self, layout: Layout, edit buffer: [u8], record_count: Size) {
   spec was_ready =
-    @is_sound(layout, old buffer) and @has_fields(record_count * layout.string_offsets.size)
+    @is_sound(layout, old buffer) and @has_fields(record_count * layout.string_fields.size)
 
   require record_count * layout.record_size <= @end <= buffer.size
   claim never panics except [corrupt]
@@ -356,7 +356,7 @@ internal fn StringPool.finish(self, layout: Layout, edit buffer: [u8], record_co
   spec var done = 0
   var previous_back = @end
   for record in 0..record_count {
-    spec first_field = record * layout.string_offsets.size
+    spec first_field = record * layout.string_fields.size
 
     invariant if was_ready { place_after(@slots, done) == Place { field: first_field } }
     invariant if was_ready {
@@ -364,7 +364,7 @@ internal fn StringPool.finish(self, layout: Layout, edit buffer: [u8], record_co
         and only_fields_differ(@slots, buffer, released)
     }
 
-    for i, offset in layout.string_offsets {
+    for i, field in layout.string_fields {
       invariant if was_ready {
         place_after(@slots, done) == Place { field: first_field + i }
       }
@@ -376,8 +376,8 @@ internal fn StringPool.finish(self, layout: Layout, edit buffer: [u8], record_co
 
       proof layout.string_is_among(record_count, record, i)
       proof if was_ready { @reaches_field(layout, buffer, done) }
-      at = record * layout.record_size + offset
-      previous_back = if has_items(layout, buffer, i, at) {
+      at = record * layout.record_size + field.offset
+      previous_back = if has_items(field, buffer, at) {
         @finish_items(layout, edit buffer, at)
       } else {
         @finish_field(layout, edit buffer, at, previous_back)
@@ -528,15 +528,15 @@ inline fn StringPool.back_before_field(self, layout: Layout, buffer: [u8], at: S
   claim if is_ready { result == @slots[number].end }
 
   proof if is_ready { @has_field_before(layout, buffer, number) }
-  (before, i) = string_field_before(layout, at) else return @end
-  if not has_items(layout, buffer, i, before) { return buffer.load_le32(before) }
+  (before, field) = string_field_before(layout, at) else return @end
+  if not has_items(field, buffer, before) { return buffer.load_le32(before) }
   (array, item_count) = @array_of(buffer, before)
   buffer.load_le32(array + 8 * (item_count - 1))
 }
 
-// Whether the field at `at`, which is a record's string field `i`, is a list that isn't empty.
-inline fn has_items(layout: Layout, buffer: [u8], i: Size, at: Size) -> Bool {
-  layout.has_lists and layout.is_list[i] and buffer.load_le32(at + 4) > 0
+// Whether this field, which is at `at` in the buffer, is a list that isn't empty.
+inline fn has_items(field: Field, buffer: [u8], at: Size) -> Bool {
+  field.is_list() and buffer.load_le32(at + 4) > 0
 }
 
 // The offset and count in the field of a list that has items.
@@ -580,18 +580,18 @@ fn StringPool.tag(self, hash: u64) -> u32 { u32.wrap(hash) & ~@position_mask }
 fn bucket_bits(hash: u64) -> u32 { u32(hash >> 32) }
 
 // Takes the position of a record's string field in a buffer. Returns that of the one before it, and
-// which of a record's string fields it is.
-fn string_field_before(layout: Layout, at: Size) -> (Size, Size)? {
+// which of a record's fields it is.
+fn string_field_before(layout: Layout, at: Size) -> (Size, Field)? {
   claim never panics
-  claim if result is some((before, i)) { before < at and i < layout.string_offsets.size }
+  claim if result is some((before, _)) { before < at }
   claim every number: Size {
-    if not layout.string_offsets.is_empty() and at == layout.string_position(number) {
+    if not layout.string_fields.is_empty() and at == layout.string_position(number) {
       if number == 0 {
         result is none
       } else {
-        result is some((before, i))
+        result is some((before, field))
           and before == layout.string_position(number - 1)
-          and layout.is_list[i] == layout.string_is_list(number - 1)
+          and field.is_list() == layout.string_is_list(number - 1)
       }
     }
   } by {
@@ -600,13 +600,14 @@ fn string_field_before(layout: Layout, at: Size) -> (Size, Size)? {
 
   proof layout.string_offsets_rise()
   offset = at % layout.record_size
-  earlier_count = layout.string_offsets.partition_point(other => other < offset)
+  earlier_count = layout.string_fields.partition_point(field => field.offset < offset)
   if earlier_count > 0 {
-    return (at - offset + layout.string_offsets[earlier_count - 1], earlier_count - 1)
+    field = layout.string_fields[earlier_count - 1]
+    return (at - offset + field.offset, field)
   }
 
-  last = try layout.string_offsets.last()
-  (try Size.of(at - offset - layout.record_size + last), layout.string_offsets.size - 1)
+  last = try layout.string_fields.last()
+  (try Size.of(at - offset - layout.record_size + last.offset), last)
 }
 
 internal spec fn StringPool.holds(self, string: [u8]) -> Bool {
@@ -658,7 +659,7 @@ internal spec fn StringPool.is_ready(
 internal spec fn StringPool.has_room(self, layout: Layout, at: Int, room: Int) -> Bool {
   next = @next_place()
   front = 8 + if next.item < 0 { at } else { next.list_at }
-  not layout.string_offsets.is_empty()
+  not layout.string_fields.is_empty()
     and 0 <= at
     and 8 <= front <= @back - room
     and @buckets.lie_within(front, @back - room)

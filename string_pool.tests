@@ -13,7 +13,7 @@ test "strings that share a bucket and a tag are still told apart" {
   zeros = [u8(0); 400]
   sizes = List.filled_by(200, i => 2 * i) + List.filled_by(400, i => i)
   for done, size in sizes {
-    at = done / 2 * layout.record_size + layout.string_offsets[done % 2]
+    at = done / 2 * layout.record_size + layout.string_fields[done % 2].offset
     expected_back = pool.back - (if sizes[..done].has(size) { 0 } else { size + 1 })
     pool.put(layout, edit buffer, at, zeros[..size])
     expect pool.back == expected_back

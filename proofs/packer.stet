@@ -91,7 +91,7 @@ internal spec fn Packer.is_sound(self, layout: Layout, buffer: [u8]) -> Bool {
   @front == @count * layout.record_size
     and @front <= @strings.back <= @strings.end <= buffer.size
     and @strings.buckets.lie_within(@front, @strings.back)
-    and @strings.has_fields(@count * layout.string_offsets.size)
+    and @strings.has_fields(@count * layout.string_fields.size)
     and end_by(@strings.slots, @front)
     and @strings.is_sound(layout, buffer)
     and stores_just(@strings, all_pieces(@entries))
@@ -241,7 +241,7 @@ spec fn Packer.is_writing(
   limit = @front + layout.end_of_fields(done)
   0 <= done <= values.size
     and @leaves_room(layout, pool, values)
-    and pool.has_fields(@count * layout.string_offsets.size + layout.strings_among(done))
+    and pool.has_fields(@count * layout.string_fields.size + layout.strings_among(done))
     and end_by(pool.slots, limit)
     and pool.is_sound(layout, buffer)
     and stores_just(pool, @pieces_with(values, done))
@@ -270,7 +270,7 @@ spec fn can_write<n>(
     and end <= last_back <= pool.back
     and pool.buckets.lie_within(end, last_back)
     and if value.kind().has_strings() {
-      not layout.string_offsets.is_empty()
+      not layout.string_fields.is_empty()
         and at == layout.string_position(field)
         and layout.string_is_list(field) == (value is :string_list(_))
     }

@@ -201,7 +201,7 @@ spec fn StringPool.allows(self, layout: Layout, number: Int, slot: Slot) -> Bool
 
 spec fn StringPool.allows_place(self, layout: Layout, slot: Slot) -> Bool {
   Place { field, item, array, item_count, .. } = slot.place
-  not layout.string_offsets.is_empty()
+  not layout.string_fields.is_empty()
     and 0 <= slot.at <= @end - 8
     and slot.at % 4 == 0
     and field >= 0
