@@ -21,20 +21,16 @@ import ./corruption { corrupt }
 import ./format { has_string }
 import ./hasher { Hasher }
 import ./layout { Field, Layout }
+import ./links { Link, LinkForm }
 import ./regions { same_outside, same_within, word }
 import ./sizes { ItemCount }
-
-// A link is the position of a field's second word, so it's never 0. The bits that a position
-// doesn't need hold part of the string's hash, which rules out most nodes without a comparison.
-// A link to a list's first item has 1 added, since nothing else shows where an array starts.
-type Link = u32
 
 // Each method must be given the same layout and buffer. `n` is the number of buckets on the stack.
 internal type StringPool<n> {
   pub readonly end: u32,
   pub readonly back: u32,
   pub readonly hasher: Hasher,
-  position_mask: u32,
+  links: LinkForm,
   count: Size = 0,
   pub readonly buckets: Buckets<n> = Buckets.new(),
   pub readonly slots: ProofOnly<List<Slot>> = proof_only([]),
@@ -73,9 +69,8 @@ internal fn StringPool.new(layout: Layout, end: u32, hash_seed: u64) -> StringPo
     if end <= buffer.size { result.is_sound(layout, buffer) }
   }
 
-  unused_bits: u32 = if layout.has_lists { 2 } else { 3 }
-  position_mask = u32((1 << end.bit_width()) - 1) & ~unused_bits
-  StringPool { end, back: end, hasher: Hasher.new(hash_seed), position_mask }
+  links = LinkForm.new(end, layout.has_lists)
+  StringPool { end, back: end, hasher: Hasher.new(hash_seed), links }
 }
 
 internal fn StringPool.has(self, layout: Layout, buffer: [u8], string: [u8]) -> Bool {
@@ -476,8 +471,8 @@ inline fn StringPool.find(self, layout: Layout, buffer: [u8], string: [u8], hash
     spec node = node_before(@slots, passed, @buckets.count, bucket_bits(hash))
     proof if is_ready { @visits_node(layout, buffer, string, passed, link) }
     at = @field_of(link)
-    if (link & ~@position_mask) == @tag(hash)
-        and @stored(layout, buffer, at, @is_to_first_item(link)) == string {
+    if @links.has_tag_of(link, hash)
+        and @stored(layout, buffer, at, @links.is_to_first_item(link)) == string {
       return link
     }
 
@@ -564,19 +559,15 @@ fn StringPool.insert(edit self, edit buffer: [u8], at: Size, is_first_item: Bool
   }
 
   buffer.store_le32(at + 4, @buckets.get(buffer, bucket_bits(hash)))
-  position = at + if is_first_item { 5 } else { 4 }
-  @buckets.set(edit buffer, bucket_bits(hash), u32(position) | @tag(hash))
+  @buckets.set(edit buffer, bucket_bits(hash), @links.link(at, is_first_item, hash))
 }
 
 inline fn StringPool.field_of(self, link: Link) -> Size {
-  at = Int(link & @position_mask & ~3) - 4
+  at = @links.field_of(link)
   if at < 0 or at + 8 > @end { corrupt() }
   at
 }
 
-fn StringPool.is_to_first_item(self, link: Link) -> Bool { (link & @position_mask) % 2 == 1 }
-
-fn StringPool.tag(self, hash: u64) -> u32 { u32.wrap(hash) & ~@position_mask }
 fn bucket_bits(hash: u64) -> u32 { u32(hash >> 32) }
 
 // Takes the position of a record's string field in a buffer. Returns that of the one before it, and

@@ -6,7 +6,7 @@ test "strings that share a bucket and a tag are still told apart" {
   var buffer = List.filled(100_000, u8(0))
   var pool = StringPool {
     ..StringPool<few_buckets>.new(layout, 100_000, 0),
-    position_mask: 0xffff_ffff,
+    links: LinkForm { position_mask: 0xffff_ffff },
   }
 
   // Each run of zeros looks like the start of every longer one, terminator and all.

@@ -7,42 +7,10 @@ spec fn hash_of(hasher: Hasher, string: [u8]) -> u64 {
   if string.size <= 1 << 48 { hasher.hash(string) } else { 0 }
 }
 
-// A link has room for the position of any field in the buffer, and for the mark of a first item.
-spec fn covers_positions(mask: u32, end: u32, has_lists: Bool) -> Bool {
-  opaque
-
-  every position: u32 {
-    if position <= end and (position % 4 == 0 or (has_lists and position % 4 == 1)) {
-      position & mask == position
-    }
-  }
-}
-
-spec fn marked(at: Int, is_first_item: Bool) -> Int {
-  if is_first_item { at + 1 } else { at }
-}
-
-spec fn Slot.marked_at(self) -> Int { marked(@at, @place.item == 0) }
-
-spec fn link_to(mask: u32, at: Int, hash: u64) -> u32 {
-  opaque
-
-  if 0 <= at + 4 < 1 << 32 { u32(at + 4) | (u32.wrap(hash) & ~mask) } else { 0 }
-}
-
-proof fn link_has_parts(mask: u32, end: u32, has_lists: Bool, at: Int, hash: u64) {
-  require covers_positions(mask, end, has_lists), 0 <= at, at + 4 <= end
-  require at % 4 == 0 or (has_lists and at % 4 == 1)
-  claim link_to(mask, at, hash) & mask == at + 4 and link_to(mask, at, hash) != 0
-  claim link_to(mask, at, hash) & ~mask == u32.wrap(hash) & ~mask
-
-  prove u32(at + 4) & mask == u32(at + 4)
-}
-
 spec fn StringPool.new_slot(self, at: Int, string: [u8], hash: u64) -> Slot {
   back = @back - string.size - 1
   place = @next_place()
-  link = link_to(@position_mask, marked(at, place.item == 0), hash)
+  link = @links.link_to(at, place.item == 0, hash)
   Slot { place, at, back, end: @back, first: @slots.size, string, offset: back, hash, link }
 }
 
@@ -191,7 +159,7 @@ spec fn StringPool.allows(self, layout: Layout, number: Int, slot: Slot) -> Bool
       slot.end == slot.back + slot.string.size + 1
         and slot.offset == slot.back
         and slot.hash == hash_of(@hasher, slot.string)
-        and slot.link == link_to(@position_mask, slot.marked_at(), slot.hash)
+        and slot.link == @links.link_to(slot.at, slot.place.item == 0, slot.hash)
     } else if slot.is_list() {
       slot.back == slot.place.array and slot.offset == slot.back
     } else {
@@ -219,7 +187,7 @@ spec fn StringPool.allows_place(self, layout: Layout, slot: Slot) -> Bool {
 }
 
 spec fn StringPool.is_orderly(self, layout: Layout) -> Bool {
-  covers_positions(@position_mask, @end, layout.has_lists)
+  @links.covers(@end, layout.has_lists)
     and @back == @back_after(@slots.size)
     and are_apart(@slots)
     and are_clear(@slots)
@@ -436,8 +404,9 @@ proof fn StringPool.is_ahead(self, layout: Layout, string: [u8], count: Int, lin
   } else {
     link == @slots[node].link
       and link != 0
-      and link & @position_mask == @slots[node].marked_at() + 4
-      and link & ~@position_mask == @tag(@slots[node].hash)
+      and @links.field_of(link) == @slots[node].at
+      and @links.is_to_first_item(link) == (@slots[node].place.item == 0)
+      and @links.has_tag_of(link, @slots[node].hash)
   }
 
   if node >= 0 { @has_link(layout, node) }
@@ -452,12 +421,11 @@ proof fn StringPool.has_link(self, layout: Layout, number: Int) {
 
   spec slot = @slots[number]
   claim slot.link != 0
-    and slot.link & @position_mask == slot.marked_at() + 4
-    and slot.link & @position_mask & ~3 == slot.at + 4
-    and @is_to_first_item(slot.link) == (slot.place.item == 0)
-    and slot.link & ~@position_mask == @tag(slot.hash)
+    and @links.field_of(slot.link) == slot.at
+    and @links.is_to_first_item(slot.link) == (slot.place.item == 0)
+    and @links.has_tag_of(slot.link, slot.hash)
 
-  link_has_parts(@position_mask, @end, layout.has_lists, slot.marked_at(), slot.hash)
+  @links.link_has_parts(@end, layout.has_lists, slot.at, slot.place.item == 0, slot.hash)
 }
 
 proof fn StringPool.visits_node(
@@ -474,12 +442,12 @@ proof fn StringPool.visits_node(
   spec node = node_before(@slots, count, @buckets.count, bucket_bits(hash))
   claim 0 <= node < count
     and @slots[node].first == node
-    and link & @position_mask & ~3 == @slots[node].at + 4
-    and @is_to_first_item(link) == (@slots[node].place.item == 0)
+    and @links.field_of(link) == @slots[node].at
+    and @links.is_to_first_item(link) == (@slots[node].place.item == 0)
     and number_at(@slots, @slots[node].at) == node
     and @back_after(count) < @back_after(node) <= @end
   claim if @slots[node].string == string {
-    link & ~@position_mask == @tag(hash) and @holds(string) and link == @first_user(string).link
+    @links.has_tag_of(link, hash) and @holds(string) and link == @first_user(string).link
   } else {
     @is_searching(string, node, word(buffer, @slots[node].at + 4))
   }
@@ -672,7 +640,7 @@ spec fn StringPool.has_inserted(
   word(buffer, at + 4) == earlier.buckets.head(before, bucket_bits(hash)) and every bits: u32 {
     @buckets.head(buffer, bits)
       == if bucket_of(@buckets.count, bits) == bucket {
-        link_to(@position_mask, marked(at, is_first_item), hash)
+        @links.link_to(at, is_first_item, hash)
       } else {
         earlier.buckets.head(before, bits)
       }
@@ -783,7 +751,7 @@ proof fn StringPool.reads_slot(self, layout: Layout, buffer: [u8], number: Int) 
   require are_final(@slots, buffer, number), are_pending(@slots, buffer, number)
 
   spec slot = @slots[number]
-  spec first_at = (slot.link & @position_mask & ~3) - 4
+  spec first_at = @links.field_of(slot.link)
   claim @allows(layout, number, slot) and slot.end == @back_after(number)
   claim word(buffer, slot.at) == slot.back
   claim if slot.first != number { word(buffer, slot.at + 4) == slot.second_word() }
