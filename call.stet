@@ -215,9 +215,10 @@ fn State.stop(edit self, reason: State) -> Bool {
   false
 }
 
-fn Call.finish(self, entry_layout: Layout, edit buffer: [u8]) -> Reply fails FillError {
+fn Call.finish(edit self, entry_layout: Layout, edit buffer: [u8]) -> Reply fails FillError {
   require @packer.goes_with(entry_layout, buffer)
   claim never panics except [corrupt]
+  claim identical(self, old self)
   claim if @is_sound(entry_layout, old buffer) {
     is_packed(buffer, entry_layout, @packer.entries, @packer.capacity())
   }

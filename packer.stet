@@ -264,13 +264,13 @@ internal fn Packer.size_alone(self, layout: Layout, values: [Value]) -> u32? {
 }
 
 // Makes the records readable, and returns their count. Nothing can be added afterward.
-internal fn Packer.finish(self, layout: Layout, edit buffer: [u8]) -> Size {
-  spec was_sound = @is_sound(layout, old buffer)
+internal fn Packer.finish(edit self, layout: Layout, edit buffer: [u8]) -> Size {
+  spec was_sound = (old self).is_sound(layout, old buffer)
 
   require @goes_with(layout, buffer)
   claim never panics except [corrupt]
   claim if was_sound { corrupt never called }
-  claim result == @count
+  claim result == @count and identical(self, old self)
   claim if was_sound { is_packed(buffer, layout, @entries, @capacity()) }
   claim every original: List<u8> {
     if was_sound and @is_tidy(old buffer, original) {

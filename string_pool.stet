@@ -125,9 +125,34 @@ internal fn StringPool.prepare(
   if @is_prepared(gap, item_count) { return }
   were_emptied = @buckets.refit(edit buffer, gap, @count + item_count)
   proof if was_ready { @survives_refit(layout, buffer, old self, old buffer) }
-  if not were_emptied { return }
+  if were_emptied { @walk(:rehash, layout, edit buffer, record_count) }
+}
 
-  spec emptied = buffer
+// What a walk does to each string field and item.
+type Pass = rehash | finish
+
+// Visits the string fields and items in the order in which they were written, since each one's
+// string ends at the back of the one before. It's inline so that choosing a pass costs nothing.
+inline fn StringPool.walk(
+  edit self,
+  pass: Pass,
+  layout: Layout,
+  edit buffer: [u8],
+  record_count: Size,
+) {
+  spec was_ready = (old self).is_partway(pass, layout, old buffer, 0, old @end)
+    and (old self).has_fields(record_count * layout.string_fields.size)
+
+  require record_count * layout.record_size <= @end <= buffer.size
+  claim never panics except [corrupt]
+  claim if was_ready { corrupt never called }
+  claim if was_ready {
+    @is_partway(pass, layout, buffer, @slots.size, @back)
+      and @has_kept_the_rest(pass, buffer, old buffer)
+  }
+
+  claim if pass == :finish { identical(self, old self) }
+
   spec var done = 0
   var previous_back = @end
   for record in 0..record_count {
@@ -135,7 +160,8 @@ internal fn StringPool.prepare(
 
     invariant if was_ready { place_after(@slots, done) == Place { field: first_field } }
     invariant if was_ready {
-      @is_rehashing(layout, buffer, done, previous_back) and @only_links_differ(buffer, emptied)
+      @is_partway(pass, layout, buffer, done, previous_back)
+        and @has_kept_the_rest(pass, buffer, old buffer)
     }
 
     for i, field in layout.string_fields {
@@ -144,16 +170,17 @@ internal fn StringPool.prepare(
       }
 
       invariant if was_ready {
-        @is_rehashing(layout, buffer, done, previous_back) and @only_links_differ(buffer, emptied)
+        @is_partway(pass, layout, buffer, done, previous_back)
+          and @has_kept_the_rest(pass, buffer, old buffer)
       }
 
       proof layout.string_is_among(record_count, record, i)
       proof if was_ready { @reaches_field(layout, buffer, done) }
       at = record * layout.record_size + field.offset
-      previous_back = if has_items(field, buffer, at) {
-        @rehash_items(layout, edit buffer, at)
+      previous_back = if has_items(layout, field, buffer, at) {
+        @walk_items(pass, layout, edit buffer, at)
       } else {
-        @rehash_field(layout, edit buffer, at, false, previous_back)
+        @visit(pass, layout, edit buffer, at, false, previous_back)
       }
 
       spec done = number_after_field(@slots, done)
@@ -163,34 +190,58 @@ internal fn StringPool.prepare(
   proof if was_ready { @reaches_end(layout, done) }
 }
 
-// Rehashes the items of the list whose field is at `at`, and returns the last one's back.
-fn StringPool.rehash_items(edit self, layout: Layout, edit buffer: [u8], at: Size) -> u32 {
+// Visits the items of the list whose field is at `at`, and returns the last one's back.
+inline fn StringPool.walk_items(
+  edit self,
+  pass: Pass,
+  layout: Layout,
+  edit buffer: [u8],
+  at: Size,
+) -> u32 {
   spec number = number_at(old @slots, at)
   spec was_ready = (old self).is_whole_list(number)
-    and (old self).is_rehashing(layout, old buffer, number, (old self).back_after(number))
+    and (old self).is_partway(pass, layout, old buffer, number, (old self).back_after(number))
 
   require at + 8 <= @end <= buffer.size
   claim never panics except [corrupt]
   claim if was_ready { corrupt never called }
   claim if was_ready {
-    @is_rehashing(layout, buffer, number_after_field(@slots, number), result)
-      and @only_links_differ(buffer, old buffer)
+    @is_partway(pass, layout, buffer, number_after_field(@slots, number), result)
+      and @has_kept_the_rest(pass, buffer, old buffer)
   }
 
-  proof if was_ready { @skips_slot(buffer, number) }
+  claim if pass == :finish { identical(self, old self) }
+
+  proof if was_ready and pass == :rehash { @skips_slot(buffer, number) }
   (array, item_count) = @array_of(buffer, at)
   var previous_back = array
   for item in 0..item_count {
     invariant if was_ready {
-      @is_rehashing(layout, buffer, number + 1 + item, previous_back)
-        and @only_links_differ(buffer, old buffer)
+      @is_partway(pass, layout, buffer, number + 1 + item, previous_back)
+        and @has_kept_the_rest(pass, buffer, old buffer)
     }
 
     proof if was_ready { @has_item(layout, number, item) }
-    previous_back = @rehash_field(layout, edit buffer, array + 8 * item, item == 0, previous_back)
+    previous_back = @visit(pass, layout, edit buffer, array + 8 * item, item == 0, previous_back)
   }
 
   previous_back
+}
+
+// Returns the back that the field had.
+inline fn StringPool.visit(
+  edit self,
+  pass: Pass,
+  layout: Layout,
+  edit buffer: [u8],
+  at: Size,
+  is_first_item: Bool,
+  previous_back: u32,
+) -> u32 {
+  match pass {
+    :rehash => @rehash_field(layout, edit buffer, at, is_first_item, previous_back)
+    :finish => @finish_field(layout, edit buffer, at, previous_back)
+  }
 }
 
 // Puts a field in its chain if it's a first user, and returns its back.
@@ -231,6 +282,40 @@ inline fn StringPool.rehash_field(
     proof if was_ready { @skips_slot(buffer, number) }
   }
 
+  back
+}
+
+// Gives a field its final offset and size, and returns the back that it had.
+inline fn StringPool.finish_field(
+  self,
+  layout: Layout,
+  edit buffer: [u8],
+  at: Size,
+  previous_back: u32,
+) -> u32 {
+  spec number = number_at(@slots, at)
+  spec was_ready =
+    is_string(@slots, number) and @is_finishing(layout, old buffer, number, previous_back)
+
+  require at + 8 <= @end <= buffer.size
+  claim never panics except [corrupt]
+  claim if was_ready { corrupt never called }
+  claim if was_ready {
+    @is_finishing(layout, buffer, number + 1, result)
+      and only_fields_differ(@slots, buffer, old buffer)
+  }
+
+  proof if was_ready { @reads_slot(layout, buffer, number) }
+  back = buffer.load_le32(at)
+  link = buffer.load_le32(at + 4)
+  if back < previous_back {
+    buffer.store_le32(at + 4, previous_back - back - 1)
+  } else {
+    // A first user comes before the others, so it's already final.
+    buffer.store_le64(at, if link == 0 { 0 } else { buffer.load_le64(@field_of(link)) })
+  }
+
+  proof if was_ready { finishes_slot(@slots, buffer, old buffer, number) }
   back
 }
 
@@ -332,13 +417,14 @@ internal fn StringPool.put_array(edit self, edit buffer: [u8], at: Size, item_co
 }
 
 // Gives each string field its final offset and size. The pool can't be used again.
-internal fn StringPool.finish(self, layout: Layout, edit buffer: [u8], record_count: Size) {
-  spec was_ready =
-    @is_sound(layout, old buffer) and @has_fields(record_count * layout.string_fields.size)
+internal fn StringPool.finish(edit self, layout: Layout, edit buffer: [u8], record_count: Size) {
+  spec was_ready = (old self).is_sound(layout, old buffer)
+    and (old self).has_fields(record_count * layout.string_fields.size)
 
   require record_count * layout.record_size <= @end <= buffer.size
   claim never panics except [corrupt]
   claim if was_ready { corrupt never called }
+  claim identical(self, old self)
   claim if was_ready { are_final(@slots, buffer, @slots.size) }
   claim if was_ready {
     every at in 0..buffer.size {
@@ -347,105 +433,7 @@ internal fn StringPool.finish(self, layout: Layout, edit buffer: [u8], record_co
   }
 
   @buckets.release(edit buffer)
-  spec released = buffer
-  spec var done = 0
-  var previous_back = @end
-  for record in 0..record_count {
-    spec first_field = record * layout.string_fields.size
-
-    invariant if was_ready { place_after(@slots, done) == Place { field: first_field } }
-    invariant if was_ready {
-      @is_finishing(layout, buffer, done, previous_back)
-        and only_fields_differ(@slots, buffer, released)
-    }
-
-    for i, field in layout.string_fields {
-      invariant if was_ready {
-        place_after(@slots, done) == Place { field: first_field + i }
-      }
-
-      invariant if was_ready {
-        @is_finishing(layout, buffer, done, previous_back)
-          and only_fields_differ(@slots, buffer, released)
-      }
-
-      proof layout.string_is_among(record_count, record, i)
-      proof if was_ready { @reaches_field(layout, buffer, done) }
-      at = record * layout.record_size + field.offset
-      previous_back = if has_items(field, buffer, at) {
-        @finish_items(layout, edit buffer, at)
-      } else {
-        @finish_field(layout, edit buffer, at, previous_back)
-      }
-
-      spec done = number_after_field(@slots, done)
-    }
-  }
-
-  proof if was_ready { @reaches_end(layout, done) }
-}
-
-// Finishes the items of the list whose field is at `at`, and returns the last one's back.
-fn StringPool.finish_items(self, layout: Layout, edit buffer: [u8], at: Size) -> u32 {
-  spec number = number_at(@slots, at)
-  spec was_ready =
-    @is_whole_list(number) and @is_finishing(layout, old buffer, number, @back_after(number))
-
-  require at + 8 <= @end <= buffer.size
-  claim never panics except [corrupt]
-  claim if was_ready { corrupt never called }
-  claim if was_ready {
-    @is_finishing(layout, buffer, number_after_field(@slots, number), result)
-      and only_fields_differ(@slots, buffer, old buffer)
-  }
-
-  (array, item_count) = @array_of(buffer, at)
-  var previous_back = array
-  for item in 0..item_count {
-    invariant if was_ready {
-      @is_finishing(layout, buffer, number + 1 + item, previous_back)
-        and only_fields_differ(@slots, buffer, old buffer)
-    }
-
-    proof if was_ready { @has_item(layout, number, item) }
-    previous_back = @finish_field(layout, edit buffer, array + 8 * item, previous_back)
-  }
-
-  previous_back
-}
-
-// Returns the back that the field had.
-inline fn StringPool.finish_field(
-  self,
-  layout: Layout,
-  edit buffer: [u8],
-  at: Size,
-  previous_back: u32,
-) -> u32 {
-  spec number = number_at(@slots, at)
-  spec was_ready =
-    is_string(@slots, number) and @is_finishing(layout, old buffer, number, previous_back)
-
-  require at + 8 <= @end <= buffer.size
-  claim never panics except [corrupt]
-  claim if was_ready { corrupt never called }
-  claim if was_ready {
-    @is_finishing(layout, buffer, number + 1, result)
-      and only_fields_differ(@slots, buffer, old buffer)
-  }
-
-  proof if was_ready { @reads_slot(layout, buffer, number) }
-  back = buffer.load_le32(at)
-  link = buffer.load_le32(at + 4)
-  if back < previous_back {
-    buffer.store_le32(at + 4, previous_back - back - 1)
-  } else {
-    // A first user comes before the others, so it's already final.
-    buffer.store_le64(at, if link == 0 { 0 } else { buffer.load_le64(@field_of(link)) })
-  }
-
-  proof if was_ready { finishes_slot(@slots, buffer, old buffer, number) }
-  back
+  @walk(:finish, layout, edit buffer, record_count)
 }
 
 // Returns a link to the string's first user.
@@ -524,14 +512,14 @@ inline fn StringPool.back_before_field(self, layout: Layout, buffer: [u8], at: S
 
   proof if is_ready { @has_field_before(layout, buffer, number) }
   (before, field) = string_field_before(layout, at) else return @end
-  if not has_items(field, buffer, before) { return buffer.load_le32(before) }
+  if not has_items(layout, field, buffer, before) { return buffer.load_le32(before) }
   (array, item_count) = @array_of(buffer, before)
   buffer.load_le32(array + 8 * (item_count - 1))
 }
 
 // Whether this field, which is at `at` in the buffer, is a list that isn't empty.
-inline fn has_items(field: Field, buffer: [u8], at: Size) -> Bool {
-  field.is_list() and buffer.load_le32(at + 4) > 0
+inline fn has_items(layout: Layout, field: Field, buffer: [u8], at: Size) -> Bool {
+  layout.has_lists and field.is_list() and buffer.load_le32(at + 4) > 0
 }
 
 // The offset and count in the field of a list that has items.

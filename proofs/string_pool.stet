@@ -328,6 +328,28 @@ proof fn StringPool.strings_stay(self, layout: Layout, buffer: [u8], before: [u8
 
 // Walking through the fields.
 
+// This pass has done its work on the first `done` slots, and on no other.
+spec fn StringPool.is_partway(
+  self,
+  pass: Pass,
+  layout: Layout,
+  buffer: [u8],
+  done: Int,
+  previous_back: Int,
+) -> Bool {
+  match pass {
+    :rehash => @is_rehashing(layout, buffer, done, previous_back)
+    :finish => @is_finishing(layout, buffer, done, previous_back)
+  }
+}
+
+spec fn StringPool.has_kept_the_rest(self, pass: Pass, buffer: [u8], before: [u8]) -> Bool {
+  match pass {
+    :rehash => @only_links_differ(buffer, before)
+    :finish => only_fields_differ(@slots, buffer, before)
+  }
+}
+
 proof fn StringPool.has_item(self, layout: Layout, list: Int, item: Int) {
   require @is_orderly(layout), @is_whole_list(list), 0 <= item < @slots[list].place.item_count
 
