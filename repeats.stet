@@ -1,54 +1,36 @@
 // Finds the strings that an entry repeats, with neither the heap nor the buffer, which may be
 // empty.
-//
-// The stack can't hold a hash table of a long list. So it holds a window on the entry's next
-// strings, and one pass over the earlier strings marks those in the window that have been met.
 
 import ./hasher { Hasher }
 import ./layout { Items, Value }
 import ./pieces { occurs_before, occurs_in }
 
-// A window takes 25 bytes of stack for each string.
-internal const large_window = 2048
-internal const small_window = 128
+internal trait RepeatFinder {
+  new(hasher: Hasher) -> Self
 
-// `size` is that of the window. With 0 there's none, and each string is compared with the others.
-internal type Repeats<size> { window: Window<size>, is_met: [Bool; size] }
+  // Whether this item of this field comes earlier in the entry too. The strings must be asked about
+  // in order, and one that's skipped must always be.
+  is_repeat(edit self, values: [Value], field: Size, item: Size) -> Bool
+    from values
+    require field < values.size, item < values[field].string_count()
 
-internal fn Repeats.new(hasher: Hasher) -> Repeats<size> {
-  claim every string: List<u8> { result.knows(string, false) }
-
-  Repeats {
-    window: Window { hasher, strings: ["".bytes; size], cells: [0; 4 * size] },
-    is_met: [false; size],
-  }
+  // If it remembers whether this string has been met, that's what it remembers.
+  spec knows(self, string: [u8], is_met: Bool) -> Bool
 }
 
-// Whether this item of this field comes earlier in the entry too. The strings must be asked about
-// in order, and one that's skipped must always be.
-internal fn Repeats.is_repeat(edit self, values: [Value], field: Size, item: Size) -> Bool {
-  from values
-  require field < values.size, item < values[field].string_count()
+// Compares each string with all before it, and so needs no memory and no setting up.
+internal data Pairwise {}
 
-  spec asked = values[field].string_at(item)
-  spec answer = occurs_before(asked, values, field, item)
-  claim never panics
-  claim if (old self).knows(asked, answer) { result == answer }
-  claim every other: List<u8> {
-    was_met = occurs_before(other, values, field, item)
-    if (old self).knows(other, was_met) { @knows(other, was_met or other == asked) }
+pub Pairwise is RepeatFinder {
+  fn new(_hasher: Hasher) -> Pairwise { Pairwise {} }
+
+  fn is_repeat(edit self, values: [Value], field: Size, item: Size) -> Bool {
+    claim never panics
+
+    comes_before(values[field].string_at(item), values, field, item)
   }
 
-  string = values[field].string_at(item)
-  if size == 0 { return comes_before(string, values, field, item) }
-
-  number = @window.find(string) else {
-    @window.start_at(values, field, item)
-    @mark_before(values, field, item)
-    0
-  }
-
-  replace(edit @is_met[number], true)
+  spec fn knows(self, _string: [u8], _is_met: Bool) -> Bool { true }
 }
 
 fn comes_before(string: [u8], values: [Value], field: Size, item: Size) -> Bool {
@@ -77,7 +59,57 @@ fn is_among(string: [u8], items: Items, count: Size) -> Bool {
   false
 }
 
-fn Repeats.mark_before(edit self, values: [Value], field: Size, item: Size) {
+// The stack can't hold a hash table of a long list. So it holds a window on the entry's next `size`
+// strings, and one pass over the earlier strings marks those in the window that have been met. That
+// takes 25 bytes for each string. `prefix` is how many of a string's bytes are hashed at first.
+internal type Windowed<size, prefix> { window: Window<size, prefix>, is_met: [Bool; size] }
+
+// This one stands in for comparing pairs, which reads little of strings that differ early. So as to
+// be no slower on those, it hashes only a short prefix.
+internal type SmallWindow = Windowed<128, 256>
+
+// This one looks each string up again for every later window, so all but huge ones are told apart
+// by one hash. Stopping at 64 KiB saves reading those that are about to be turned away.
+internal type LargeWindow = Windowed<2048, 65_536>
+
+pub Windowed<size, prefix> is RepeatFinder {
+  fn new(hasher: Hasher) -> Windowed<size, prefix> {
+    claim every string: List<u8> { result.knows(string, false) }
+
+    Windowed {
+      window: Window { hasher, strings: ["".bytes; size], cells: [0; 4 * size] },
+      is_met: [false; size],
+    }
+  }
+
+  fn is_repeat(edit self, values: [Value], field: Size, item: Size) -> Bool {
+    from values
+
+    spec asked = values[field].string_at(item)
+    spec answer = occurs_before(asked, values, field, item)
+
+    claim never panics
+    claim if (old self).knows(asked, answer) { result == answer }
+    claim every other: List<u8> {
+      was_met = occurs_before(other, values, field, item)
+      if (old self).knows(other, was_met) { @knows(other, was_met or other == asked) }
+    }
+
+    number = @window.find(values[field].string_at(item)) else {
+      @window.start_at(values, field, item)
+      @mark_before(values, field, item)
+      0
+    }
+
+    replace(edit @is_met[number], true)
+  }
+
+  spec fn knows(self, string: [u8], is_met: Bool) -> Bool {
+    if string.size <= 1 << 48 and @window.find(string) is some(number) { @is_met[number] == is_met }
+  }
+}
+
+fn Windowed.mark_before(edit self, values: [Value], field: Size, item: Size) {
   require field < values.size, item <= values[field].string_count()
   claim every string: List<u8> { @knows(string, occurs_before(string, values, field, item)) }
 
@@ -102,13 +134,8 @@ fn Repeats.mark_before(edit self, values: [Value], field: Size, item: Size) {
   }
 }
 
-// If the window has this string, this is its mark.
-internal spec fn Repeats.knows(self, string: [u8], is_met: Bool) -> Bool {
-  if string.size <= 1 << 48 and @window.find(string) is some(number) { @is_met[number] == is_met }
-}
-
 // A hash table with open addressing. A cell has a string's number plus one, or 0 if it's empty.
-type Window<size> { hasher: Hasher, strings: [[u8]; size], cells: [u16; 4 * size] }
+type Window<size, prefix> { hasher: Hasher, strings: [[u8]; size], cells: [u16; 4 * size] }
 
 // Takes as many different strings as it can hold from this one on, which is then number 0.
 fn Window.start_at(edit self, values: [Value], field: Size, item: Size) {
@@ -117,7 +144,7 @@ fn Window.start_at(edit self, values: [Value], field: Size, item: Size) {
   require field < values.size, item < values[field].string_count()
 
   spec first = values[field].string_at(item)
-  claim if size > 0 { @find(first) == 0 }
+  claim @find(first) == 0
 
   @cells.fill(0)
   var count = 0, total_size = 0
@@ -155,15 +182,15 @@ fn Window.probe(self, string: [u8]) -> Probe {
   claim never panics
   claim if result is :found(number) { number < size and @strings[number] == string }
   claim if result is :empty(cell) { cell < @cells.size and @cells[cell] == 0 }
-  claim if size > 0 and @has_started(string, 0) {
+  claim if @has_started(string, 0) {
     result is :empty(cell) and cell == @home(string) % @cells.size
   }
 
-  claim if size > 0 and @has_started(string, 1) { result == :found(0) }
+  claim if @has_started(string, 1) { result == :found(0) }
 
-  var home = @home(string), hashed_size = @first_hashed_size()
+  var home = @home(string), hashed_size = prefix
   for step in 0..@cells.size {
-    invariant if size > 0 and (@has_started(string, 0) or @has_started(string, 1)) {
+    invariant if @has_started(string, 0) or @has_started(string, 1) {
       step == 0 and home == @home(string)
     }
 
@@ -191,12 +218,7 @@ fn Window.home(self, string: [u8]) -> Int {
   claim never panics
   claim 0 <= result < 1 << 60
 
-  Int(@hasher.hash(string.first_items(@first_hashed_size())) >> 32) + string.size
-}
-
-// Hashing no more than this at first saves reading huge strings that are about to be turned away.
-fn Window.first_hashed_size(self) -> Size {
-  if size == large_window { 64 * 1024 } else { 256 }
+  Int(@hasher.hash(string.first_items(prefix)) >> 32) + string.size
 }
 
 // It's empty, or else this string came first, and so is in the first cell that a search tries.
@@ -205,8 +227,5 @@ spec fn Window.has_started(self, first: [u8], count: Int) -> Bool {
     return every cell in @cells { cell == 0 }
   }
 
-  size > 0
-    and first.size <= 1 << 48
-    and @cells[@home(first) % @cells.size] == 1
-    and @strings[0] == first
+  first.size <= 1 << 48 and @cells[@home(first) % @cells.size] == 1 and @strings[0] == first
 }

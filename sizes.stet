@@ -11,7 +11,7 @@ import ./pieces {
   Piece, align_down, align_up, back_of, entry_pieces, first_pieces, most_size, occurs_before,
   pieces_before, reply_size, value_pieces,
 }
-import ./repeats { Repeats, large_window, small_window }
+import ./repeats { LargeWindow, Pairwise, RepeatFinder, SmallWindow }
 
 // The bytes that an entry takes at the back of a buffer, above and below the top of its first
 // array. What's skipped to align that array depends on where the back is, so it's in neither.
@@ -102,15 +102,15 @@ internal fn shared_room(
   // stack.
   items = item_count(layout, values)
   if items > 64 or values.size > 1024 {
-    measure<large_window>(values, limit, hasher, packed, is_stored)
+    measure<LargeWindow>(values, limit, hasher, packed, is_stored)
   } else if items + values.size > 12 and unshared_size(values, 64 * 1024) is none {
-    measure<small_window>(values, limit, hasher, packed, is_stored)
+    measure<SmallWindow>(values, limit, hasher, packed, is_stored)
   } else {
-    measure<0>(values, limit, hasher, packed, is_stored)
+    measure<Pairwise>(values, limit, hasher, packed, is_stored)
   }
 }
 
-fn measure<window>(
+fn measure<Finder: RepeatFinder>(
   values: [Value],
   limit: u32,
   hasher: Hasher,
@@ -124,7 +124,7 @@ fn measure<window>(
   claim if is_told_truly { is_room_of(result, packed, values, limit) }
   claim if result is some(room) { room.above + room.below <= limit }
 
-  var room = Room {}, finder = Repeats<window>.new(hasher)
+  var room = Room {}, finder = Finder.new(hasher)
   for field, value in values {
     invariant room.above + room.below <= limit
     invariant if is_told_truly {

@@ -105,8 +105,8 @@ proof fn adds_string(packed: [Piece], values: [Value], field: Int, item: Int) {
 }
 
 // It isn't asked about the strings that are packed already.
-spec fn is_up_to_date<window>(
-  finder: Repeats<window>,
+spec fn is_up_to_date<Finder: RepeatFinder>(
+  finder: Finder,
   packed: [Piece],
   values: [Value],
   field: Int,
