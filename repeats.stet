@@ -68,8 +68,8 @@ internal type Windowed<size, prefix> { window: Window<size, prefix>, is_met: [Bo
 // be no slower on those, it hashes only a short prefix.
 internal type SmallWindow = Windowed<128, 256>
 
-// This one looks each string up again for every later window, so all but huge ones are told apart
-// by one hash. Stopping at 64 KiB saves reading those that are about to be turned away.
+// This one only has to avoid reading huge strings that are about to be turned away. So it hashes
+// the whole of any up to 64 KiB at once, and those can't crowd together by beginning alike.
 internal type LargeWindow = Windowed<2048, 65_536>
 
 pub Windowed<size, prefix> is RepeatFinder {
@@ -188,30 +188,36 @@ fn Window.probe(self, string: [u8]) -> Probe {
 
   claim if @has_started(string, 1) { result == :found(0) }
 
-  var home = @home(string), hashed_size = prefix
+  var search = Search { home: @home(string), hashed_size: prefix }
   for step in 0..@cells.size {
     invariant if @has_started(string, 0) or @has_started(string, 1) {
-      step == 0 and home == @home(string)
+      step == 0 and search.home == @home(string)
     }
 
-    cell = (home + step) % @cells.size
+    cell = (search.home + step) % @cells.size
     if @cells[cell] == 0 { return :empty(cell) }
     number = @cells[cell] - 1
     other = @strings.get(number) else continue
     if other == string { return :found(number) }
-    if other.size != string.size or string.size <= hashed_size { continue }
-
-    // Strings that are alike in all that's been hashed would crowd together here, so the search
-    // moves on by a hash of what comes next. That's no more bytes than were just compared, and it
-    // doubles what's been hashed, so there are few such moves.
-    alike_size = string.common_prefix(other).size
-    if alike_size >= hashed_size {
-      home = cell + Int(@hasher.hash(string[alike_size..].first_items(alike_size)) >> 32)
-      hashed_size = 2 * alike_size
-    }
+    search.pass(@hasher, string, other, cell)
   }
 
   :full
+}
+
+// A search tries the cells from `home` on, which it chose by the string's first `hashed_size`
+// bytes.
+data Search { home: Int, hashed_size: Int }
+
+// The search for `string` has met `other` in this cell. Strings that are alike in all that's been
+// hashed would crowd together, so it then moves on by a hash of what comes next. That's no more
+// bytes than were just compared, and it doubles what's been hashed, so there are few such moves.
+inline fn Search.pass(edit self, hasher: Hasher, string: [u8], other: [u8], cell: Size) {
+  if other.size != string.size or string.size <= @hashed_size { return }
+  alike_size = string.common_prefix(other).size
+  if alike_size < @hashed_size { return }
+  @home = cell + Int(hasher.hash(string[alike_size..].first_items(alike_size)) >> 32)
+  @hashed_size = 2 * alike_size
 }
 
 fn Window.home(self, string: [u8]) -> Int {

@@ -97,17 +97,33 @@ internal fn shared_room(
   claim if is_told_truly { is_room_of(result, packed, values, limit) }
   claim if result is some(room) { room.above + room.below <= limit }
 
-  // Comparing each pair needs no setting up, so it's quicker for a dozen strings, or for short
-  // ones. More long ones could begin alike, and so get a window, though one that takes little
-  // stack.
-  items = item_count(layout, values)
-  if items > 64 or values.size > 1024 {
-    measure<LargeWindow>(values, limit, hasher, packed, is_stored)
-  } else if items + values.size > 12 and unshared_size(values, 64 * 1024) is none {
-    measure<SmallWindow>(values, limit, hasher, packed, is_stored)
-  } else {
-    measure<Pairwise>(values, limit, hasher, packed, is_stored)
+  match method_for(layout, values) {
+    :pairwise => measure<Pairwise>(values, limit, hasher, packed, is_stored)
+    :small_window => measure<SmallWindow>(values, limit, hasher, packed, is_stored)
+    :large_window => measure<LargeWindow>(values, limit, hasher, packed, is_stored)
   }
+}
+
+// How an entry's repeats are found. That changes only the time and the stack that sizing takes.
+type Method = pairwise | small_window | large_window
+
+// Up to this many items, comparing each pair is quicker than setting the large window up.
+const max_few_items = 64
+
+// The limit on fields is far higher, so that a layout with no list hardly ever needs that window's
+// 50 KB of stack. It's only there to bound the number of pairs.
+const max_few_fields = 1024
+
+// Comparing two strings reads them to their ends if they begin alike. That costs little if the
+// entry has no more fields and items than this, or if its strings take no more bytes than this.
+const max_pairwise_count = 12
+const max_pairwise_size = 64 * 1024
+
+inline fn method_for(layout: Layout, values: [Value]) -> Method {
+  items = item_count(layout, values)
+  if items > max_few_items or values.size > max_few_fields { return :large_window }
+  if items + values.size <= max_pairwise_count { return :pairwise }
+  if unshared_size(values, max_pairwise_size) is none { :small_window } else { :pairwise }
 }
 
 fn measure<Finder: RepeatFinder>(
