@@ -21,6 +21,15 @@ const bucket_size = 4
 // Each change of size means rehashing every string, so the steps are large.
 const resize_factor = 4
 
+// The buckets grow only into a gap that would hold this many times as many.
+const growth_margin = 4
+
+// A buffer of up to this size is never borrowed from. The first step off the stack is to
+// `few_buckets * resize_factor` buckets of `bucket_size` bytes, which is 32 KiB, and that takes a
+// gap of over `growth_margin` times as much. Callers are promised this size, so it's written out,
+// and `refit`'s claim fails if the constants stop leading to it.
+internal const max_unborrowed_size = 128 * 1024
+
 // The part of the buffer that will still be free once the next entry is written.
 internal data Gap { start: Int, end: Int }
 
@@ -82,7 +91,7 @@ internal fn Buckets.refit(edit self, edit buffer: [u8], gap: Gap, string_count: 
   claim never panics
   claim terminates
   claim @lie_within(gap.start, gap.end)
-  claim if @is_in_buffer() { (old self).is_in_buffer() or gap.end > 128 * 1024 }
+  claim if @is_in_buffer() { (old self).is_in_buffer() or gap.end > max_unborrowed_size }
   claim result == (@count != old @count)
   claim every hash: u32 {
     @head(buffer, hash) == if result { 0 } else { (old self).head(old buffer, hash) }
@@ -92,7 +101,8 @@ internal fn Buckets.refit(edit self, edit buffer: [u8], gap: Gap, string_count: 
 
   var count = @count
   while should_grow(count, gap, string_count) {
-    invariant is_bucket_count(count, stack_count) and (count == @count or gap.end > 128 * 1024)
+    invariant is_bucket_count(count, stack_count)
+      and (count == @count or gap.end > max_unborrowed_size)
     decreases gap.end - gap.start - count
 
     count *= resize_factor
@@ -150,7 +160,7 @@ fn Buckets.end_by(self, limit: Size) -> Bool {
 
 // Growing only pays if there's so much room that the buckets won't soon have to shrink again.
 fn should_grow(count: Size, gap: Gap, string_count: i128) -> Bool {
-  string_count > count / 2 and fits(4 * count * resize_factor, gap)
+  string_count > count / 2 and fits(growth_margin * count * resize_factor, gap)
 }
 
 // A quarter of the gap is kept spare, so that many entries are written between two moves.

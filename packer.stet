@@ -3,7 +3,7 @@
 
 part proofs/packer
 
-import ./buckets { Gap }
+import ./buckets { Gap, max_unborrowed_size }
 import ./corruption { corrupt }
 import ./format { arrays_overlap_nothing, has_entries, has_value }
 import ./layout { Items, Layout, Value }
@@ -308,6 +308,6 @@ internal spec fn spares_the_rest(
     at < entries.size * layout.record_size
       or back <= at < end
       or buffer[at] == original[at]
-      or (buffer[at] == 0 and at < end and end > 128 * 1024)
+      or (buffer[at] == 0 and at < end and end > max_unborrowed_size)
   }
 }

@@ -16,7 +16,7 @@
 
 part proofs/string_pool
 
-import ./buckets { Buckets, Gap, bucket_of, same_heads }
+import ./buckets { Buckets, Gap, bucket_of, max_unborrowed_size, same_heads }
 import ./corruption { corrupt }
 import ./format { has_string }
 import ./hasher { Hasher }
@@ -36,7 +36,7 @@ internal type StringPool<n> {
   pub readonly slots: ProofOnly<List<Slot>> = proof_only([]),
 }
   claim @count <= @end - @back and @buckets.lie_within(0, @end)
-  claim if @buckets.is_in_buffer() { @end > 128 * 1024 }
+  claim if @buckets.is_in_buffer() { @end > max_unborrowed_size }
 
 // What the proofs remember of a string field. `first` is the number of the slot that first used its
 // string, or -1 if it has none. The strings began at `end` before it was written, and `back` after.

@@ -206,7 +206,7 @@ internal spec fn Packer.is_tidy(self, buffer: [u8], original: [u8]) -> Bool {
   buffer.size == original.size and every at in 0..buffer.size {
     if is_spare(@strings, @front, at) {
       buffer[at] == original[at]
-        or (buffer[at] == 0 and at < @strings.end and @strings.end > 128 * 1024)
+        or (buffer[at] == 0 and at < @strings.end and @strings.end > max_unborrowed_size)
     }
   }
 }
