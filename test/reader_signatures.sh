@@ -28,7 +28,8 @@ awk '
   }
 ' reader.stet listing.stet promises.stet
 
-if grep -h '^pub type .* = reader\.' listing.stet promises.stet | grep -vxFf test/reader_proof.stet; then
+if grep -h '^pub type .* = reader\.' listing.stet promises.stet |
+    grep -vxFf test/reader_proof.stet; then
   echo "test/reader_proof.stet has to export that too"
   exit 1
 fi
