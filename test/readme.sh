@@ -1,11 +1,17 @@
 #!/bin/sh
-# Runs README.md's examples, the first with a line added that shows each call of `fill`. Callers
-# copy its loop, so that has to list everyone, mustn't spend a call on each entry, and mustn't get a
-# warning about the package's code.
+# Runs README.md's examples as they're shown. Callers copy the first one's loop, so that also has to
+# list everyone, mustn't spend a call on each entry, and mustn't get a warning about the package's
+# code.
 . test/support/common.sh
 
-enter_importer "$package"
+# The first example runs by its own commands, and prints what's shown below it.
+copy_package listing
+eval "$(readme_block sh 1)"
+readme_program 1 > src/main.stet
+eval "$(readme_block sh 2)" > output
+readme_block text 1 | diff - output
 
+# A line is added that shows each call of `fill`.
 readme_program 1 | awk '
   /listing\.fill/ { print "    Console.print(\"call\")" }
   { print }
@@ -42,11 +48,11 @@ expect_no_warning
 # The listing of groups runs as it's shown, and prints what's shown below it.
 readme_program 2 > src/main.stet
 stet run > output
-readme_block text 1 | diff - output
+readme_block text 2 | diff - output
 expect_no_warning
 
 # So does the closed-up listing, in place of the first example's `main`.
 readme_program 3 > src/main.stet
 stet run > output
-readme_block text 2 | diff - output
+readme_block text 3 | diff - output
 expect_no_warning
