@@ -86,5 +86,4 @@ internal proof fn LinkForm.link_has_parts(
 
   position = u32(marked_position(at, is_first_item))
   prove position & @position_mask == position
-  prove link & @position_mask == position
 }

@@ -488,6 +488,7 @@ fn StringPool.stored(self, layout: Layout, buffer: [u8], at: Size, is_first_item
   claim if is_ready { corrupt never called }
   claim if is_ready { result == @slots[number].string }
 
+  // A record's field lies below the back, and an item in an array above it.
   proof if is_ready { @has_bounds(layout, buffer, number) }
   previous_back = if at < @back {
     @back_before_field(layout, buffer, at)

@@ -322,6 +322,8 @@ proof fn Move.passes_field(self, layout: Layout, reply: [u8], earlier: [u8], rec
   (at, value) = (position(layout, record, i), @entries[record][i])
   @takes_field(layout, record, i)
   @lowers_only(reply, earlier, at, value)
+
+  // The field's array is clear of its own strings, so lowering its items leaves those alone.
   @were_clear(layout, record, i, record, i)
   @lowers_field(reply, earlier, at, value)
   prove every entry, values in @entries {
@@ -330,7 +332,6 @@ proof fn Move.passes_field(self, layout: Layout, reply: [u8], earlier: [u8], rec
     }
   } by {
     if entry != record or j != i {
-      @takes_field(layout, entry, j)
       lowered = @lowered(entry, j, record, i)
       @keeps_field(reply, earlier, at, value, position(layout, entry, j), other, lowered)
     }

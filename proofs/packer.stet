@@ -478,7 +478,6 @@ proof fn Packer.ends_record(
   claim @is_sound(layout, buffer)
 
   limit = earlier.front + layout.end_of_fields(layout.fields.size)
-  unfold earlier.is_writing(layout, buffer, @strings, values, layout.fields.size)
   still_awaits_all(@strings, buffer, @strings, buffer, limit, @front, layout, @entries)
 }
 

@@ -68,6 +68,8 @@ proof fn is_part_of_total(packed: [Piece], values: [Value], field: Int, item: In
     <= added(packed, entry_pieces(values)).total()
 
   pieces.items_come_first(values[field], item, values[field].string_count())
+
+  // The pieces up to this field's end are the first of the whole entry's.
   pieces.fields_come_first(values, field + 1)
   added_rises(packed, pieces_before(values, field, item), entry_pieces(values))
 }
